@@ -1,0 +1,91 @@
+// The locally repairable code, on one stripe in memory.
+//
+// A stripe is a row of blocks of one size, laid out group by group. Each group ends with its own
+// parity, the XOR of its other blocks. The global parities form the last group, so that they can be
+// rebuilt locally too. With two groups of three, and two global parities:
+//
+//     position   0  1  2  3   4  5  6  7   8  9  10
+//     block      d0 d1 d2 P   d3 d4 d5 P   G0 G1 P
+
+pub module
+
+import ./core/field
+
+// The field has 256 elements, and each block of a stripe may need its own.
+pub const max_width = 256
+
+pub type Count = Int where 1 <= it <= max_width
+
+// The default keeps 12 blocks of data in 18, rebuilds one from at most 4, and survives any 3
+// losses.
+pub data Code { groups: Count = 3, group_size: Count = 4, global_parities: Count = 2 }
+  where groups * (group_size + 1) + global_parities + 1 <= max_width
+
+// Returns none if a count is below 1, or if a stripe would have more than `max_width` blocks.
+pub fn Code.of(groups: Int, group_size: Int, global_parities: Int) -> Code? {
+  (g, s, p) = (try Count.of(groups), try Count.of(group_size), try Count.of(global_parities))
+  if g * (s + 1) + p + 1 > max_width { return none }
+  Code { groups: g, group_size: s, global_parities: p }
+}
+
+// The number of blocks in a stripe, including its parities.
+pub fn Code.width(self) -> Count { @first_global() + @global_parities + 1 }
+
+pub fn Code.data_blocks(self) -> Count { @groups * @group_size }
+
+fn Code.first_global(self) -> Count { @groups * (@group_size + 1) }
+
+// Where a stripe keeps its block of data number `index`.
+pub fn Code.data_position(self, index: Size) -> Size {
+  require index < @data_blocks()
+
+  index + index / @group_size
+}
+
+// Groups are numbered from 0, and that of the global parities is number `groups`.
+pub fn Code.group_of(self, position: Size) -> Size {
+  require position < @width()
+
+  min(position / (@group_size + 1), @groups)
+}
+
+// The positions of a group's blocks. The last is its parity.
+pub fn Code.members(self, group: Size) -> List<Size> {
+  require group <= @groups
+
+  size = if group == @groups { @global_parities } else { @group_size }
+  List.filled_by(size + 1, i => group * (@group_size + 1) + i)
+}
+
+// What a block of data is multiplied by in a global parity. These form a Cauchy matrix, whose
+// square parts stay invertible when it's given a row of ones. The groups' parities add up to that
+// row, so any `global_parities + 1` losses can be solved for.
+fn Code.coefficient(self, parity: Size, index: Size) -> u8 {
+  require parity < @global_parities, index < @data_blocks()
+
+  field.inverse(u8(parity) ^ u8(@global_parities + index))
+}
+
+// Returns a whole stripe. If `data` doesn't fill it, the rest of its data is zeros.
+pub fn Code.encode(self, data: [u8], block_size: Size) -> List<List<u8>> {
+  require block_size > 0, data.size <= @data_blocks() * block_size
+
+  var stripe = List.filled_by(@width(), _ => List.filled(block_size, u8(0)))
+  for index, piece in data.chunks(block_size).list() {
+    stripe[@data_position(index)][..piece.size].copy_from(piece)
+    for parity in 0..@global_parities {
+      edit sum = stripe[@first_global() + parity]
+      field.add_multiple(edit sum[..piece.size], @coefficient(parity, index), piece)
+    }
+  }
+
+  for group in 0..=@groups {
+    members = @members(group)
+    parity = members[members.size - 1]
+    for member in members[..members.size - 1] {
+      stripe.edit_two(parity, member, (sum, block) => field.add_multiple(edit sum, 1, block))
+    }
+  }
+
+  stripe
+}
