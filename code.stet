@@ -9,6 +9,7 @@
 
 pub module
 
+import ./core/equations { Equations }
 import ./core/field
 
 // The field has 256 elements, and each block of a stripe may need its own.
@@ -88,4 +89,55 @@ pub fn Code.encode(self, data: [u8], block_size: Size) -> List<List<u8>> {
   }
 
   stripe
+}
+
+// Works out the blocks at the `wanted` positions from those that are there, and returns them in
+// that order. Returns none if the blocks that are there don't determine them all. It takes the
+// blocks on trust, so leave out any that may be damaged.
+pub fn Code.rebuild(self, stripe: [List<u8>?], wanted: [Size]) -> List<List<u8>>? {
+  require stripe.size == @width()
+  require wanted.all(position => position < stripe.size and stripe[position] is none)
+  require Set.of(wanted).size == wanted.size
+
+  solved = try @solve(wanted, position => stripe[position] is not none)
+  block_size = stripe.filter_map(block => block?.size).first() else 0
+  List.filled_by(wanted.size, index => {
+    var sum = List.filled(block_size, u8(0))
+    for position, factor in solved.recipe(index) {
+      if stripe[position] is some(block) { field.add_multiple(edit sum, factor, block) }
+    }
+
+    sum
+  })
+}
+
+// Finds a recipe for each wanted block that only uses known ones, or returns none if there isn't
+// one.
+internal fn Code.solve(self, wanted: [Size], is_known: fn(Size) -> Bool) -> Equations? {
+  var equations = @equations()
+  for position in wanted {
+    if not equations.solve_for(position) { return none }
+  }
+
+  for position in 0..@width() {
+    if is_known(position) or wanted.has(position) { continue }
+    if not equations.avoid(position) { return none }
+  }
+
+  equations
+}
+
+fn Code.equations(self) -> Equations {
+  var rows = List.filled_by(@groups + 1, group => {
+    List.filled_by(@width(), position => u8(Int(@group_of(position) == group)))
+  })
+
+  for parity in 0..@global_parities {
+    var row = List.filled(@width(), u8(0))
+    row[@first_global() + parity] = 1
+    for index in 0..@data_blocks() { row[@data_position(index)] = @coefficient(parity, index) }
+    rows.push(row)
+  }
+
+  Equations.new(@width(), rows)
 }
