@@ -47,6 +47,15 @@ pub fn Equations.is_used(self, block: Size) -> Bool {
   false
 }
 
+pub fn Equations.used_blocks(self) -> List<Size> {
+  List<Size>.filled_by(@width, block => block).filter(block => @is_used(block))
+}
+
+pub fn Equations.has_spare_for(self, block: Size) -> Bool { @spare_using(block) is not none }
+
+// The number of coefficients, which is about the work that it takes to avoid a block.
+pub fn Equations.size(self) -> Size { @cells.size }
+
 // The recipe from call number `index` of `solve_for`. Its own block's coefficient is 1, so that
 // block is the sum of the other terms.
 pub fn Equations.recipe(self, index: Size) -> [u8] {
