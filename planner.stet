@@ -85,6 +85,8 @@ type Search {
 // follows its first branch to the end. Each level spends a spare equation, so there are fewer
 // than 256.
 fn Search.explore(edit self, equations: Equations, undecided: [Size], kept: Int) {
+  claim terminates
+
   var spent = kept
   for at, position in undecided {
     if equations.has_spare_for(position) {

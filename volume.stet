@@ -1,0 +1,88 @@
+// How a volume of readings is cut into stripes, and where their blocks go.
+
+pub module
+
+import bytes { Bytes }
+import crc
+import xxh
+import ./code { Code }
+
+// Moorings are numbered from 0.
+pub type Mooring = Size
+
+// A stripe is held in memory while it's coded, and this keeps its size far inside an Int.
+pub type BlockSize = Int where 1 <= it <= 1 << 32
+
+// There's a mooring for each block of a stripe, so that a lost drive costs each stripe at most one.
+pub data Layout { code: Code = Code {}, moorings: Size, block_size: BlockSize = 64 * 1024 }
+  where moorings >= code.width()
+
+// Returns none if there are too few moorings for the code, or the block size is out of range.
+pub fn Layout.of(code: Code, moorings: Int, block_size: Int) -> Layout? {
+  if moorings < code.width() { return none }
+  Layout { code, moorings: try Size.of(moorings), block_size: try BlockSize.of(block_size) }
+}
+
+// The bytes of data in a full stripe.
+pub fn Layout.stripe_size(self) -> Size { @code.data_blocks() * @block_size }
+
+// The mooring that holds a block. Each stripe starts one mooring further on, which spreads both the
+// parities and the cost of repairs over the whole herd.
+pub fn Layout.home(self, stripe: Size, position: Size) -> Mooring {
+  require position < @code.width()
+  claim result < @moorings
+
+  unwrapped = stripe % @moorings + position
+  if unwrapped < @moorings { unwrapped } else { unwrapped - @moorings }
+}
+
+pub proof fn no_drive_holds_two_blocks_of_a_stripe(layout: Layout, stripe: Size, a: Size, b: Size) {
+  require a < layout.code.width(), b < layout.code.width(), a != b
+
+  claim layout.home(stripe, a) != layout.home(stripe, b)
+}
+
+// All that's needed to find a volume's blocks again. It isn't kept on the drives, so save it, as
+// with `bytes.encode`. The id is a hash of the layout and the data, so storing the same data again
+// writes the same blocks, and other data leaves those alone.
+pub type Volume { pub readonly id: u64, pub readonly layout: Layout, pub readonly size: Size }
+pub Volume is Bytes, Equal
+
+pub fn Volume.of(layout: Layout, data: [u8]) -> Volume {
+  Volume { id: xxh.xxh64(data, xxh.xxh64(layout.fingerprint())), layout, size: data.size }
+}
+
+fn Layout.fingerprint(self) -> List<u8> {
+  var out = List<u8>()
+  for number in [@code.groups, @code.group_size, @code.global_parities, @moorings, @block_size] {
+    out.put_le64(u64(number))
+  }
+
+  out
+}
+
+pub fn Volume.stripes(self) -> Size { @size.ceil_div(@layout.stripe_size()) }
+
+const seal_size = 8
+
+// Adds a checksum to the end of a block. It covers the volume and the block's place in it too, so a
+// sound block can't pass for another one, or be decoded by a Volume that was itself damaged.
+internal fn Volume.seal(self, stripe: Size, position: Size, edit block: List<u8>) {
+  block.put_le64(@checksum(stripe, position, block))
+}
+
+// Removes a block's checksum, or returns none if it isn't the block that was sealed at this
+// address.
+internal fn Volume.unseal(self, stripe: Size, position: Size, take sealed: List<u8>) -> List<u8>? {
+  size = @layout.block_size
+  if sealed.size != size + seal_size { return none }
+  if sealed.load_le64(size) != @checksum(stripe, position, sealed[..size]) { return none }
+  sealed.truncate(size)
+  sealed
+}
+
+fn Volume.checksum(self, stripe: Size, position: Size, block: [u8]) -> u64 {
+  var address = @layout.fingerprint()
+  for number in [@id, u64(@size), u64(stripe), u64(position)] { address.put_le64(number) }
+  crc.crc64(crc.crc64(0, address), block)
+}
