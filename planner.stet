@@ -82,8 +82,8 @@ type Search {
 
 // Tries each undecided block both ways, without it first. `kept` is the weight of the blocks that
 // this branch has decided to read. Effort is only tested on the way back, so a search always
-// follows its first branch to the end. Each level spends a spare equation, so there are fewer
-// than 256.
+// follows its first branch to the end.
+// allow(deep-input): each level spends a spare equation, and a stripe has fewer than 256.
 fn Search.explore(edit self, equations: Equations, undecided: [Size], kept: Int) {
   claim terminates
 

@@ -1,0 +1,25 @@
+// What the package needs from the outside world. `herd.Herd` is a simulated provider.
+//
+// Only a provider knows how slow its link is, so it's the one that decides when to give up.
+
+pub module
+
+import ./volume { Mooring }
+
+// A drive has at most one block of each stripe, so this is enough to name it.
+pub data Slot { volume: u64, stripe: Size }
+
+// Every mooring's drive, as seen from the one that's doing the work. A drive that has been replaced
+// is simply empty.
+pub port Drives {
+  // Lists the stripes of a volume that a drive has a block of.
+  inventory(mooring: Mooring, volume: u64) within forever -> stripes(List<Size>) | unreachable
+
+  // Answers `:missing` for a block that's gone or unreadable, where trying again wouldn't help.
+  fetch(mooring: Mooring, slot: Slot) within forever -> block(List<u8>) | missing | unreachable
+
+  // A block that's `:stored` has to survive a loss of power. Until then, the slot may hold
+  // anything.
+  put(mooring: Mooring, slot: Slot, take block: List<u8>) keeps within forever
+    -> stored | unreachable
+}

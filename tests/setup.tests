@@ -1,0 +1,22 @@
+// Helpers that the tests of the whole package share.
+
+import mooring { Layout, Volume }
+import random
+import mooring/devices { Drives }
+import mooring/herd { Herd }
+
+// The default code, with blocks that are small enough to test quickly.
+pub const layout = Layout { moorings: 18, block_size: 8 }
+
+pub fn readings(size: Size) -> List<u8> {
+  var rng = random.new(size)
+  rng.bytes(size)
+}
+
+// Returns a new herd that holds some data.
+pub fn herd_with(data: [u8], shape: Layout = layout) -> (Herd, Volume) {
+  var herd = Herd.new(shape.moorings)
+  volume = with Drives = edit herd { mooring.store(shape, data) }
+  herd.puts.clear()
+  (herd, volume)
+}
