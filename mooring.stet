@@ -3,6 +3,7 @@
 pub module
 
 import ./code
+import ./core/loading
 import ./devices
 import ./station
 import ./volume as volumes
@@ -10,6 +11,8 @@ import ./volume as volumes
 pub type Code = code.Code
 pub type Error = station.Error
 pub type Layout = volumes.Layout
+pub type Station = station.Station
+pub type Traffic = station.Traffic
 pub type Volume = volumes.Volume
 
 // Encodes data, and writes its blocks to the drives. Keep the Volume, since it's the only way to
@@ -23,4 +26,10 @@ pub fn store(layout: Layout, data: [u8]) -> Volume fails Error uses devices.Driv
   }
 
   volume
+}
+
+// Returns a volume's data, and writes nothing. It works around blocks that are lost or damaged, and
+// moorings that don't answer.
+pub fn load(volume: Volume, edit at: Station) -> List<u8> fails Error uses devices.Drives {
+  loading.load(volume, edit at)
 }

@@ -3,18 +3,70 @@
 pub module
 
 import ./devices { Drives, Slot }
+import ./planner { Source }
 import ./volume { Mooring, Volume }
 
+// A read counts when it's asked for, whatever comes back.
+pub data Traffic { remote_reads: Size = 0, battery: Size = 0 }
+
+pub data Station {
+  // Reads from this mooring's own drive are free. For a ship, use a number that's outside the herd.
+  mooring: Mooring,
+  // The battery that it takes to fetch a block from a mooring. One that isn't listed costs 1.
+  link_costs: Map<Mooring, u32> = Map(),
+  // These moorings are left alone: they aren't read from, and aren't repaired.
+  offline: Set<Mooring> = Set(),
+  // How hard the planner searches, for each pattern of losses.
+  effort: Size = planner.default_effort,
+  // Every remote read that was made through this value, even by a call that then failed.
+  traffic: Traffic = Traffic {},
+}
+
 pub type Error =
-  | unreachable(Mooring)  // Try again later.
+  | undetermined(List<Size>)  // The survivors don't determine the data of these stripes.
+  | unreachable(Mooring)      // Try again later.
   | canceled
 
 Error is Shown {
   fn text(self) -> Text {
     match self {
+      :undetermined(stripes) =>
+        "too few blocks survive in {stripes.size.with_noun("stripe", "stripes")}"
       :unreachable(mooring) => "mooring {mooring} didn't answer"
       :canceled => "the work was canceled"
     }
+  }
+}
+
+fn Station.link_cost(self, mooring: Mooring) -> u32 { @link_costs.get(mooring) else 1 }
+
+// What it takes to read a block that's on a mooring's drive.
+internal fn Station.source(self, mooring: Mooring) -> Source {
+  if @offline.has(mooring) {
+    :absent
+  } else if mooring == @mooring {
+    :local
+  } else {
+    :remote(@link_cost(mooring))
+  }
+}
+
+// Returns `traffic` with one more read from a mooring.
+internal fn Station.charge(self, traffic: Traffic, mooring: Mooring) -> Traffic {
+  if mooring == @mooring { return traffic }
+  Traffic { remote_reads: traffic.remote_reads + 1, battery: traffic.battery + @link_cost(mooring) }
+}
+
+// Reads a block from its drive. Returns none if it's missing or damaged.
+internal fn Station.fetch(edit self, volume: Volume, stripe: Size, position: Size) -> List<u8>?
+    fails Error {
+  mooring = volume.layout.home(stripe, position)
+  @traffic = @charge(@traffic, mooring)
+  match take Drives.fetch(mooring, Slot { volume: volume.id, stripe }) {
+    :block(sealed) => volume.unseal(stripe, position, sealed)
+    :missing => none
+    :unreachable | :timed_out | :malformed => fail :unreachable(mooring)
+    :canceled => fail :canceled
   }
 }
 

@@ -63,6 +63,13 @@ fn Layout.fingerprint(self) -> List<u8> {
 
 pub fn Volume.stripes(self) -> Size { @size.ceil_div(@layout.stripe_size()) }
 
+// The bytes of data in a stripe. Only the last one can be short, and the rest of it is zeros.
+pub fn Volume.size_of(self, stripe: Size) -> Size {
+  require stripe < @stripes()
+
+  min(@size - stripe * @layout.stripe_size(), @layout.stripe_size())
+}
+
 const seal_size = 8
 
 // Adds a checksum to the end of a block. It covers the volume and the block's place in it too, so a

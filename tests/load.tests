@@ -1,0 +1,61 @@
+import mooring { Station, Traffic, Volume }
+import mooring/devices { Drives, Slot }
+import mooring/herd { Herd }
+import ./setup { herd_with, layout, readings }
+
+fn load(edit herd: Herd, volume: Volume) -> List<u8> {
+  var station = Station { mooring: 17 }
+  with Drives = edit herd { mooring.load(volume, edit station) }
+}
+
+test "data of any size reads back" {
+  data = readings(each(0, 1, 7, 8, 9, 95, 96, 97, 2000))
+  var (herd, volume) = herd_with(data)
+  expect load(edit herd, volume) == data
+  expect herd.fetches.size == data.size.ceil_div(8)
+}
+
+test "volumes share a herd without disturbing each other" {
+  var (herd, first) = herd_with("swell")
+  second = with Drives = edit herd { mooring.store(layout, "storm") }
+  expect load(edit herd, first) == "swell".bytes and load(edit herd, second) == "storm".bytes
+}
+
+test "a lost drive, a silent mooring and a damaged block are worked around" (a: u8, b: u8, c: u8) {
+  data = readings(1000)
+  var (herd, volume) = herd_with(data)
+  expect herd.damage(c % 18, Slot { volume: volume.id, stripe: 2 })
+  herd.lose_drive(a % 18)
+  herd.drives[b % 18].is_reachable = false
+  expect load(edit herd, volume) == data
+  expect herd.fetches.count(from => from == b % 18) <= 1
+  expect herd.puts.is_empty()
+}
+
+test "data that's gone is told apart from data that's out of reach" {
+  var (herd, volume) = herd_with(readings(96))
+  for lost in 0..3 { herd.lose_drive(lost) }
+  herd.drives[3].is_reachable = false
+  expect load(edit herd, volume) fails :unreachable(3)
+
+  herd.drives[3].is_reachable = true
+  herd.lose_drive(3)
+  expect load(edit herd, volume) fails :undetermined([0])
+}
+
+test "the zeros after the end of the data count as survivors" {
+  var (herd, volume) = herd_with("tide")
+  for lost in 0..17 {
+    if lost != 15 { herd.lose_drive(lost) }
+  }
+
+  expect load(edit herd, volume) == "tide".bytes
+}
+
+test "remote reads are counted and priced, and the station's own drive is free" {
+  var (herd, volume) = herd_with(readings(96))
+  var station = Station { mooring: 0, link_costs: Map.of_pairs([(1, 10)]), offline: Set.of([2]) }
+  with Drives = edit herd { _ = mooring.load(volume, edit station) }
+  expect not herd.fetches.has(2)
+  expect station.traffic == Traffic { remote_reads: 11, battery: 20 }
+}
