@@ -23,3 +23,17 @@ pub port Drives {
   put(mooring: Mooring, slot: Slot, take block: List<u8>) keeps within forever
     -> stored | unreachable
 }
+
+// Named entries on the storage of the mooring that runs a repair. Only one repair of a volume may
+// use a journal at a time. A name has only lower-case letters, digits and dashes.
+pub port Journal {
+  names() within forever -> names(List<Text>) | failed
+  load(name: Str) within forever -> entry(List<u8>) | missing | failed
+
+  // An entry that's `:saved` has to survive a loss of power. Saving needn't be atomic: if it's cut
+  // off, the entry may hold anything, as long as a name that was there is still there.
+  save(name: Str, take entry: List<u8>) keeps within forever -> saved | failed
+
+  // It's no failure if the entry is already gone.
+  remove(name: Str) keeps within forever -> removed | failed
+}

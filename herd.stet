@@ -2,13 +2,20 @@
 
 pub module
 
-import ./devices { Drives, Slot }
+import ./devices { Drives, Journal, Slot }
 import ./volume { Mooring }
 
 pub data Drive { blocks: Map<Slot, List<u8>> = Map(), is_reachable: Bool = true }
 
+// When the power fails, relative to a step. A write that it fails `during` is left half done.
+pub type Cut = before | during | after
+
+type Power = on | failing(Size, Cut) | off
+
 pub type Herd {
   pub drives: List<Drive>,
+  pub journal: Map<Text, List<u8>> = Map(),  // That of the mooring that runs the repairs.
+  power: Power = :on,
   // The mooring that each fetch was sent to, and each put. This is the simulation's own record,
   // which the package's counts can be checked against.
   pub fetches: List<Mooring> = [],
@@ -35,27 +42,78 @@ pub fn Herd.damage(edit self, mooring: Mooring, slot: Slot) -> Bool {
   true
 }
 
+// Lets the repairing mooring make this many more calls to Drives and Journal, and cuts its power at
+// the next. That one reports a failure, and later ones fail and do nothing.
+pub fn Herd.cut_power(edit self, steps: Size, cut: Cut = :during) { @power = :failing(steps, cut) }
+
+// Turns the power back on, or calls off a cut. Returns whether it had failed.
+pub fn Herd.restore_power(edit self) -> ignorable Bool { replace(edit @power, :on) is :off }
+
+// Takes a step, and returns how it's cut off, if it is.
+fn Herd.step(edit self) -> Cut? {
+  match @power {
+    :on => none
+    :off => :before
+    :failing(0, cut) => {
+      @power = :off
+      cut
+    }
+    :failing(steps, cut) => {
+      @power = :failing(steps - 1, cut)
+      none
+    }
+  }
+}
+
 fn Herd.answers(self, mooring: Mooring) -> Bool {
   mooring < @drives.size and @drives[mooring].is_reachable
 }
 
 pub Herd is Drives {
   fn inventory(edit self, mooring: Mooring, volume: u64) -> Drives.inventory {
-    if not @answers(mooring) { return :unreachable }
+    if @step() is not none or not @answers(mooring) { return :unreachable }
     slots = @drives[mooring].blocks.keys().filter(slot => slot.volume == volume)
     :stripes(slots.map(slot => slot.stripe))
   }
 
   fn fetch(edit self, mooring: Mooring, slot: Slot) -> Drives.fetch {
-    @fetches.push(mooring)
-    if not @answers(mooring) { return :unreachable }
+    cut = @step()
+    if cut != :before { @fetches.push(mooring) }
+    if cut is not none or not @answers(mooring) { return :unreachable }
     if @drives[mooring].blocks.get(slot) is some(block) { :block(block) } else { :missing }
   }
 
   fn put(edit self, mooring: Mooring, slot: Slot, take block: List<u8>) -> Drives.put {
+    cut = @step()
+    if cut == :before { return :unreachable }
     @puts.push(mooring)
     if not @answers(mooring) { return :unreachable }
+    if cut == :during { block.truncate(block.size / 2) }
     @drives[mooring].blocks[slot] = block
-    :stored
+    if cut is none { :stored } else { :unreachable }
+  }
+}
+
+pub Herd is Journal {
+  fn names(edit self) -> Journal.names {
+    if @step() is none { :names(@journal.keys()) } else { :failed }
+  }
+
+  fn load(edit self, name: Str) -> Journal.load {
+    if @step() is not none { return :failed }
+    if @journal.get(name) is some(entry) { :entry(entry) } else { :missing }
+  }
+
+  fn save(edit self, name: Str, take entry: List<u8>) -> Journal.save {
+    cut = @step()
+    if cut == :during { entry.truncate(entry.size / 2) }
+    if cut != :before { @journal[name] = entry }
+    if cut is none { :saved } else { :failed }
+  }
+
+  fn remove(edit self, name: Str) -> Journal.remove {
+    cut = @step()
+    if cut != :before { _ = @journal.swap_remove(name) }
+    if cut is none { :removed } else { :failed }
   }
 }
