@@ -25,6 +25,7 @@ pub data Station {
 pub type Error =
   | undetermined(List<Size>)  // The survivors don't determine the data of these stripes.
   | unreachable(Mooring)      // Try again later.
+  | journal_failed            // The journal couldn't be read or written.
   | canceled
 
 Error is Shown {
@@ -33,6 +34,7 @@ Error is Shown {
       :undetermined(stripes) =>
         "too few blocks survive in {stripes.size.with_noun("stripe", "stripes")}"
       :unreachable(mooring) => "mooring {mooring} didn't answer"
+      :journal_failed => "the journal couldn't be read or written"
       :canceled => "the work was canceled"
     }
   }

@@ -1,0 +1,51 @@
+import ../herd { Herd }
+import ../volume { Layout }
+
+fn volume_of(data: [u8]) -> Volume { Volume.of(Layout { moorings: 18, block_size: 2 }, data) }
+
+test "entries are there when the journal is opened again, for their own volume only" {
+  volume = volume_of("tide")
+  plan = Plan { wanted: [0], reads: [1, 4] }
+  with Journal = Herd.new(0) {
+    var first = Logbook.open(volume)
+    first.save_plan(0, plan)
+    first.save_block(0, :fetched(1), "de")
+    first.save_block(0, :fetched(4), "xx")
+    first.mark_owed(0, 0)
+    first.remove(0, :fetched(4))
+
+    second = Logbook.open(volume)
+    expect Set.of(second.entries_of(0)) == Set.of([Entry.plan, :fetched(1), :owed(0)])
+    expect second.plan(0) == plan
+    expect second.block(0, :fetched(1)) == "de".bytes
+    expect second.block(0, :owed(0)) is none
+    expect Logbook.open(volume_of("time")).entries_of(0).is_empty()
+  }
+}
+
+test "a torn count falls back on the one before it" {
+  volume = volume_of("tide")
+  saved = each(0..4)
+  var herd = Herd.new(0)
+  var logbook = with Journal = edit herd { Logbook.open(volume) }
+  herd.cut_power(saved)
+  with Journal = edit herd {
+    for n in 1..=saved { logbook.count(Traffic { remote_reads: n, battery: 5 * n }) }
+    expect logbook.count(Traffic { remote_reads: saved + 1, battery: 99 }) fails :journal_failed
+  }
+
+  herd.restore_power()
+  reopened = with Journal = edit herd { Logbook.open(volume) }
+  expect reopened.traffic == Traffic { remote_reads: saved, battery: 5 * saved }
+}
+
+test "names that are out of range or aren't ours are ignored" {
+  volume = volume_of("tide")
+  var herd = Herd.new(0)
+  for ending in ["", "0", "1-plan", "0-owed-18", "0-owed--1", "0-owed", "0-plan-1", "x-plan"] {
+    herd.journal["{volume.id.hex(16)}-{ending}"] = []
+  }
+
+  logbook = with Journal = edit herd { Logbook.open(volume) }
+  expect logbook.entries.is_empty()
+}
