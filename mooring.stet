@@ -4,7 +4,9 @@ pub module
 
 import ./code
 import ./core/loading
-import ./devices
+import ./core/logbook { Logbook }
+import ./core/repairing
+import ./devices { Drives, Journal }
 import ./station
 import ./volume as volumes
 
@@ -17,7 +19,7 @@ pub type Volume = volumes.Volume
 
 // Encodes data, and writes its blocks to the drives. Keep the Volume, since it's the only way to
 // find them again. If this fails part of the way through, it's safe to call it again.
-pub fn store(layout: Layout, data: [u8]) -> Volume fails Error uses devices.Drives {
+pub fn store(layout: Layout, data: [u8]) -> Volume fails Error uses Drives {
   volume = Volume.of(layout, data)
   for stripe, piece in data.chunks(layout.stripe_size()).list() {
     for position, block in take layout.code.encode(piece, layout.block_size) {
@@ -30,6 +32,22 @@ pub fn store(layout: Layout, data: [u8]) -> Volume fails Error uses devices.Driv
 
 // Returns a volume's data, and writes nothing. It works around blocks that are lost or damaged, and
 // moorings that don't answer.
-pub fn load(volume: Volume, edit at: Station) -> List<u8> fails Error uses devices.Drives {
+pub fn load(volume: Volume, edit at: Station) -> List<u8> fails Error uses Drives {
   loading.load(volume, edit at)
+}
+
+// Rebuilds every block that a drive lacks, and any that turn out to be damaged on the way. Returns
+// how many blocks this call wrote.
+//
+// If it fails with `:undetermined`, it has written to no drive. After any other failure, or a loss
+// of power, call it again with the same journal, and it carries on from where it stopped. To go on
+// without a mooring that doesn't answer, add that to the station's `offline`.
+pub fn repair(volume: Volume, edit at: Station) -> ignorable Size fails Error uses Drives, Journal {
+  repairing.repair(volume, edit at)
+}
+
+// The remote reads of all the repairs of a volume that have used this journal. Each is recorded
+// just before it's made, so a run that was cut off may have added one that it didn't get to make.
+pub fn repair_traffic(volume: Volume) -> Traffic fails Error uses Journal {
+  Logbook.open(volume).traffic
 }

@@ -72,6 +72,15 @@ internal fn Station.fetch(edit self, volume: Volume, stripe: Size, position: Siz
   }
 }
 
+// The stripes that a mooring's drive has a block of.
+internal fn inventory(volume: Volume, mooring: Mooring) -> Set<Size> fails Error {
+  match Drives.inventory(mooring, volume.id) {
+    :stripes(stripes) => Set.of(stripes)
+    :unreachable | :timed_out | :malformed => fail :unreachable(mooring)
+    :canceled => fail :canceled
+  }
+}
+
 // Seals a block, and writes it to its drive.
 internal fn put(volume: Volume, stripe: Size, position: Size, take block: List<u8>) fails Error {
   mooring = volume.layout.home(stripe, position)

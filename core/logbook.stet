@@ -75,6 +75,10 @@ pub fn Logbook.block(self, stripe: Size, entry: Entry) -> List<u8>? fails Error 
   @volume.unseal(stripe, entry.position(), try load(@name(stripe, entry)))
 }
 
+pub fn Logbook.has_block(self, stripe: Size, entry: Entry) -> Bool fails Error {
+  @entries_of(stripe).has(entry) and @block(stripe, entry) is not none
+}
+
 pub fn Logbook.save_block(edit self, stripe: Size, entry: Entry, block: [u8]) fails Error {
   var sealed = copy block
   @volume.seal(stripe, entry.position(), edit sealed)

@@ -1,8 +1,8 @@
 // Helpers that the tests of the whole package share.
 
-import mooring { Layout, Volume }
+import mooring { Layout, Station, Traffic, Volume }
 import random
-import mooring/devices { Drives }
+import mooring/devices { Drives, Journal }
 import mooring/herd { Herd }
 
 // The default code, with blocks that are small enough to test quickly.
@@ -19,4 +19,20 @@ pub fn herd_with(data: [u8], shape: Layout = layout) -> (Herd, Volume) {
   volume = with Drives = edit herd { mooring.store(shape, data) }
   herd.puts.clear()
   (herd, volume)
+}
+
+pub fn repair(
+  edit herd: Herd,
+  volume: Volume,
+  take station: Station = Station { mooring: 0 },
+) -> Size {
+  with Drives, Journal = edit herd { mooring.repair(volume, edit station) }
+}
+
+pub fn journaled_traffic(edit herd: Herd, volume: Volume) -> Traffic {
+  with Journal = edit herd { mooring.repair_traffic(volume) }
+}
+
+pub fn has_only_tallies(herd: Herd) -> Bool {
+  herd.journal.all((name, _) => name.contains("tally"))
 }

@@ -1,0 +1,92 @@
+import mooring { Layout, Station, Traffic }
+import mooring/devices { Drives, Journal, Slot }
+import ./setup { has_only_tallies, herd_with, journaled_traffic, layout, readings, repair }
+
+test "a lost drive is rebuilt byte for byte, each block from its own group" {
+  lost = each(0..18)
+  (whole, volume) = herd_with(readings(18 * 96))
+  var herd = copy whole
+  herd.lose_drive(lost)
+  expect repair(edit herd, volume, Station { mooring: lost }) == 18
+  expect herd.drives == whole.drives and has_only_tallies(herd)
+
+  var groups = List<Size>()
+  for stripe in 0..18 {
+    position = (lost - stripe).floor_mod(18)
+    others = layout.code.members(layout.code.group_of(position)).filter(other => other != position)
+    groups.extend(others.map(other => layout.home(stripe, other)))
+  }
+
+  expect herd.fetches == groups
+  expect journaled_traffic(edit herd, volume) == Traffic { remote_reads: 66, battery: 66 }
+}
+
+test "a healthy herd costs no reads and no writes" {
+  var (herd, volume) = herd_with(readings(each(0, 500)))
+  expect repair(edit herd, volume) == 0
+  expect herd.fetches.is_empty() and herd.puts.is_empty() and herd.journal.is_empty()
+}
+
+test "any three drives are rebuilt" (a: u8, b: u8, c: u8, size: u8) {
+  (whole, volume) = herd_with(readings(Int(size) * 3), Layout { ..layout, moorings: 20 })
+  var herd = copy whole
+  for lost in [a, b, c] { herd.lose_drive(lost % 20) }
+  _ = repair(edit herd, volume)
+  expect herd.drives == whole.drives
+  expect herd.fetches.size <= 12 * volume.stripes()
+}
+
+test "a damaged survivor is mended too, and nothing is fetched twice" {
+  (whole, volume) = herd_with(readings(96))
+  var herd = copy whole
+  herd.lose_drive(0)
+  expect herd.damage(3, Slot { volume: volume.id, stripe: 0 })
+  expect repair(edit herd, volume) == 2
+  expect herd.drives == whole.drives
+  expect herd.fetches[..3] == [1, 2, 3] and Set.of(herd.fetches).size == herd.fetches.size
+}
+
+test "too many losses are refused before a block is read or written" {
+  var (herd, volume) = herd_with(readings(7 * 96))
+  for lost in 5..9 { herd.lose_drive(lost) }
+  before = copy herd.drives
+
+  // In the other stripes, the four losses are split between two groups.
+  expect repair(edit herd, volume) fails :undetermined([0, 4, 5])
+  expect herd.drives == before and herd.fetches.is_empty() and herd.puts.is_empty()
+}
+
+test "damage that's found in the last stripe leaves even the first unwritten" {
+  var (herd, volume) = herd_with(readings(2 * 96))
+  herd.lose_drive(1)
+  for mooring in 2..5 {
+    expect herd.damage(mooring, Slot { volume: volume.id, stripe: 1 })
+  }
+
+  before = copy herd.drives
+  expect repair(edit herd, volume) fails :undetermined([1])
+  expect herd.drives == before and herd.puts.is_empty()
+}
+
+test "a mooring that doesn't answer stops the repair, unless it's declared offline" {
+  (whole, volume) = herd_with(readings(500))
+  var herd = copy whole
+  herd.lose_drive(0)
+  herd.drives[1].is_reachable = false
+  expect repair(edit herd, volume) fails :unreachable(1)
+
+  _ = repair(edit herd, volume, Station { mooring: 0, offline: Set.of([1]) })
+  expect herd.drives[0] == whole.drives[0]
+  expect not herd.fetches.has(1) and not herd.puts.has(1)
+}
+
+test "a costly link is avoided where that takes no more reads" {
+  var (herd, volume) = herd_with(readings(96))
+  for lost in 0..2 { herd.lose_drive(lost) }
+  var station = Station { mooring: 0, link_costs: Map.of_pairs([(7, 100), (8, 30)]) }
+  with Drives, Journal = edit herd { mooring.repair(volume, edit station) }
+  expect not herd.fetches.has(7)
+  expect station.traffic.remote_reads == herd.fetches.size
+  expect station.traffic.battery == herd.fetches.sum(from => if from == 8 { 30 } else { 1 })
+  expect journaled_traffic(edit herd, volume) == station.traffic
+}
