@@ -1,0 +1,129 @@
+// A repair that's cut off and restarted is compared with one that's left alone.
+
+import mooring { Code, Error, Layout, Station, Volume }
+import random
+import mooring/devices { Slot }
+import mooring/herd { Cut, Herd }
+import ./setup { has_only_tallies, herd_with, journaled_traffic, readings, repair }
+
+const small = Layout { code: Code { groups: 2, group_size: 2 }, moorings: 10, block_size: 4 }
+
+// Returns how a repair failed, if it did.
+fn attempt(edit herd: Herd, volume: Volume, station: Station) -> Error? {
+  _ = repair(edit herd, volume, station) catch e { return e }
+  none
+}
+
+// Up to four lost drives and five damaged blocks, which is sometimes too many.
+fn after_a_storm(edit rng: random.Rng) -> (Herd, Volume, Station) {
+  var (herd, volume) = herd_with(readings(rng.between(17, 48)), small)
+  for _ in 0..rng.below(6) {
+    _ = herd.damage(rng.below(10), Slot { volume: volume.id, stripe: rng.below(2) })
+  }
+
+  for _ in 0..=rng.below(4) { herd.lose_drive(rng.below(10)) }
+  var station = Station { mooring: rng.below(10), effort: rng.below(2) * 100_000 }
+  for mooring in 0..10 { station.link_costs[mooring] = u32(rng.below(3)) }
+  if rng.chance(0.2) { station.offline.add(rng.below(10)) }
+  (herd, volume, station)
+}
+
+fn remote_fetches(herd: Herd, station: Station) -> Size {
+  herd.fetches.count(from => from != station.mooring)
+}
+
+// Each cut can cost the one read that was under way, and can add one to the count without a read.
+fn expect_same_end(edit herd: Herd, alone: Herd, volume: Volume, station: Station, cuts: Size) {
+  expect herd.drives == alone.drives
+  counted = journaled_traffic(edit herd, volume).remote_reads
+  made = remote_fetches(herd, station)
+  expect made <= counted <= made + cuts
+  if has_only_tallies(alone) {
+    expect has_only_tallies(herd)
+    expect alone.fetches.size <= herd.fetches.size <= alone.fetches.size + cuts
+  }
+}
+
+fn cut_at_every_step(start: Herd, volume: Volume, station: Station) {
+  var alone = copy start
+  ending = attempt(edit alone, volume, station)
+  for cut in Cut.all {
+    var steps: Size = 0
+    loop {
+      var herd = copy start
+      herd.cut_power(steps, cut)
+      interrupted = attempt(edit herd, volume, station)
+      if not herd.restore_power() { break }
+
+      expect interrupted is some(:unreachable(_) | :journal_failed)
+      expect attempt(edit herd, volume, station) == ending
+      expect_same_end(edit herd, alone, volume, station, 1)
+      steps += 1
+    }
+  }
+}
+
+test "a repair of two drives and a damaged block can be cut off at every step" {
+  var (herd, volume) = herd_with(readings(100))
+  for lost in [1, 2] { herd.lose_drive(lost) }
+  expect herd.damage(3, Slot { volume: volume.id, stripe: 0 })
+  cut_at_every_step(herd, volume, Station { mooring: 4 })
+}
+
+test "any repair can be cut off at every step" (seed: Int) {
+  set_time_limit(120s)
+  var rng = random.new(seed)
+  (herd, volume, station) = after_a_storm(edit rng)
+  cut_at_every_step(herd, volume, station)
+}
+
+test "a repair can be cut off again and again" (seed: Int) {
+  var rng = random.new(seed)
+  var (herd, volume, station) = after_a_storm(edit rng)
+  var alone = copy herd
+  ending = attempt(edit alone, volume, station)
+
+  var cuts: Size = 0
+  loop {
+    herd.cut_power(10 + rng.below(40 + cuts), Cut.all[rng.below(3)])
+    outcome = attempt(edit herd, volume, station)
+    if not herd.restore_power() {
+      expect outcome == ending
+      break
+    }
+
+    cuts += 1
+  }
+
+  expect_same_end(edit herd, alone, volume, station, cuts)
+}
+
+test "another drive can be lost before the restart" (steps: u8, second: u8) {
+  (whole, volume) = herd_with(readings(40), small)
+  var herd = copy whole
+  for lost in [1, 2] { herd.lose_drive(lost) }
+  herd.cut_power(steps % 90)
+  _ = attempt(edit herd, volume, Station { mooring: 1 })
+  herd.restore_power()
+
+  herd.lose_drive(second % 10)
+  expect attempt(edit herd, volume, Station { mooring: 1 }) is none
+  expect herd.drives == whole.drives
+}
+
+test "a journal that rots while the power is off costs reads, and not data" (steps: u8, seed: Int) {
+  (whole, volume) = herd_with(readings(40), small)
+  var herd = copy whole, rng = random.new(seed)
+  for lost in [1, 2] { herd.lose_drive(lost) }
+  herd.cut_power(steps % 90)
+  _ = attempt(edit herd, volume, Station { mooring: 1 })
+  herd.restore_power()
+
+  for name in herd.journal.keys() {
+    edit entry = herd.journal.get(name) else continue
+    if not entry.is_empty() and rng.chance(0.5) { entry[rng.below(entry.size)] ^= 4 }
+  }
+
+  expect attempt(edit herd, volume, Station { mooring: 1 }) is none
+  expect herd.drives == whole.drives
+}
