@@ -24,7 +24,7 @@ type Repair {
 
 pub fn repair(volume: Volume, edit station: Station) -> Size fails Error {
   var job = Repair.start(volume, station)
-  hopeless = job.hopeless_stripes(station)
+  hopeless = job.hopeless_stripes(edit station)
   if not hopeless.is_empty() { fail :undetermined(hopeless) }
 
   for number in 0..volume.stripes() {
@@ -60,14 +60,25 @@ fn survey(volume: Volume, station: Station) -> List<List<Size>> fails Error {
   missing
 }
 
-fn Repair.hopeless_stripes(edit self, station: Station) -> List<Size> fails Error {
+fn Repair.hopeless_stripes(edit self, edit station: Station) -> List<Size> fails Error {
   var hopeless = List<Size>()
   for number in 0..@volume.stripes() {
-    if @is_healthy(number) { continue }
-    if @new_plan(@recall(number, station), station) is none { hopeless.push(number) }
+    if not @is_healthy(number) and not @has_plan(number, edit station) { hopeless.push(number) }
   }
 
   hopeless
+}
+
+// Before giving up, this tries again the blocks that an earlier run found damaged. The link may
+// have garbled them, or they may have been written again since.
+fn Repair.has_plan(edit self, number: Size, edit station: Station) -> Bool fails Error {
+  var stripe = @recall(number, station)
+  for position in wanted(stripe) {
+    if @new_plan(stripe, station) is not none { return true }
+    if not @missing[number].has(position) { _ = @fetch(edit stripe, position, edit station) }
+  }
+
+  @new_plan(stripe, station) is not none
 }
 
 fn Repair.is_healthy(self, number: Size) -> Bool {

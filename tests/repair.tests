@@ -90,3 +90,18 @@ test "a costly link is avoided where that takes no more reads" {
   expect station.traffic.battery == herd.fetches.sum(from => if from == 8 { 30 } else { 1 })
   expect journaled_traffic(edit herd, volume) == station.traffic
 }
+
+test "a stripe isn't given up for good because its blocks once arrived damaged" {
+  (whole, volume) = herd_with(readings(96))
+  var herd = copy whole
+  herd.lose_drive(0)
+  for mooring in 1..4 {
+    expect herd.damage(mooring, Slot { volume: volume.id, stripe: 0 })
+  }
+
+  expect repair(edit herd, volume) fails :undetermined([0])
+
+  herd.drives[3] = whole.drives[3]
+  _ = repair(edit herd, volume)
+  expect herd.drives == whole.drives and has_only_tallies(herd)
+}
