@@ -13,6 +13,7 @@ import ./volume as volumes
 pub type Code = code.Code
 pub type Error = station.Error
 pub type Layout = volumes.Layout
+pub type Salvaged = repairing.Salvaged
 pub type Station = station.Station
 pub type Traffic = station.Traffic
 pub type Volume = volumes.Volume
@@ -44,6 +45,12 @@ pub fn load(volume: Volume, edit at: Station) -> List<u8> fails Error uses Drive
 // without a mooring that doesn't answer, add that to the station's `offline`.
 pub fn repair(volume: Volume, edit at: Station) -> ignorable Size fails Error uses Drives, Journal {
   repairing.repair(volume, edit at)
+}
+
+// Repairs the stripes that can be repaired, and lists the others, which it doesn't write to. It can
+// be restarted like `repair`, and its journal only has to hold about one stripe at a time.
+pub fn salvage(volume: Volume, edit at: Station) -> Salvaged fails Error uses Drives, Journal {
+  repairing.salvage(volume, edit at)
 }
 
 // The remote reads of all the repairs of a volume that have used this journal. Each is recorded

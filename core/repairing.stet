@@ -5,7 +5,9 @@
 // 3. For each stripe, fetch what the plan needs, and stage the rebuilt blocks in the journal.
 // 4. Deliver the staged blocks to their drives.
 //
-// Damage only shows when a block is fetched, so nothing is delivered until every stripe is staged.
+// Damage only shows when a block is fetched, so `repair` delivers nothing until every stripe is
+// staged. `salvage` delivers each stripe as it goes.
+//
 // There's no separate code for resuming: each run makes all four passes, and finds in the journal
 // what earlier runs did.
 
@@ -22,6 +24,8 @@ type Repair {
   plans: Plans,
 }
 
+pub data Salvaged { blocks_written: Size, abandoned: List<Size> }
+
 pub fn repair(volume: Volume, edit station: Station) -> Size fails Error {
   var job = Repair.start(volume, station)
   hopeless = job.hopeless_stripes(edit station)
@@ -34,6 +38,22 @@ pub fn repair(volume: Volume, edit station: Station) -> Size fails Error {
   var written: Size = 0
   for number in 0..volume.stripes() { written += job.deliver(number, station) }
   written
+}
+
+pub fn salvage(volume: Volume, edit station: Station) -> Salvaged fails Error {
+  var job = Repair.start(volume, station)
+  var abandoned = Set.of(job.hopeless_stripes(edit station))
+  var blocks_written: Size = 0
+  for number in 0..volume.stripes() {
+    if abandoned.has(number) { continue }
+    if job.stage(number, edit station) {
+      blocks_written += job.deliver(number, station)
+    } else {
+      abandoned.add(number)
+    }
+  }
+
+  Salvaged { blocks_written, abandoned: abandoned.keys().sorted() }
 }
 
 fn Repair.start(volume: Volume, station: Station) -> Repair fails Error {

@@ -1,6 +1,6 @@
-import mooring { Layout, Station, Traffic }
+import mooring { Layout, Salvaged, Station, Traffic }
 import mooring/devices { Drives, Journal, Slot }
-import ./setup { has_only_tallies, herd_with, journaled_traffic, layout, readings, repair }
+import ./setup { has_only_tallies, herd_with, journaled_traffic, layout, readings, repair, salvage }
 
 test "a lost drive is rebuilt byte for byte, each block from its own group" {
   lost = each(0..18)
@@ -104,4 +104,23 @@ test "a stripe isn't given up for good because its blocks once arrived damaged" 
   herd.drives[3] = whole.drives[3]
   _ = repair(edit herd, volume)
   expect herd.drives == whole.drives and has_only_tallies(herd)
+}
+
+test "salvage mends the stripes that it can, and leaves the others as they were" {
+  (whole, volume) = herd_with(readings(7 * 96))
+  var herd = copy whole
+  for lost in 5..9 { herd.lose_drive(lost) }
+
+  // This is only found once stripe 1 is under way, and is its fourth loss in a group.
+  expect herd.damage(9, Slot { volume: volume.id, stripe: 1 })
+  before = copy herd.drives
+
+  expect salvage(edit herd, volume) == Salvaged { blocks_written: 12, abandoned: [0, 1, 4, 5] }
+  for stripe in 0..7 {
+    slot = Slot { volume: volume.id, stripe }
+    expected = if [2, 3, 6].has(stripe) { whole.drives } else { before }
+    for mooring, drive in herd.drives {
+      expect drive.blocks.get(slot) == expected[mooring].blocks.get(slot)
+    }
+  }
 }

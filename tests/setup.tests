@@ -1,6 +1,6 @@
 // Helpers that the tests of the whole package share.
 
-import mooring { Layout, Station, Traffic, Volume }
+import mooring { Layout, Salvaged, Station, Traffic, Volume }
 import random
 import mooring/devices { Drives, Journal }
 import mooring/herd { Herd }
@@ -27,6 +27,14 @@ pub fn repair(
   take station: Station = Station { mooring: 0 },
 ) -> Size {
   with Drives, Journal = edit herd { mooring.repair(volume, edit station) }
+}
+
+pub fn salvage(
+  edit herd: Herd,
+  volume: Volume,
+  take station: Station = Station { mooring: 0 },
+) -> Salvaged {
+  with Drives, Journal = edit herd { mooring.salvage(volume, edit station) }
 }
 
 pub fn journaled_traffic(edit herd: Herd, volume: Volume) -> Traffic {
