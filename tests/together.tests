@@ -1,0 +1,72 @@
+// Several stations use one herd at once, and their calls are interleaved.
+
+import mooring { Code, Layout, Station, Volume }
+import tasks
+import mooring/devices { Drives, Journal, Slot }
+import mooring/herd { Herd }
+import ./setup { herd_with, readings }
+
+const small = Layout { code: Code { groups: 2, group_size: 2 }, moorings: 9, block_size: 4 }
+
+// A Herd itself can't be used by several tasks.
+shared type Sea { herd: Herd }
+
+Sea is Drives {
+  fn inventory(edit self, mooring: Size, volume: u64) -> Drives.inventory {
+    slots = @herd.drives[mooring].blocks.keys().filter(slot => slot.volume == volume)
+    :stripes(slots.map(slot => slot.stripe))
+  }
+
+  fn fetch(edit self, mooring: Size, slot: Slot) -> Drives.fetch {
+    @herd.fetches.push(mooring)
+    if @herd.drives[mooring].blocks.get(slot) is some(block) { :block(block) } else { :missing }
+  }
+
+  fn put(edit self, mooring: Size, slot: Slot, take block: List<u8>) -> Drives.put {
+    @herd.drives[mooring].blocks[slot] = block
+    :stored
+  }
+}
+
+fn stormy_sea() -> Sea {
+  var (herd, _) = herd_with(readings(32), small)
+  for lost in [1, 2] { herd.lose_drive(lost) }
+  Sea { herd }
+}
+
+test "two stations repair the same drives while a third reads" with Drives = stormy_sea() {
+  (whole, volume) = herd_with(readings(32), small)
+  simulate(only: [], () => {
+    _ = tasks.map_index(3, index => {
+      var station = Station { mooring: index }
+      if index == 0 {
+        expect mooring.load(volume, edit station) == readings(32)
+      } else {
+        with Journal = Herd.new(0) { _ = mooring.repair(volume, edit station) }
+      }
+    })
+  })
+
+  expect Drives.herd.drives == whole.drives
+}
+
+test "lost calls and replies stop a repair, and the next one finishes it"
+    with Drives = stormy_sea() {
+  (whole, volume) = herd_with(readings(32), small)
+  var station = Station { mooring: 1 }
+  with Journal = Herd.new(0) {
+    simulate(() => {
+      _ = mooring.repair(volume, edit station) catch e {
+        expect e is :unreachable(_) | :journal_failed
+      }
+    })
+
+    mooring.repair(volume, edit station)
+
+    // If the reply to saving the count is lost, the read that it counted isn't made.
+    expect 0 <= mooring.repair_traffic(volume).remote_reads - station.traffic.remote_reads <= 1
+  }
+
+  expect Drives.herd.drives == whole.drives
+  expect station.traffic.remote_reads >= Drives.herd.fetches.count(from => from != 1)
+}
