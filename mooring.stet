@@ -34,6 +34,9 @@ pub fn store(layout: Layout, data: [u8]) -> Volume fails Error uses Drives {
 // Returns a volume's data, and writes nothing. It works around blocks that are lost or damaged, and
 // moorings that don't answer.
 pub fn load(volume: Volume, edit at: Station) -> List<u8> fails Error uses Drives {
+  claim Drives.put never called
+  claim never uses Drives.fetch except [Station.fetch]
+
   loading.load(volume, edit at)
 }
 
@@ -44,6 +47,8 @@ pub fn load(volume: Volume, edit at: Station) -> List<u8> fails Error uses Drive
 // of power, call it again with the same journal, and it carries on from where it stopped. To go on
 // without a mooring that doesn't answer, add that to the station's `offline`.
 pub fn repair(volume: Volume, edit at: Station) -> ignorable Size fails Error uses Drives, Journal {
+  claim if fails Error.undetermined(_) { Drives.put never called }
+
   repairing.repair(volume, edit at)
 }
 

@@ -62,6 +62,9 @@ internal fn Station.charge(self, traffic: Traffic, mooring: Mooring) -> Traffic 
 // Reads a block from its drive. Returns none if it's missing or damaged.
 internal fn Station.fetch(edit self, volume: Volume, stripe: Size, position: Size) -> List<u8>?
     fails Error {
+  claim @traffic.remote_reads
+    == old @traffic.remote_reads + Drives.fetch.calls.count(call => call.args.mooring != @mooring)
+
   mooring = volume.layout.home(stripe, position)
   @traffic = @charge(@traffic, mooring)
   match take Drives.fetch(mooring, Slot { volume: volume.id, stripe }) {

@@ -11,6 +11,7 @@
 // There's no separate code for resuming: each run makes all four passes, and finds in the journal
 // what earlier runs did.
 
+import ../devices { Drives, Journal }
 import ../planner { Plans }
 import ../station as stations { Error, Station }
 import ../volume { Mooring, Volume }
@@ -27,6 +28,8 @@ type Repair {
 pub data Salvaged { blocks_written: Size, abandoned: List<Size> }
 
 pub fn repair(volume: Volume, edit station: Station) -> Size fails Error {
+  claim never uses Drives.fetch except [Repair.fetch]
+
   var job = Repair.start(volume, station)
   hopeless = job.hopeless_stripes(edit station)
   if not hopeless.is_empty() { fail :undetermined(hopeless) }
@@ -41,6 +44,8 @@ pub fn repair(volume: Volume, edit station: Station) -> Size fails Error {
 }
 
 pub fn salvage(volume: Volume, edit station: Station) -> Salvaged fails Error {
+  claim never uses Drives.fetch except [Repair.fetch]
+
   var job = Repair.start(volume, station)
   var abandoned = Set.of(job.hopeless_stripes(edit station))
   var blocks_written: Size = 0
@@ -180,6 +185,9 @@ fn Repair.stage(edit self, number: Size, edit station: Station) -> Bool fails Er
 fn Repair.fetch(edit self, edit stripe: Stripe, position: Size, edit station: Station) -> Bool
     fails Error {
   // The count is saved first, so that a loss of power can't hide a read.
+  claim before Drives.fetch(from, _) { from == old station.mooring or Journal.save returned :saved }
+  claim Drives.fetch.calls.size <= 1
+
   home = @volume.layout.home(stripe.number, position)
   if home != station.mooring { @logbook.count(station.charge(@logbook.traffic, home)) }
 
