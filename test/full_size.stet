@@ -1,0 +1,50 @@
+// Stores 300 MB, loses drives, and times each repair. It panics if any byte or count is wrong.
+
+import mooring { Code, Layout, Station }
+import random
+import mooring/devices { Drives, Journal }
+import mooring/herd { Herd }
+
+fn main() {
+  var rng = random.new(1)
+  data = rng.bytes(300_000_000)
+  exercise(Layout { moorings: 20 }, data)
+
+  wide = Code { groups: 20, group_size: 11, global_parities: 15 }
+  exercise(Layout { code: wide, moorings: 256, block_size: 4096 }, data)
+}
+
+fn exercise(layout: Layout, data: [u8]) {
+  Console.print(
+    "{layout.code.data_blocks()} of {layout.code.width()} blocks, on {layout.moorings} moorings"
+  )
+  var herd = Herd.new(layout.moorings)
+  var start = Clock.monotonic()
+  volume = with Drives = edit herd { mooring.store(layout, data) }
+  report("store {data.size / 1_000_000} MB", start, Station { mooring: 0 })
+
+  for count in 1..=3 {
+    originals = copy herd.drives[..count]
+    for lost in 0..count { herd.lose_drive(lost) }
+    herd.fetches.clear()
+
+    var station = Station { mooring: 0 }
+    start = Clock.monotonic()
+    with Drives, Journal = edit herd { mooring.repair(volume, edit station) }
+    report("rebuild {count.with_noun("drive", "drives")}", start, station)
+    if herd.drives[..count] != originals { panic("a rebuilt drive differs") }
+    if station.traffic.remote_reads != herd.fetches.size { panic("a read wasn't counted") }
+  }
+
+  for lost in 3..6 { herd.lose_drive(lost) }
+  var station = Station { mooring: 0 }
+  start = Clock.monotonic()
+  loaded = with Drives = edit herd { mooring.load(volume, edit station) }
+  report("load without 3 drives", start, station)
+  if loaded != data { panic("the data differs") }
+}
+
+fn report(job: Str, start: MonotonicTime, station: Station) {
+  time = "{(Clock.monotonic() - start).ms()} ms".pad_start(8)
+  Console.print("  {job.pad_end(22)}{time}  {station.traffic.remote_reads} remote reads")
+}
