@@ -23,7 +23,7 @@ pub type Volume = volumes.Volume
 pub fn store(layout: Layout, data: [u8]) -> Volume fails Error uses Drives {
   volume = Volume.of(layout, data)
   for stripe, piece in data.chunks(layout.stripe_size()).list() {
-    for position, block in take layout.code.encode(piece, layout.block_size) {
+    for position, block in layout.code.encode(piece, layout.block_size) {
       station.put(volume, stripe, position, block)
     }
   }

@@ -85,10 +85,10 @@ internal fn inventory(volume: Volume, mooring: Mooring) -> Set<Size> fails Error
 }
 
 // Seals a block, and writes it to its drive.
-internal fn put(volume: Volume, stripe: Size, position: Size, take block: List<u8>) fails Error {
+internal fn put(volume: Volume, stripe: Size, position: Size, block: [u8]) fails Error {
   mooring = volume.layout.home(stripe, position)
-  volume.seal(stripe, position, edit block)
-  match Drives.put(mooring, Slot { volume: volume.id, stripe }, block) {
+  sealed = volume.seal(stripe, position, block)
+  match Drives.put(mooring, Slot { volume: volume.id, stripe }, sealed) {
     :stored => {}
     :unreachable | :timed_out | :malformed => fail :unreachable(mooring)
     :canceled => fail :canceled

@@ -72,10 +72,14 @@ pub fn Volume.size_of(self, stripe: Size) -> Size {
 
 const seal_size = 8
 
-// Adds a checksum to the end of a block. It covers the volume and the block's place in it too, so a
-// sound block can't pass for another one, or be decoded by a Volume that was itself damaged.
-internal fn Volume.seal(self, stripe: Size, position: Size, edit block: List<u8>) {
-  block.put_le64(@checksum(stripe, position, block))
+// Returns a block with a checksum after it. It covers the volume and the block's place in it too,
+// so a sound block can't pass for another one, or be decoded by a Volume that was itself damaged.
+internal fn Volume.seal(self, stripe: Size, position: Size, block: [u8]) -> List<u8> {
+  var sealed = List<u8>()
+  sealed.reserve(block.size + seal_size)  // A list that grew would take twice the room on a Herd.
+  sealed.extend(block)
+  sealed.put_le64(@checksum(stripe, position, block))
+  sealed
 }
 
 // Removes a block's checksum, or returns none if it isn't the block that was sealed at this

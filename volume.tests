@@ -32,8 +32,7 @@ test "a volume can be saved and read back" {
 
 test "a seal only opens on the same bytes, at the same address" {
   volume = Volume.of(layout, "tide")
-  var sealed: List<u8> = [1, 2, 3, 4]
-  volume.seal(5, 6, edit sealed)
+  sealed = volume.seal(5, 6, [1, 2, 3, 4])
   expect volume.unseal(5, 6, sealed) == [1, 2, 3, 4]
 
   expect volume.unseal(6, 6, sealed) is none and volume.unseal(5, 5, sealed) is none

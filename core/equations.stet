@@ -32,8 +32,8 @@ pub fn Equations.solve_for(edit self, block: Size) -> Bool {
 pub fn Equations.avoid(edit self, block: Size) -> Bool {
   row = @spare_using(block) else return not @is_used(block)
   @isolate(block, row)
-  @swap_rows(row, @rows - 1)
   @rows -= 1
+  @cells.copy_items(@rows * @width, row * @width, @width)
   @cells.truncate(@rows * @width)
   true
 }

@@ -23,6 +23,9 @@ pub fn load(volume: Volume, edit station: Station) -> List<u8> fails Error {
   var data = List<u8>()
   for number in 0..volume.stripes() {
     stripe = loader.gather(number, edit station)
+
+    // By now a block's seal has vouched for the size.
+    if number == 0 { data.reserve(volume.size) }
     for position in loader.data_positions {
       block = stripe.blocks[position] else panic("a gathered stripe has all its data")
       data.extend(block.first_items(volume.size - data.size))

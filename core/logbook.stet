@@ -80,9 +80,7 @@ pub fn Logbook.has_block(self, stripe: Size, entry: Entry) -> Bool fails Error {
 }
 
 pub fn Logbook.save_block(edit self, stripe: Size, entry: Entry, block: [u8]) fails Error {
-  var sealed = copy block
-  @volume.seal(stripe, entry.position(), edit sealed)
-  save(@name(stripe, entry), sealed)
+  save(@name(stripe, entry), @volume.seal(stripe, entry.position(), block))
   @note(stripe, entry)
 }
 
