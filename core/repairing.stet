@@ -187,6 +187,7 @@ fn Repair.fetch(edit self, edit stripe: Stripe, position: Size, edit station: St
   // The count is saved first, so that a loss of power can't hide a read.
   claim before Drives.fetch(from, _) { from == old station.mooring or Journal.save returned :saved }
   claim Drives.fetch.calls.size <= 1
+  claim never uses Drives.fetch except [Station.fetch]
 
   home = @volume.layout.home(stripe.number, position)
   if home != station.mooring { @logbook.count(station.charge(@logbook.traffic, home)) }

@@ -59,3 +59,10 @@ test "remote reads are counted and priced, and the station's own drive is free" 
   expect not herd.fetches.has(2)
   expect station.traffic == Traffic { remote_reads: 11, battery: 20 }
 }
+
+test "a cancel stops a load, and isn't taken for a lost block" {
+  var (herd, volume) = herd_with(readings(96))
+  var station = Station { mooring: 17 }
+  Drives.fetch.answer_next(:canceled)
+  with Drives = edit herd { expect mooring.load(volume, edit station) fails :canceled }
+}

@@ -2,7 +2,7 @@
 
 import mooring { Code, Error, Layout, Station, Volume }
 import random
-import mooring/devices { Slot }
+import mooring/devices { Drives, Slot }
 import mooring/herd { Cut, Herd }
 import ./setup { has_only_tallies, herd_with, journaled_traffic, readings, repair, salvage }
 
@@ -133,4 +133,19 @@ test "a journal that rots while the power is off costs reads, and not data" (ste
 
   expect attempt(edit herd, volume, Station { mooring: 1 }) is none
   expect herd.drives == whole.drives
+}
+
+test "blocks for a mooring that goes offline wait in the journal until it's back" {
+  (whole, volume) = herd_with(readings(40), small)
+  var herd = copy whole
+  for lost in [1, 2] { herd.lose_drive(lost) }
+  Drives.put.answer_next(:unreachable)
+  expect attempt(edit herd, volume, Station { mooring: 1 }) is some(:unreachable(_))
+  herd.fetches.clear()
+
+  expect attempt(edit herd, volume, Station { mooring: 1, offline: Set.of([2]) }) is none
+  expect herd.drives[1] == whole.drives[1] and herd.drives[2].blocks.is_empty()
+
+  expect attempt(edit herd, volume, Station { mooring: 1 }) is none
+  expect herd.drives == whole.drives and herd.fetches.is_empty()
 }
