@@ -1,4 +1,5 @@
 // Stores 300 MB, loses drives, and times each repair. It panics if any byte or count is wrong.
+// With any argument, it gives the widest code the whole 300 MB too.
 
 import mooring { Code, Layout, Station }
 import random
@@ -10,8 +11,10 @@ fn main() {
   data = rng.bytes(300_000_000)
   exercise(Layout { moorings: 20 }, data)
 
+  // Scripts are run unoptimized, so the widest code only gets all the data when it's asked for.
+  size = if Env.args().is_empty() { data.size / 10 } else { data.size }
   wide = Code { groups: 20, group_size: 11, global_parities: 15 }
-  exercise(Layout { code: wide, moorings: 256, block_size: 4096 }, data)
+  exercise(Layout { code: wide, moorings: 256, block_size: 4096 }, data[..size])
 }
 
 fn exercise(layout: Layout, data: [u8]) {
