@@ -66,6 +66,6 @@ fn powers_of_two() -> List<u8> {
   found
 }
 
-fn times(a: u8, b: u8) -> u8 {
+pub fn times(a: u8, b: u8) -> u8 {
   if a == 0 or b == 0 { 0 } else { powers[(logs[a] + logs[b]) % 255] }
 }

@@ -1,0 +1,84 @@
+// Reads a volume back, rebuilding in memory whatever its drives can't supply.
+
+import mooring { Error, Station, Volume }
+import mooring/volume { Mooring }
+import ./links
+import ./planner { Plans }
+import ./stripe { Stripe }
+
+type Loader {
+  volume: Volume,
+  plans: Plans,
+  data_positions: List<Size>,
+  silent: Set<Mooring> = Set(),  // A mooring that doesn't answer isn't asked again.
+}
+
+pub fn load(volume: Volume, edit station: Station) -> List<u8> fails Error {
+  code = volume.layout.code
+  var loader = Loader {
+    volume,
+    plans: Plans.new(code, station.effort),
+    data_positions: List.filled_by(code.data_blocks(), index => code.data_position(index)),
+  }
+
+  var data = List<u8>()
+  for number in 0..volume.stripes() {
+    stripe = loader.gather(number, edit station)
+
+    // By now a block's seal has vouched for the size.
+    if number == 0 { data.reserve(volume.size) }
+    for position in loader.data_positions {
+      block = stripe.blocks[position] else panic("a gathered stripe has all its data")
+      data.extend(block.first_items(volume.size - data.size))
+    }
+  }
+
+  data
+}
+
+// Returns a stripe that has all its data in hand.
+fn Loader.gather(edit self, number: Size, edit station: Station) -> Stripe fails Error {
+  var stripe = Stripe.new(@volume, number)
+  for position in stripe.lacking(@data_positions) {
+    _ = @fetch(edit stripe, position, edit station)
+  }
+
+  wanted = stripe.lacking(@data_positions)
+  loop {
+    reads = @plans.get(stripe.sources(@volume, station, wanted)) else fail @explain(stripe)
+    if reads.is_empty() { break }
+    for position in reads {
+      if not @fetch(edit stripe, position, edit station) { break }
+    }
+  }
+
+  stripe.rebuild(@volume, wanted)
+  stripe
+}
+
+// Puts a block in hand, or else marks it as lost and returns false.
+fn Loader.fetch(edit self, edit stripe: Stripe, position: Size, edit station: Station) -> Bool
+    fails Error {
+  mooring = @volume.layout.home(stripe.number, position)
+  if not @silent.has(mooring) and not station.offline.has(mooring) {
+    stripe.blocks[position] = links.fetch(
+      edit station,
+      @volume,
+      stripe.number,
+      position,
+    ) catch :unreachable(_) {
+      @silent.add(mooring)
+      none
+    }
+  }
+
+  if stripe.blocks[position] is none { stripe.lost.add(position) }
+  stripe.blocks[position] is not none
+}
+
+// A stripe may only be beyond reach for now, if it has a block on a mooring that didn't answer.
+fn Loader.explain(self, stripe: Stripe) -> Error {
+  homes = stripe.lost.map(position => @volume.layout.home(stripe.number, position))
+  if homes.first_where(home => @silent.has(home)) is some(mooring) { return :unreachable(mooring) }
+  :undetermined([stripe.number])
+}
