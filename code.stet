@@ -103,8 +103,10 @@ pub fn Code.rebuild(self, stripe: [List<u8>?], wanted: [Size]) -> List<List<u8>>
   block_size = stripe.filter_map(block => block?.size).first() else 0
   List.filled_by(wanted.size, index => {
     var sum = List.filled(block_size, u8(0))
-    for position, factor in solved.recipe(index) {
-      if stripe[position] is some(block) { field.add_multiple(edit sum, factor, block) }
+    for position, slot in stripe {
+      if slot is some(block) {
+        field.add_multiple(edit sum, solved.factor(index, position), block)
+      }
     }
 
     sum
@@ -127,17 +129,17 @@ internal fn Code.solve(self, wanted: [Size], is_known: fn(Size) -> Bool) -> Equa
   equations
 }
 
+// One equation for each group, and then one for each global parity.
 fn Code.equations(self) -> Equations {
-  var rows = List.filled_by(@groups + 1, group => {
-    List.filled_by(@width(), position => u8(Int(@group_of(position) == group)))
+  Equations.new(@width(), @groups + 1 + @global_parities, (row, position) => {
+    group = @group_of(position)
+    if row <= @groups { return u8(Int(group == row)) }
+    parity = row - @groups - 1
+    if group == @groups { return u8(Int(position == @first_global() + parity)) }
+    if position % (@group_size + 1) == @group_size {
+      0
+    } else {
+      @coefficient(parity, position - group)
+    }
   })
-
-  for parity in 0..@global_parities {
-    var row = List.filled(@width(), u8(0))
-    row[@first_global() + parity] = 1
-    for index in 0..@data_blocks() { row[@data_position(index)] = @coefficient(parity, index) }
-    rows.push(row)
-  }
-
-  Equations.new(@width(), rows)
 }

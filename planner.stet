@@ -4,6 +4,7 @@ pub module
 
 import ./code { Code }
 import ./core/equations { Equations }
+import ./core/positions { Positions }
 
 // What a plan may do with one block of a stripe.
 pub type Source =
@@ -45,11 +46,11 @@ pub fn plan(code: Code, sources: [Source], effort: Size = default_effort) -> Lis
 
   // Giving up the outsiders first finds the plan that stays in the damaged groups, if there's one.
   // The real search then has that to beat, and begins with the cheapest way to decode everything.
-  var search = Search { weights }
-  search.explore(equations, outsiders_first, 0)
+  var search = Search { weights }, scratch = List.filled(equations.spares(), equations)
+  search.explore(equations, choices(outsiders_first, weights), 0, edit scratch)
   search.effort = effort
-  search.explore(equations, dearest_first, 0)
-  search.best.filter(position => sources[position] is :local | :remote(_))
+  search.explore(equations, choices(dearest_first, weights), 0, edit scratch)
+  search.best.ascending().filter(position => sources[position] is :local | :remote(_))
 }
 
 // Remembers plans, since a lost drive puts the same few questions to every stripe.
@@ -81,42 +82,76 @@ fn weight(source: Source) -> Int {
   }
 }
 
+// A survivor that the search has to decide on, and a summary of those that it decides on afterward.
+type Choice { position: u8, weight: Int, later: Positions, later_weight: Int }
+
+fn choices(order: [Size], weights: [Int]) -> List<Choice> {
+  var found = List<Choice>(), later = Positions.empty(), later_weight = 0
+  for position in reverse order {
+    found.push(Choice { position: u8(position), weight: weights[position], later, later_weight })
+    later.add(position)
+    later_weight += weights[position]
+  }
+
+  found.reverse()
+  found
+}
+
 // A branch and bound over which survivors to do without.
 type Search {
   weights: List<Int>,
   effort: Int = 0,
-  best: List<Size> = [],
+  best: Positions = Positions.empty(),
   best_weight: Int = Int.max_value(),
 }
 
 // Tries each undecided block both ways, without it first. `kept` is the weight of the blocks that
 // this branch has decided to read. Effort is only tested on the way back, so a search always
 // follows its first branch to the end.
+// `scratch` has room for the equations of each level below this one.
 // allow(deep-input): each level spends a spare equation, and a stripe has fewer than 256.
-fn Search.explore(edit self, equations: Equations, undecided: [Size], kept: Int) {
+simd fn Search.explore(
+  edit self,
+  equations: Equations,
+  undecided: [Choice],
+  kept: Int,
+  edit scratch: [Equations],
+) {
   claim terminates
 
   var spent = kept
-  for at, position in undecided {
-    if equations.has_spare_for(position) {
-      var without = copy equations
-      if not without.avoid(position) { panic("a spare equation can always replace a block") }
+  for at, choice in undecided {
+    if equations.spared.has(choice.position) {
       @effort -= equations.size()
-      @explore(without, undecided[at + 1..], spent)
+      if equations.spares() == 1 {
+        @finish(equations.used_without(choice.position), choice, spent)
+      } else {
+        equations.avoid_into(choice.position, edit scratch[0])
+        @explore(scratch[0], undecided[at + 1..], spent, edit scratch[1..])
+      }
+
       if @effort <= 0 { return }
-    } else if not equations.is_used(position) {
+    } else if not equations.used.has(choice.position) {
       continue
     }
 
-    spent += @weights[position]
+    spent += choice.weight
     if spent >= @best_weight { return }
   }
 
-  @consider(equations)
+  @consider(equations.used)
 }
 
-fn Search.consider(edit self, equations: Equations) {
-  used = equations.used_blocks()
-  total = used.sum(position => @weights[position])
+// Ends a branch that has spent its last spare on `choice`, and so has to read the later blocks that
+// are `used`. That's nearly all of them, so it's quicker to go through the others.
+inline fn Search.finish(edit self, used: Positions, choice: Choice, kept: Int) {
+  var spent = kept + choice.later_weight
+  for position in choice.later.without(used).ascending() { spent -= @weights[position] }
+  if spent < @best_weight { @consider(used) }
+}
+
+fn Search.consider(edit self, used: Positions) {
+  var total = 0
+  for position in used.ascending() { total += @weights[position] }
   if total < @best_weight { (@best, @best_weight) = (used, total) }
 }

@@ -53,6 +53,26 @@ pub fn inverse(a: u8) -> u8 {
   inverses[a]
 }
 
+pub const vector_size = 64
+pub type Vector = [u8; vector_size]
+
+pub inline fn multiple(factor: u8, source: Vector) -> Vector {
+  plus_multiple([0; vector_size], factor, source)
+}
+
+pub inline fn plus_multiple(sum: Vector, factor: u8, source: Vector) -> Vector {
+  var low = [u8(0); 16], high = [u8(0); 16], result = [u8(0); vector_size]
+  for k in 0..16 {
+    (low[k], high[k]) = (multiples[factor].low[k], multiples[factor].high[k])
+  }
+
+  for k in 0..vector_size {
+    result[k] = sum[k] ^ low[source[k] & 15] ^ high[source[k] >> 4]
+  }
+
+  result
+}
+
 // Adds `factor` times `source` to `sum`, byte by byte. Nearly all of the coding time is spent here.
 pub simd fn add_multiple(edit sum: [u8], factor: u8, source: [u8]) {
   require source.size == sum.size

@@ -1,0 +1,16 @@
+fn sizes(bytes: [u8]) -> List<Size> { bytes.map(byte => Size(byte)) }
+
+test "a set of positions acts like a Set" (a: List<u8>, b: List<u8>) {
+  (first, second) = (Positions.of(sizes(a)), Positions.of(sizes(b)))
+  (plain_first, plain_second) = (Set.of(sizes(a)), Set.of(sizes(b)))
+  expect first.ascending().list() == plain_first.keys().sorted()
+    and first.is_empty() == a.is_empty()
+  expect first.union(second).ascending().list() == plain_first.union(plain_second).keys().sorted()
+  expect first.without(second).ascending().list()
+    == plain_first.difference(plain_second).keys().sorted()
+
+  var rest = copy first
+  for position in second.ascending() { rest.remove(position) }
+  expect rest == first.without(second)
+  for position in 0..256 { expect first.has(position) == plain_first.has(position) }
+}
