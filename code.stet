@@ -71,25 +71,59 @@ fn Code.coefficient(self, parity: Size, index: Size) -> u8 {
 pub fn Code.encode(self, data: [u8], block_size: Size) -> List<List<u8>> {
   require block_size > 0, data.size <= @data_blocks() * block_size
 
-  var stripe = List.filled_by(@width(), _ => List.filled(block_size, u8(0)))
-  for index, piece in data.chunks(block_size).list() {
-    stripe[@data_position(index)][..piece.size].copy_from(piece)
-    for parity in 0..@global_parities {
-      edit sum = stripe[@first_global() + parity]
-      field.add_multiple(edit sum[..piece.size], @coefficient(parity, index), piece)
-    }
-  }
+  @encode_with(data, block_size, 0, (_, edit _block) => {})
+}
 
+// Encodes a stripe whose blocks each have room for `extra` more bytes. Each block is passed to
+// `finish` with its position as soon as it's complete, while it's still in the cache.
+internal fn Code.encode_with(
+  self,
+  data: [u8],
+  block_size: Size,
+  extra: Size,
+  finish: fn(Size, edit List<u8>),
+) -> List<List<u8>> {
+  var stripe = List<List<u8>>()
+  stripe.reserve_exact(@width())
+  var globals = List.filled_by(@global_parities, _ => zeros(block_size, extra))
   for group in 0..=@groups {
-    members = @members(group)
-    parity = members[members.size - 1]
-    for member in members[..members.size - 1] {
-      stripe.edit_two(parity, member, (sum, block) => field.add_multiple(edit sum, 1, block))
+    var parity = zeros(block_size, extra)
+    for member in 0..(if group == @groups { @global_parities } else { @group_size }) {
+      var block = if group == @groups {
+        globals[member].take()
+      } else {
+        index = group * @group_size + member
+        piece = data[min(index * block_size, data.size)..].first_items(block_size)
+        padded = padded_copy(piece, block_size, extra)
+        for row, edit sum in globals {
+          field.add_multiple(edit sum, @coefficient(row, index), padded)
+        }
+
+        padded
+      }
+
+      field.add_multiple(edit parity, 1, block)
+      finish(stripe.size, edit block)
+      stripe.push(block)
     }
+
+    finish(stripe.size, edit parity)
+    stripe.push(parity)
   }
 
   stripe
 }
+
+// The room is exact, since a list that grew would take twice as much on a Herd.
+fn padded_copy(piece: [u8], size: Size, extra: Size) -> List<u8> {
+  var block = List<u8>()
+  block.reserve_exact(size + extra)
+  block.extend(piece)
+  block.grow_to(size, 0)
+  block
+}
+
+fn zeros(size: Size, extra: Size) -> List<u8> { padded_copy([], size, extra) }
 
 // Works out the blocks at the `wanted` positions from those that are there, and returns them in
 // that order. Returns none if the blocks that are there don't determine them all. It takes the

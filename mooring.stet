@@ -6,6 +6,7 @@ import ./code
 import ./core/loading
 import ./core/logbook { Logbook }
 import ./core/repairing
+import ./core/storing
 import ./devices { Drives, Journal }
 import ./station
 import ./volume as volumes
@@ -21,14 +22,7 @@ pub type Volume = volumes.Volume
 // Encodes data, and writes its blocks to the drives. Keep the Volume, since it's the only way to
 // find them again. If this fails part of the way through, it's safe to call it again.
 pub fn store(layout: Layout, data: [u8]) -> Volume fails Error uses Drives {
-  volume = Volume.of(layout, data)
-  for stripe, piece in data.chunks(layout.stripe_size()).list() {
-    for position, block in layout.code.encode(piece, layout.block_size) {
-      station.put(volume, stripe, position, block)
-    }
-  }
-
-  volume
+  storing.store(layout, data)
 }
 
 // Returns a volume's data, and writes nothing. It works around blocks that are lost or damaged, and

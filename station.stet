@@ -84,10 +84,9 @@ internal fn inventory(volume: Volume, mooring: Mooring) -> Set<Size> fails Error
   }
 }
 
-// Seals a block, and writes it to its drive.
-internal fn put(volume: Volume, stripe: Size, position: Size, block: [u8]) fails Error {
+// Writes a sealed block to its drive.
+internal fn put(volume: Volume, stripe: Size, position: Size, take sealed: List<u8>) fails Error {
   mooring = volume.layout.home(stripe, position)
-  sealed = volume.seal(stripe, position, block)
   match Drives.put(mooring, Slot { volume: volume.id, stripe }, sealed) {
     :stored => {}
     :unreachable | :timed_out | :malformed => fail :unreachable(mooring)

@@ -70,30 +70,63 @@ pub fn Volume.size_of(self, stripe: Size) -> Size {
   min(@size - stripe * @layout.stripe_size(), @layout.stripe_size())
 }
 
-const seal_size = 8
+// A volume whose id isn't known yet.
+internal fn Volume.unnamed(layout: Layout, size: Size) -> Volume { Volume { id: 0, layout, size } }
 
-// Returns a block with a checksum after it. It covers the volume and the block's place in it too,
+internal const seal_size = 8
+
+// A sealed block has a checksum after it. That covers the volume and the block's place in it too,
 // so a sound block can't pass for another one, or be decoded by a Volume that was itself damaged.
+// It's the CRC of the layout, the id, the size, the stripe and the position, and then the block.
+internal type Seals { block_size: BlockSize, volume_crc: u64 }
+
+// That of position 0's address.
+internal type StripeSeals { block_size: BlockSize, first_crc: u64 }
+
+internal fn Volume.seals(self) -> Seals {
+  var address = @layout.fingerprint()
+  address.put_le64(@id)
+  address.put_le64(u64(@size))
+  Seals { block_size: @layout.block_size, volume_crc: crc.crc64(0, address) }
+}
+
+internal fn Seals.of(self, stripe: Size) -> StripeSeals {
+  var address = [u8(0); 16]
+  address.store_le64(0, u64(stripe))
+  StripeSeals { block_size: @block_size, first_crc: crc.crc64(@volume_crc, address) }
+}
+
+// A CRC is linear, so a position changes that of any address by the same bits.
+const position_crcs: List<u64> = List.filled_by(code.max_width, position => {
+  crc.crc64(0, u64(position).le_bytes()) ^ crc.crc64(0, u64(0).le_bytes())
+})
+
+internal fn StripeSeals.checksum(self, position: Size, block: [u8]) -> u64 {
+  crc.crc64(@first_crc ^ position_crcs[position], block)
+}
+
+internal fn StripeSeals.seal(self, position: Size, edit block: List<u8>) {
+  block.put_le64(@checksum(position, block))
+}
+
+// Says whether this is the block that was sealed at a position.
+internal fn StripeSeals.is_sound(self, position: Size, sealed: [u8]) -> Bool {
+  sealed.size == @block_size + seal_size
+    and sealed.load_le64(@block_size) == @checksum(position, sealed[..@block_size])
+}
+
 internal fn Volume.seal(self, stripe: Size, position: Size, block: [u8]) -> List<u8> {
   var sealed = List<u8>()
-  sealed.reserve(block.size + seal_size)  // A list that grew would take twice the room on a Herd.
+  sealed.reserve_exact(block.size + seal_size)
   sealed.extend(block)
-  sealed.put_le64(@checksum(stripe, position, block))
+  @seals().of(stripe).seal(position, edit sealed)
   sealed
 }
 
 // Removes a block's checksum, or returns none if it isn't the block that was sealed at this
 // address.
 internal fn Volume.unseal(self, stripe: Size, position: Size, take sealed: List<u8>) -> List<u8>? {
-  size = @layout.block_size
-  if sealed.size != size + seal_size { return none }
-  if sealed.load_le64(size) != @checksum(stripe, position, sealed[..size]) { return none }
-  sealed.truncate(size)
+  if not @seals().of(stripe).is_sound(position, sealed) { return none }
+  sealed.truncate(@layout.block_size)
   sealed
-}
-
-fn Volume.checksum(self, stripe: Size, position: Size, block: [u8]) -> u64 {
-  var address = @layout.fingerprint()
-  for number in [@id, u64(@size), u64(stripe), u64(position)] { address.put_le64(number) }
-  crc.crc64(crc.crc64(0, address), block)
 }

@@ -79,9 +79,21 @@ pub simd fn add_multiple(edit sum: [u8], factor: u8, source: [u8]) {
   tested claim same as plain_add_multiple
 
   if factor == 0 { return }
+  whole = sum.size / vector_size * vector_size
   if factor == 1 {
-    for i in 0..sum.size { sum[i] ^= source[i] }
+    for at in 0..whole by vector_size {
+      var vector = load(sum, at)
+      more = load(source, at)
+      for k in 0..vector_size { vector[k] ^= more[k] }
+      store(edit sum, at, vector)
+    }
+
+    for i in whole..sum.size { sum[i] ^= source[i] }
     return
+  }
+
+  for at in 0..whole by vector_size {
+    store(edit sum, at, plus_multiple(load(sum, at), factor, load(source, at)))
   }
 
   var low = [u8(0); 16], high = [u8(0); 16]
@@ -89,7 +101,21 @@ pub simd fn add_multiple(edit sum: [u8], factor: u8, source: [u8]) {
     (low[k], high[k]) = (multiples[factor].low[k], multiples[factor].high[k])
   }
 
-  for i in 0..sum.size { sum[i] ^= low[source[i] & 15] ^ high[source[i] >> 4] }
+  for i in whole..sum.size { sum[i] ^= low[source[i] & 15] ^ high[source[i] >> 4] }
+}
+
+inline fn load(bytes: [u8], at: Size) -> Vector {
+  require at + vector_size <= bytes.size
+
+  var vector = [u8(0); vector_size]
+  for k in 0..vector_size { vector[k] = bytes[at + k] }
+  vector
+}
+
+inline fn store(edit bytes: [u8], at: Size, vector: Vector) {
+  require at + vector_size <= bytes.size
+
+  for k in 0..vector_size { bytes[at + k] = vector[k] }
 }
 
 fn plain_add_multiple(edit sum: [u8], factor: u8, source: [u8]) {

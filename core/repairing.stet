@@ -211,7 +211,7 @@ fn Repair.deliver(edit self, number: Size, station: Station) -> Size fails Error
     :owed(position) = entry else continue
     if @is_offline(number, position, station) { continue }
     block = @logbook.block(number, entry) else fail :journal_failed
-    stations.put(@volume, number, position, block)
+    stations.put(@volume, number, position, @volume.seal(number, position, block))
     @logbook.remove(number, entry)
     written += 1
   }

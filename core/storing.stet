@@ -1,0 +1,69 @@
+// Encodes a volume on every core, a batch of stripes at a time, and writes it to the drives.
+
+import parallel
+import ../station { Error }
+import ../volume as volumes { Layout, Volume }
+
+type Stripe = List<List<u8>>  // Sealed blocks, by position.
+
+// These are in bytes of data. Less than `least_shared` isn't worth waking other cores for.
+const least_shared = 1 << 20
+const batch_size = 16 << 20
+const most_early = 160 << 20
+
+pub fn store(layout: Layout, data: [u8]) -> Volume fails Error {
+  if data.size < least_shared {
+    volume = Volume.of(layout, data)
+    seals = volume.seals()
+    for number in 0..volume.stripes() { put(volume, number, [encode(layout, seals, data, number)]) }
+    return volume
+  }
+
+  store_in_batches(layout, data, batch_size.ceil_div(layout.stripe_size()))
+}
+
+// No block can be written until one core has hashed all the data for the volume's id. Meanwhile the
+// others have time to encode about half of it.
+fn store_in_batches(layout: Layout, data: [u8], batch: Size) -> Volume fails Error {
+  unnamed = Volume.unnamed(layout, data.size)
+  count = min(data.size / 2, most_early) / layout.stripe_size()
+  var (volume, early) =
+    parallel.both_complete(() => Volume.of(layout, data), () => encode_all(unnamed, data, 0, count))
+
+  reseal(volume, edit early)
+  put(volume, 0, early)
+  for first in count..volume.stripes() by batch {
+    put(volume, first, encode_all(volume, data, first, min(batch, volume.stripes() - first)))
+  }
+
+  volume
+}
+
+fn encode_all(volume: Volume, data: [u8], first: Size, count: Size) -> List<Stripe> {
+  seals = volume.seals()
+  parallel.filled_by(count, index => encode(volume.layout, seals, data, first + index))
+}
+
+fn encode(layout: Layout, seals: volumes.Seals, data: [u8], number: Size) -> Stripe {
+  (piece, stripe_seals) = (data.chunk_up_to(number, layout.stripe_size()), seals.of(number))
+  layout.code.encode_with(piece, layout.block_size, volumes.seal_size, (position, edit block) => {
+    stripe_seals.seal(position, edit block)
+  })
+}
+
+// Puts the volume's id in the seals of its first stripes, which were made without it. A CRC is
+// linear, so the id changes the same bits of every one.
+fn reseal(volume: Volume, edit stripes: [Stripe]) {
+  if stripes.is_empty() { return }
+  size = volume.layout.block_size
+  change = volume.seals().of(0).checksum(0, stripes[0][0][..size]) ^ stripes[0][0].load_le64(size)
+  stripes.parallel_each((_, edit stripe) => {
+    for edit block in stripe { block.store_le64(size, block.load_le64(size) ^ change) }
+  })
+}
+
+fn put(volume: Volume, first: Size, take stripes: List<Stripe>) fails Error {
+  for index, stripe in take stripes {
+    for position, block in take stripe { station.put(volume, first + index, position, block) }
+  }
+}
