@@ -40,11 +40,22 @@ Error is Shown {
   }
 }
 
-fn Station.link_cost(self, mooring: Mooring) -> u32 { @link_costs.get(mooring) else 1 }
+inline fn Station.link_cost(self, mooring: Mooring) -> u32 {
+  // Costs are usually listed in the moorings' order, and then there's no need to hash.
+  if mooring < @link_costs.size and @link_costs.key_at(mooring) == mooring {
+    return @link_costs.value_at(mooring)
+  }
+
+  @link_costs.get(mooring) else 1
+}
+
+internal inline fn Station.is_offline(self, mooring: Mooring) -> Bool {
+  not @offline.is_empty() and @offline.has(mooring)
+}
 
 // What it takes to read a block that's on a mooring's drive.
 internal fn Station.source(self, mooring: Mooring) -> Source {
-  if @offline.has(mooring) {
+  if @is_offline(mooring) {
     :absent
   } else if mooring == @mooring {
     :local
@@ -59,16 +70,14 @@ internal fn Station.charge(self, traffic: Traffic, mooring: Mooring) -> Traffic 
   Traffic { remote_reads: traffic.remote_reads + 1, battery: traffic.battery + @link_cost(mooring) }
 }
 
-// Reads a block from its drive. Returns none if it's missing or damaged.
-internal fn Station.fetch(edit self, volume: Volume, stripe: Size, position: Size) -> List<u8>?
-    fails Error {
+// Reads a block from its drive, without checking its seal. Returns none if it's missing.
+internal fn Station.fetch(edit self, mooring: Mooring, slot: Slot) -> List<u8>? fails Error {
   claim @traffic.remote_reads
     == old @traffic.remote_reads + Drives.fetch.calls.count(call => call.args.mooring != @mooring)
 
-  mooring = volume.layout.home(stripe, position)
   @traffic = @charge(@traffic, mooring)
-  match take Drives.fetch(mooring, Slot { volume: volume.id, stripe }) {
-    :block(sealed) => volume.unseal(stripe, position, sealed)
+  match take Drives.fetch(mooring, slot) {
+    :block(sealed) => sealed
     :missing => none
     :unreachable | :timed_out | :malformed => fail :unreachable(mooring)
     :canceled => fail :canceled

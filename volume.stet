@@ -32,7 +32,12 @@ pub fn Layout.home(self, stripe: Size, position: Size) -> Mooring {
   require position < @code.width()
   claim result < @moorings
 
-  unwrapped = stripe % @moorings + position
+  @home_after(stripe % @moorings, position)
+}
+
+// The same, for a stripe whose position 0 is on the mooring `first`.
+internal inline fn Layout.home_after(self, first: Mooring, position: Size) -> Mooring {
+  unwrapped = first + position
   if unwrapped < @moorings { unwrapped } else { unwrapped - @moorings }
 }
 

@@ -11,7 +11,7 @@
 // There's no separate code for resuming: each run makes all four passes, and finds in the journal
 // what earlier runs did.
 
-import ../devices { Drives, Journal }
+import ../devices { Drives, Journal, Slot }
 import ../planner { Plans }
 import ../station as stations { Error, Station }
 import ../volume { Mooring, Volume }
@@ -192,7 +192,8 @@ fn Repair.fetch(edit self, edit stripe: Stripe, position: Size, edit station: St
   home = @volume.layout.home(stripe.number, position)
   if home != station.mooring { @logbook.count(station.charge(@logbook.traffic, home)) }
 
-  block = station.fetch(@volume, stripe.number, position) else {
+  sealed = station.fetch(home, Slot { volume: @volume.id, stripe: stripe.number })
+  block = @volume.unseal(stripe.number, position, sealed else []) else {
     @logbook.mark_owed(stripe.number, position)
     stripe.lost.add(position)
     return false

@@ -1,0 +1,44 @@
+// Where one stripe's blocks live, and how they're sealed.
+
+import ../devices { Slot }
+import ../station { Error, Station }
+import ../volume { Layout, Mooring, Seals, StripeSeals, Volume }
+import ./positions { Positions }
+
+pub type Site {
+  layout: Layout,
+  pub readonly slot: Slot,
+  pub readonly first_home: Mooring,
+  pub readonly seals: StripeSeals,
+}
+
+pub fn Site.new(volume: Volume, seals: Seals, stripe: Size) -> Site {
+  Site {
+    layout: volume.layout,
+    slot: Slot { volume: volume.id, stripe },
+    first_home: volume.layout.home(stripe, 0),
+    seals: seals.of(stripe),
+  }
+}
+
+pub inline fn Site.home(self, position: Size) -> Mooring {
+  @layout.home_after(@first_home, position)
+}
+
+// Reads a sealed block from its drive. Returns none if it's missing or damaged.
+pub inline fn Site.fetch(self, position: Size, edit station: Station) -> List<u8>? fails Error {
+  sealed = try station.fetch(@home(position), @slot)
+  if @seals.is_sound(position, sealed) { sealed } else { none }
+}
+
+// The blocks past the end of the data, which are known to be zeros.
+pub fn padding(volume: Volume, stripe: Size) -> Positions {
+  var found = Positions.empty()
+  (code, size) = (volume.layout.code, volume.layout.stripe_size())
+  if (stripe + 1) * size <= volume.size { return found }
+  for index in volume.size_of(stripe).ceil_div(volume.layout.block_size)..code.data_blocks() {
+    found.add(code.data_position(index))
+  }
+
+  found
+}
