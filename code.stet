@@ -123,7 +123,7 @@ fn padded_copy(piece: [u8], size: Size, extra: Size) -> List<u8> {
   block
 }
 
-fn zeros(size: Size, extra: Size) -> List<u8> { padded_copy([], size, extra) }
+internal fn zeros(size: Size, extra: Size) -> List<u8> { padded_copy([], size, extra) }
 
 // Works out the blocks at the `wanted` positions from those that are there, and returns them in
 // that order. Returns none if the blocks that are there don't determine them all. It takes the

@@ -53,15 +53,6 @@ pub fn plan(code: Code, sources: [Source], effort: Size = default_effort) -> Lis
   search.best.ascending().filter(position => sources[position] is :local | :remote(_))
 }
 
-// Remembers plans, since a lost drive puts the same few questions to every stripe.
-internal type Plans { code: Code, effort: Size, known: Map<List<Source>, List<Size>?> }
-
-internal fn Plans.new(code: Code, effort: Size) -> Plans { Plans { code, effort, known: Map() } }
-
-internal fn Plans.get(edit self, sources: [Source]) -> List<Size>? {
-  copy @known.get_or_insert_by(copy sources, () => plan(@code, sources, @effort))
-}
-
 fn Source.is_available(self) -> Bool { self is not (:wanted | :absent) }
 
 fn positions_where(sources: [Source], test: fn(Source) -> Bool) -> List<Size> {

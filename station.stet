@@ -85,18 +85,17 @@ internal fn Station.fetch(edit self, mooring: Mooring, slot: Slot) -> List<u8>? 
 }
 
 // The stripes that a mooring's drive has a block of.
-internal fn inventory(volume: Volume, mooring: Mooring) -> Set<Size> fails Error {
-  match Drives.inventory(mooring, volume.id) {
-    :stripes(stripes) => Set.of(stripes)
+internal fn inventory(volume: Volume, mooring: Mooring) -> List<Size> fails Error {
+  match take Drives.inventory(mooring, volume.id) {
+    :stripes(stripes) => stripes
     :unreachable | :timed_out | :malformed => fail :unreachable(mooring)
     :canceled => fail :canceled
   }
 }
 
 // Writes a sealed block to its drive.
-internal fn put(volume: Volume, stripe: Size, position: Size, take sealed: List<u8>) fails Error {
-  mooring = volume.layout.home(stripe, position)
-  match Drives.put(mooring, Slot { volume: volume.id, stripe }, sealed) {
+internal fn put(mooring: Mooring, slot: Slot, take sealed: List<u8>) fails Error {
+  match Drives.put(mooring, slot, sealed) {
     :stored => {}
     :unreachable | :timed_out | :malformed => fail :unreachable(mooring)
     :canceled => fail :canceled

@@ -119,19 +119,3 @@ internal fn StripeSeals.is_sound(self, position: Size, sealed: [u8]) -> Bool {
   sealed.size == @block_size + seal_size
     and sealed.load_le64(@block_size) == @checksum(position, sealed[..@block_size])
 }
-
-internal fn Volume.seal(self, stripe: Size, position: Size, block: [u8]) -> List<u8> {
-  var sealed = List<u8>()
-  sealed.reserve_exact(block.size + seal_size)
-  sealed.extend(block)
-  @seals().of(stripe).seal(position, edit sealed)
-  sealed
-}
-
-// Removes a block's checksum, or returns none if it isn't the block that was sealed at this
-// address.
-internal fn Volume.unseal(self, stripe: Size, position: Size, take sealed: List<u8>) -> List<u8>? {
-  if not @seals().of(stripe).is_sound(position, sealed) { return none }
-  sealed.truncate(@layout.block_size)
-  sealed
-}

@@ -32,16 +32,21 @@ test "a volume can be saved and read back" {
 
 test "a seal only opens on the same bytes, at the same address" {
   volume = Volume.of(layout, "tide")
-  sealed = volume.seal(5, 6, [1, 2, 3, 4])
-  expect volume.unseal(5, 6, sealed) == [1, 2, 3, 4]
+  var sealed: List<u8> = [1, 2, 3, 4]
+  volume.seals().of(5).seal(6, edit sealed)
+  expect opens(volume, 5, 6, sealed) and sealed[..4] == [1, 2, 3, 4]
 
-  expect volume.unseal(6, 6, sealed) is none and volume.unseal(5, 5, sealed) is none
-  expect Volume.of(layout, "time").unseal(5, 6, sealed) is none
-  expect Volume { ..volume, layout: Layout { ..layout, moorings: 21 } }.unseal(5, 6, sealed) is none
+  expect not opens(volume, 6, 6, sealed) and not opens(volume, 5, 5, sealed)
+  expect not opens(Volume.of(layout, "time"), 5, 6, sealed)
+  expect not opens(Volume { ..volume, layout: Layout { ..layout, moorings: 21 } }, 5, 6, sealed)
   for at in 0..sealed.size {
     var damaged = copy sealed
     damaged[at] ^= 0x10
-    expect volume.unseal(5, 6, damaged) is none
-    expect volume.unseal(5, 6, sealed[..at]) is none
+    expect not opens(volume, 5, 6, damaged)
+    expect not opens(volume, 5, 6, sealed[..at])
   }
+}
+
+fn opens(volume: Volume, stripe: Size, position: Size, sealed: [u8]) -> Bool {
+  volume.seals().of(stripe).is_sound(position, sealed)
 }

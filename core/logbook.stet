@@ -12,6 +12,8 @@ import crc
 import ../devices { Journal }
 import ../station { Error, Traffic }
 import ../volume { Volume }
+import ./positions { Positions }
+import ./site { Site }
 
 pub type Entry = plan | fetched(Size) | owed(Size)
 
@@ -21,10 +23,21 @@ Plan is Bytes
 data Tally { traffic: Traffic }
 Tally is Bytes
 
+// The entries that a stripe has.
+pub data Contents {
+  has_plan: Bool = false,
+  fetched: Positions = Positions.empty(),
+  owed: Positions = Positions.empty(),
+}
+
 pub type Logbook {
   volume: Volume,
-  entries: Map<Size, Set<Entry>>,  // By stripe.
-  pub readonly traffic: Traffic,
+  prefix: Text,
+  tally_names: [Text; 2],
+  // By stripe. This leaves out the blocks that this run has staged, which its caller knows about.
+  contents: Map<Size, Contents> = Map(),
+  last_name: Text,  // Names are written in here, after the prefix.
+  pub readonly traffic: Traffic = Traffic {},
 }
 
 pub fn Logbook.open(volume: Volume) -> Logbook fails Error {
@@ -34,13 +47,20 @@ pub fn Logbook.open(volume: Volume) -> Logbook fails Error {
     :canceled => fail :canceled
   }
 
-  var logbook = Logbook { volume, entries: Map(), traffic: Traffic {} }
+  prefix = "{volume.id.hex(16)}-"
+  var logbook = Logbook {
+    volume,
+    prefix,
+    tally_names: ["{prefix}tally-0", "{prefix}tally-1"],
+    last_name: prefix,
+  }
+
   for name in names {
     if logbook.parse(name) is some((stripe, entry)) { logbook.note(stripe, entry) }
   }
 
   for turn in 0..2 {
-    saved = load_checked(logbook.tally_name(turn)) else continue
+    saved = load_checked(logbook.tally_names[turn]) else continue
     tally = bytes.try_decode<Tally>(saved) else continue
     if tally.traffic.remote_reads > logbook.traffic.remote_reads { logbook.traffic = tally.traffic }
   }
@@ -52,36 +72,42 @@ pub fn Logbook.open(volume: Volume) -> Logbook fails Error {
 pub fn Logbook.count(edit self, traffic: Traffic) fails Error {
   require traffic.remote_reads == @traffic.remote_reads + 1
 
-  save_checked(@tally_name(traffic.remote_reads % 2), bytes.encode(Tally { traffic }))
+  save(@tally_names[traffic.remote_reads % 2], checked(Tally { traffic }))
   @traffic = traffic
 }
 
-pub fn Logbook.entries_of(self, stripe: Size) -> List<Entry> {
-  @entries.get(stripe)?.keys() else []
+pub fn Logbook.has_entries(self, stripe: Size) -> Bool {
+  not @contents.is_empty() and @contents.has(stripe)
 }
 
-pub fn Logbook.plan(self, stripe: Size) -> Plan? fails Error {
-  if not @entries_of(stripe).has(:plan) { return none }
+pub fn Logbook.contents_of(self, stripe: Size) -> Contents {
+  if @contents.is_empty() { Contents {} } else { @contents.get(stripe) else Contents {} }
+}
+
+pub fn Logbook.plan(edit self, stripe: Size) -> Plan? fails Error {
+  if not @contents_of(stripe).has_plan { return none }
   bytes.try_decode<Plan>(try load_checked(@name(stripe, :plan)))
 }
 
 pub fn Logbook.save_plan(edit self, stripe: Size, plan: Plan) fails Error {
-  save_checked(@name(stripe, :plan), bytes.encode(plan))
+  save(@name(stripe, :plan), checked(plan))
   @note(stripe, :plan)
 }
 
-// Returns the block in an entry, or none if it isn't a sound one.
-pub fn Logbook.block(self, stripe: Size, entry: Entry) -> List<u8>? fails Error {
-  @volume.unseal(stripe, entry.position(), try load(@name(stripe, entry)))
+// Returns the sealed block in an entry, or none if it isn't a sound one.
+pub fn Logbook.block(edit self, site: Site, entry: Entry) -> List<u8>? fails Error {
+  sealed = try load(@name(site.slot.stripe, entry))
+  if site.seals.is_sound(entry.position(), sealed) { sealed } else { none }
 }
 
-pub fn Logbook.has_block(self, stripe: Size, entry: Entry) -> Bool fails Error {
-  @entries_of(stripe).has(entry) and @block(stripe, entry) is not none
+pub fn Logbook.save_fetched(edit self, stripe: Size, position: Size, take sealed: List<u8>)
+    fails Error {
+  save(@name(stripe, :fetched(position)), sealed)
+  @note(stripe, :fetched(position))
 }
 
-pub fn Logbook.save_block(edit self, stripe: Size, entry: Entry, block: [u8]) fails Error {
-  save(@name(stripe, entry), @volume.seal(stripe, entry.position(), block))
-  @note(stripe, entry)
+pub fn Logbook.stage(edit self, stripe: Size, position: Size, take sealed: List<u8>) fails Error {
+  save(@name(stripe, :owed(position)), sealed)
 }
 
 // Records that a drive's copy of a block is bad, which its inventory doesn't show.
@@ -90,18 +116,26 @@ pub fn Logbook.mark_owed(edit self, stripe: Size, position: Size) fails Error {
   @note(stripe, :owed(position))
 }
 
-pub fn Logbook.remove(edit self, stripe: Size, entry: Entry) fails Error {
-  match Journal.remove(@name(stripe, entry)) {
-    :removed => {}
-    :failed | :timed_out | :malformed => fail :journal_failed
-    :canceled => fail :canceled
-  }
+// Removes a stripe's plan and the survivors that were fetched for it.
+pub fn Logbook.tidy(edit self, stripe: Size) fails Error {
+  contents = @contents_of(stripe)
+  if contents.has_plan { remove(@name(stripe, :plan)) }
+  for position in contents.fetched.ascending() { remove(@name(stripe, :fetched(position))) }
+  if edit @contents.get(stripe) is some(left) { left = Contents { owed: contents.owed } }
+}
 
-  if edit @entries.get(stripe) is some(entries) { _ = entries.swap_remove(entry) }
+// Removes a block that has been delivered, which is the last that a run does with it.
+pub fn Logbook.remove_owed(edit self, stripe: Size, position: Size) fails Error {
+  remove(@name(stripe, :owed(position)))
 }
 
 fn Logbook.note(edit self, stripe: Size, entry: Entry) {
-  @entries.get_or_insert(stripe, Set()).add(entry)
+  edit contents = @contents.get_or_insert(stripe, Contents {})
+  match entry {
+    :plan => contents.has_plan = true
+    :fetched(position) => contents.fetched.add(position)
+    :owed(position) => contents.owed.add(position)
+  }
 }
 
 fn Entry.position(self) -> Size {
@@ -111,27 +145,26 @@ fn Entry.position(self) -> Size {
   }
 }
 
-fn Logbook.prefix(self) -> Text { "{@volume.id.hex(16)}-" }
-
-fn Logbook.tally_name(self, turn: Int) -> Text { "{@prefix()}tally-{turn}" }
-
-fn Logbook.name(self, stripe: Size, entry: Entry) -> Text {
+fn Logbook.name(edit self, stripe: Size, entry: Entry) -> edit Text {
+  @last_name.truncate(@prefix.size)
   match entry {
-    :plan => "{@prefix()}{stripe}-plan"
-    :fetched(position) => "{@prefix()}{stripe}-fetched-{position}"
-    :owed(position) => "{@prefix()}{stripe}-owed-{position}"
+    :plan => @last_name.add("{stripe}-plan")
+    :fetched(position) => @last_name.add("{stripe}-fetched-{position}")
+    :owed(position) => @last_name.add("{stripe}-owed-{position}")
   }
+
+  @last_name
 }
 
 // Returns none for a name that isn't about one of this volume's stripes.
 fn Logbook.parse(self, name: Str) -> (Size, Entry)? {
-  (number, rest) = (try name.strip_prefix(@prefix())).cut('-')
+  (number, rest) = (try name.strip_prefix(@prefix)).cut('-')
   stripe = try number_below(number, @volume.stripes())
   width = @volume.layout.code.width()
-  match (try rest).split('-').list() {
-    ["plan"] => (stripe, :plan)
-    ["fetched", position] => (stripe, :fetched(try number_below(position, width)))
-    ["owed", position] => (stripe, :owed(try number_below(position, width)))
+  match (try rest).cut('-') {
+    ("plan", none) => (stripe, :plan)
+    ("fetched", some(position)) => (stripe, :fetched(try number_below(position, width)))
+    ("owed", some(position)) => (stripe, :owed(try number_below(position, width)))
     else => none
   }
 }
@@ -147,8 +180,14 @@ fn load_checked(name: Str) -> List<u8>? fails Error {
   if checksum == crc.crc32c(0, entry[4..]) { copy entry[4..] } else { none }
 }
 
-fn save_checked(name: Str, contents: [u8]) fails Error {
-  save(name, concat([crc.crc32c(0, contents).le_bytes(), contents]))
+// Encodes a value, with a checksum before it.
+fn checked<T: Bytes<bytes.Anywhere>>(value: T) -> List<u8> {
+  var entry = List<u8>()
+  entry.reserve(48)
+  entry.put_le32(0)
+  bytes.encode_to(value, edit entry)
+  entry.store_le32(0, crc.crc32c(0, entry[4..]))
+  entry
 }
 
 fn load(name: Str) -> List<u8>? fails Error {
@@ -163,6 +202,14 @@ fn load(name: Str) -> List<u8>? fails Error {
 fn save(name: Str, take entry: List<u8>) fails Error {
   match Journal.save(name, entry) {
     :saved => {}
+    :failed | :timed_out | :malformed => fail :journal_failed
+    :canceled => fail :canceled
+  }
+}
+
+fn remove(name: Str) fails Error {
+  match Journal.remove(name) {
+    :removed => {}
     :failed | :timed_out | :malformed => fail :journal_failed
     :canceled => fail :canceled
   }

@@ -3,23 +3,31 @@ import ../volume { Layout }
 
 fn volume_of(data: [u8]) -> Volume { Volume.of(Layout { moorings: 18, block_size: 2 }, data) }
 
+fn sealed(site: Site, position: Size, contents: [u8]) -> List<u8> {
+  var block = copy contents
+  site.seals.seal(position, edit block)
+  block
+}
+
 test "entries are there when the journal is opened again, for their own volume only" {
   volume = volume_of("tide")
   plan = Plan { wanted: [0], reads: [1, 4] }
+  site = Site.new(volume, volume.seals(), 0)
   with Journal = Herd.new(0) {
     var first = Logbook.open(volume)
+    first.save_fetched(0, 4, sealed(site, 4, "xx"))
+    first.tidy(0)
     first.save_plan(0, plan)
-    first.save_block(0, :fetched(1), "de")
-    first.save_block(0, :fetched(4), "xx")
+    first.save_fetched(0, 1, sealed(site, 1, "de"))
     first.mark_owed(0, 0)
-    first.remove(0, :fetched(4))
 
-    second = Logbook.open(volume)
-    expect Set.of(second.entries_of(0)) == Set.of([Entry.plan, :fetched(1), :owed(0)])
+    var second = Logbook.open(volume)
+    expect second.contents_of(0)
+      == Contents { has_plan: true, fetched: Positions.of([1]), owed: Positions.of([0]) }
     expect second.plan(0) == plan
-    expect second.block(0, :fetched(1)) == "de".bytes
-    expect second.block(0, :owed(0)) is none
-    expect Logbook.open(volume_of("time")).entries_of(0).is_empty()
+    expect second.block(site, :fetched(1)) == sealed(site, 1, "de")
+    expect second.block(site, :owed(0)) is none
+    expect not Logbook.open(volume_of("time")).has_entries(0)
   }
 }
 
@@ -47,5 +55,5 @@ test "names that are out of range or aren't ours are ignored" {
   }
 
   logbook = with Journal = edit herd { Logbook.open(volume) }
-  expect logbook.entries.is_empty()
+  expect logbook.contents.is_empty()
 }

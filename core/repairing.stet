@@ -11,18 +11,31 @@
 // There's no separate code for resuming: each run makes all four passes, and finds in the journal
 // what earlier runs did.
 
-import ../devices { Drives, Journal, Slot }
-import ../planner { Plans }
+import ../code { zeros }
+import ../devices { Drives, Journal }
 import ../station as stations { Error, Station }
-import ../volume { Mooring, Volume }
+import ../volume { Seals, Volume, seal_size }
 import ./logbook { Logbook, Plan }
-import ./stripe { Stripe }
+import ./positions { Positions }
+import ./routes { Pattern, Route, Routes }
+import ./site { Site, padding }
+import ./survey { Survey }
 
 type Repair {
   volume: Volume,
-  missing: List<List<Size>>,  // For each stripe, the positions that their drives don't list.
+  seals: Seals,
+  survey: Survey,
   logbook: Logbook,
-  plans: Plans,
+  staged: Set<Size> = Set(),  // The stripes whose lost blocks an earlier run staged.
+}
+
+// What's known about a stripe that isn't fresh.
+type Stripe {
+  site: Site,
+  blocks: List<List<u8>?>,  // By position, and sealed. The zeros of the padding are left out.
+  in_hand: Positions,
+  lost: Positions,  // The positions that their drives can't supply.
+  staged: Positions = Positions.empty(),
 }
 
 pub data Salvaged { blocks_written: Size, abandoned: List<Size> }
@@ -30,12 +43,12 @@ pub data Salvaged { blocks_written: Size, abandoned: List<Size> }
 pub fn repair(volume: Volume, edit station: Station) -> Size fails Error {
   claim never uses Drives.fetch except [Repair.fetch]
 
-  var job = Repair.start(volume, station)
-  hopeless = job.hopeless_stripes(edit station)
+  var job = Repair.start(volume, station), routes = Routes.new(volume.layout, station.effort)
+  hopeless = job.hopeless_stripes(edit routes, edit station)
   if not hopeless.is_empty() { fail :undetermined(hopeless) }
 
   for number in 0..volume.stripes() {
-    if not job.stage(number, edit station) { fail :undetermined([number]) }
+    if not job.stage(number, edit routes, edit station) { fail :undetermined([number]) }
   }
 
   var written: Size = 0
@@ -46,12 +59,12 @@ pub fn repair(volume: Volume, edit station: Station) -> Size fails Error {
 pub fn salvage(volume: Volume, edit station: Station) -> Salvaged fails Error {
   claim never uses Drives.fetch except [Repair.fetch]
 
-  var job = Repair.start(volume, station)
-  var abandoned = Set.of(job.hopeless_stripes(edit station))
+  var job = Repair.start(volume, station), routes = Routes.new(volume.layout, station.effort)
+  var abandoned = Set.of(job.hopeless_stripes(edit routes, edit station))
   var blocks_written: Size = 0
   for number in 0..volume.stripes() {
     if abandoned.has(number) { continue }
-    if job.stage(number, edit station) {
+    if job.stage(number, edit routes, edit station) {
       blocks_written += job.deliver(number, station)
     } else {
       abandoned.add(number)
@@ -64,31 +77,44 @@ pub fn salvage(volume: Volume, edit station: Station) -> Salvaged fails Error {
 fn Repair.start(volume: Volume, station: Station) -> Repair fails Error {
   Repair {
     volume,
+    seals: volume.seals(),
     logbook: Logbook.open(volume),
-    missing: survey(volume, station),
-    plans: Plans.new(volume.layout.code, station.effort),
+    survey: Survey.make(volume, station),
   }
 }
 
-fn survey(volume: Volume, station: Station) -> List<List<Size>> fails Error {
-  var inventories = Map<Mooring, Set<Size>>()
-  var missing = List.filled(volume.stripes(), List<Size>())
-  for stripe in 0..volume.stripes() {
-    for position in 0..volume.layout.code.width() {
-      home = volume.layout.home(stripe, position)
-      if station.offline.has(home) { continue }
-      held = inventories.get_or_insert_by(home, () => stations.inventory(volume, home))
-      if not held.has(stripe) { missing[stripe].push(position) }
-    }
-  }
-
-  missing
+fn Repair.is_healthy(self, number: Size) -> Bool {
+  @survey.missing(number).is_empty() and not @logbook.has_entries(number)
 }
 
-fn Repair.hopeless_stripes(edit self, edit station: Station) -> List<Size> fails Error {
+// Nearly every stripe is fresh: it has nothing in the journal and no padding, so nothing in hand.
+fn Repair.is_fresh(self, number: Size) -> Bool {
+  not @logbook.has_entries(number) and padding(@volume, number).is_empty()
+}
+
+fn Repair.fresh_pattern(self, number: Size) -> Pattern {
+  missing = @survey.missing(number)
+  Pattern { in_hand: Positions.empty(), lost: missing, wanted: missing }
+}
+
+fn Repair.hopeless_stripes(edit self, edit routes: Routes, edit station: Station) -> List<Size>
+    fails Error {
+  for number in 0..@volume.stripes() {
+    if @is_healthy(number) or not @is_fresh(number) { continue }
+    _ = routes.ask(@volume.layout.home(number, 0), @fresh_pattern(number), station)
+  }
+
   var hopeless = List<Size>()
   for number in 0..@volume.stripes() {
-    if not @is_healthy(number) and not @has_plan(number, edit station) { hopeless.push(number) }
+    if @is_healthy(number) { continue }
+    has_plan = if @is_fresh(number) {
+      found = routes.find(@volume.layout.home(number, 0), @fresh_pattern(number), station)
+      routes.answer(found) is not none
+    } else {
+      @has_plan(number, edit routes, edit station)
+    }
+
+    if not has_plan { hopeless.push(number) }
   }
 
   hopeless
@@ -96,124 +122,227 @@ fn Repair.hopeless_stripes(edit self, edit station: Station) -> List<Size> fails
 
 // Before giving up, this tries again the blocks that an earlier run found damaged. The link may
 // have garbled them, or they may have been written again since.
-fn Repair.has_plan(edit self, number: Size, edit station: Station) -> Bool fails Error {
+fn Repair.has_plan(edit self, number: Size, edit routes: Routes, edit station: Station) -> Bool
+    fails Error {
   var stripe = @recall(number, station)
-  for position in wanted(stripe) {
-    if @new_plan(stripe, station) is not none { return true }
-    if not @missing[number].has(position) { _ = @fetch(edit stripe, position, edit station) }
+  if stripe.lost.without(stripe.staged).is_empty() {
+    @staged.add(number)
+    return true
   }
 
-  @new_plan(stripe, station) is not none
-}
+  for position in stripe.wanted().ascending() {
+    if stripe.has_plan(edit routes, station) { return true }
+    if not @survey.missing(number).has(position) {
+      _ = @fetch_into(edit stripe, position, edit station)
+    }
+  }
 
-fn Repair.is_healthy(self, number: Size) -> Bool {
-  @missing[number].is_empty() and @logbook.entries_of(number).is_empty()
-}
-
-fn Repair.is_offline(self, number: Size, position: Size, station: Station) -> Bool {
-  station.offline.has(@volume.layout.home(number, position))
+  stripe.has_plan(edit routes, station)
 }
 
 // Puts together what the survey and the journal say about a stripe.
-fn Repair.recall(self, number: Size, station: Station) -> Stripe fails Error {
-  var stripe = Stripe.new(@volume, number)
-  stripe.lost.extend(@missing[number])
-  for entry in @logbook.entries_of(number) {
-    (:fetched(position) | :owed(position)) = entry else continue
-    if entry is :owed(_) and not @is_offline(number, position, station) {
-      stripe.lost.add(position)
-    }
+fn Repair.recall(edit self, number: Size, station: Station) -> Stripe fails Error {
+  site = Site.new(@volume, @seals, number)
+  blocks = List<List<u8>?>.filled(@volume.layout.code.width(), none)
+  var stripe = Stripe {
+    site,
+    blocks,
+    in_hand: padding(@volume, number),
+    lost: @survey.missing(number),
+  }
 
-    if @logbook.block(number, entry) is some(block) { stripe.blocks[position] = block }
+  contents = @logbook.contents_of(number)
+  for position in contents.fetched.ascending() {
+    if @logbook.block(site, :fetched(position)) is some(sealed) { stripe.hold(position, sealed) }
+  }
+
+  for position in contents.owed.ascending() {
+    if not station.is_offline(site.home(position)) { stripe.lost.add(position) }
+    sealed = @logbook.block(site, :owed(position)) else continue
+    stripe.hold(position, sealed)
+    stripe.staged.add(position)
   }
 
   stripe
 }
 
-// Sorted, since the order of the journal's names mustn't affect a plan.
-fn wanted(stripe: Stripe) -> List<Size> { stripe.lacking(stripe.lost.keys().sorted()) }
+fn Stripe.hold(edit self, position: Size, take sealed: List<u8>) {
+  @blocks[position] = sealed
+  @in_hand.add(position)
+}
 
-fn Repair.new_plan(edit self, stripe: Stripe, station: Station) -> Plan? {
-  reads = try @plans.get(stripe.sources(@volume, station, wanted(stripe)))
-  Plan { wanted: wanted(stripe), reads }
+fn Stripe.wanted(self) -> Positions { @lost.without(@in_hand) }
+
+fn Stripe.route(self, edit routes: Routes, station: Station) -> Size {
+  routes.find(
+    @site.first_home,
+    Pattern { in_hand: @in_hand, lost: @lost, wanted: @wanted() },
+    station,
+  )
+}
+
+fn Stripe.has_plan(self, edit routes: Routes, station: Station) -> Bool {
+  number = @route(edit routes, station)
+  routes.answer(number) is not none
 }
 
 // Returns what's left of an earlier run's plan, if it still applies. A new plan could be as cheap,
 // but it might read other blocks, and so find other damage, and leave the drives different.
-fn Repair.unfinished_reads(self, stripe: Stripe, station: Station) -> List<Size> fails Error {
-  plan = @logbook.plan(stripe.number) else return []
-  applies = plan.wanted == wanted(stripe) and plan.reads.all(position => {
-    position < stripe.blocks.size and not @is_offline(stripe.number, position, station)
+fn Repair.unfinished_reads(edit self, stripe: Stripe, station: Station) -> List<Size> fails Error {
+  plan = @logbook.plan(stripe.site.slot.stripe) else return []
+  applies = plan.wanted == stripe.wanted().ascending().list() and plan.reads.all(position => {
+    position < stripe.blocks.size and not station.is_offline(stripe.site.home(position))
   })
 
-  if applies { stripe.lacking(plan.reads) } else { [] }
+  if applies {
+    plan.reads.filter(position => not stripe.in_hand.has(position))
+  } else {
+    []
+  }
 }
 
 // Rebuilds a stripe's lost blocks into the journal. Returns false if they can't be determined.
-fn Repair.stage(edit self, number: Size, edit station: Station) -> Bool fails Error {
+fn Repair.stage(edit self, number: Size, edit routes: Routes, edit station: Station) -> Bool
+    fails Error {
   if @is_healthy(number) { return true }
+  if @is_fresh(number) {
+    site = Site.new(@volume, @seals, number)
+    found = routes.find(site.first_home, @fresh_pattern(number), station)
+    route = routes.answer(found) else return false
+    if @stage_fresh(site, route, edit station) { return true }
+  }
 
+  if not @staged.has(number) and not @stage_from_journal(number, edit routes, edit station) {
+    return false
+  }
+
+  @logbook.tidy(number)
+  true
+}
+
+// Adds each block to the sums as it arrives, so that the journal can have the only copy. Returns
+// false if one turns out to be lost.
+fn Repair.stage_fresh(edit self, site: Site, route: Route, edit station: Station) -> Bool
+    fails Error {
+  number = site.slot.stripe
+  @logbook.save_plan(number, Plan { wanted: route.wanted, reads: route.reads })
+  var sums = @new_sums(route)
+  for position in route.reads {
+    sealed = @fetch(site, position, edit station) else return false
+    route.add(edit sums, position, sealed[..@volume.layout.block_size])
+    @logbook.save_fetched(number, position, sealed)
+  }
+
+  route.finish(edit sums)
+  for index, position in route.wanted {
+    site.seals.seal(position, edit sums[index])
+    @logbook.stage(number, position, sums[index].take())
+  }
+
+  @logbook.tidy(number)
+  true
+}
+
+fn Repair.new_sums(self, route: Route) -> List<List<u8>> {
+  List.filled_by(route.wanted.size, _ => zeros(@volume.layout.block_size, seal_size))
+}
+
+fn Repair.stage_from_journal(
+  edit self,
+  number: Size,
+  edit routes: Routes,
+  edit station: Station,
+) -> Bool fails Error {
   var stripe = @recall(number, station)
   var reads = @unfinished_reads(stripe, station)
   loop {
     for position in reads {
-      if not @fetch(edit stripe, position, edit station) { break }
+      if not @fetch_into(edit stripe, position, edit station) { break }
     }
 
-    plan = @new_plan(stripe, station) else return false
-    if plan.reads.is_empty() { break }
-    @logbook.save_plan(number, plan)
-    reads = plan.reads
+    found = stripe.route(edit routes, station)
+    route = routes.answer(found) else return false
+    if route.reads.is_empty() {
+      @rebuild(edit stripe, route)
+      break
+    }
+
+    @logbook.save_plan(number, Plan { wanted: route.wanted, reads: route.reads })
+    reads = route.reads
   }
 
-  stripe.rebuild(@volume, wanted(stripe))
-  for position in stripe.lost {
-    // Saving a staged block again could tear the only copy.
-    if @logbook.has_block(number, :owed(position)) { continue }
-    block = stripe.blocks[position] else panic("every lost block is in hand by now")
-    @logbook.save_block(number, :owed(position), block)
-  }
+  // Saving a staged block again could tear the only copy.
+  for position in stripe.lost.without(stripe.staged).ascending() {
+    sealed = stripe.blocks[position].take() else {
+      var padding_block = zeros(@volume.layout.block_size, seal_size)
+      stripe.site.seals.seal(position, edit padding_block)
+      padding_block
+    }
 
-  for entry in @logbook.entries_of(number) {
-    if entry is not :owed(_) { @logbook.remove(number, entry) }
+    @logbook.stage(number, position, sealed)
   }
 
   true
 }
 
+// Puts the wanted blocks in hand. Call it once the planner has nothing more to read.
+fn Repair.rebuild(self, edit stripe: Stripe, route: Route) {
+  var sums = @new_sums(route)
+  for position, block in stripe.blocks {
+    if block is some(sealed) {
+      route.add(edit sums, position, sealed[..@volume.layout.block_size])
+    }
+  }
+
+  route.finish(edit sums)
+  for index, position in route.wanted {
+    stripe.site.seals.seal(position, edit sums[index])
+    stripe.hold(position, sums[index].take())
+  }
+}
+
 // Puts a block in hand, or else marks it as lost and returns false. The journal gets either result.
-fn Repair.fetch(edit self, edit stripe: Stripe, position: Size, edit station: Station) -> Bool
+fn Repair.fetch_into(edit self, edit stripe: Stripe, position: Size, edit station: Station) -> Bool
+    fails Error {
+  sealed = @fetch(stripe.site, position, edit station) else {
+    stripe.lost.add(position)
+    return false
+  }
+
+  @logbook.save_fetched(stripe.site.slot.stripe, position, sealed)
+  stripe.hold(position, sealed)
+  true
+}
+
+// Returns a sealed block, or else tells the journal that it's lost.
+fn Repair.fetch(edit self, site: Site, position: Size, edit station: Station) -> List<u8>?
     fails Error {
   // The count is saved first, so that a loss of power can't hide a read.
   claim before Drives.fetch(from, _) { from == old station.mooring or Journal.save returned :saved }
   claim Drives.fetch.calls.size <= 1
   claim never uses Drives.fetch except [Station.fetch]
 
-  home = @volume.layout.home(stripe.number, position)
+  home = site.home(position)
   if home != station.mooring { @logbook.count(station.charge(@logbook.traffic, home)) }
 
-  sealed = station.fetch(home, Slot { volume: @volume.id, stripe: stripe.number })
-  block = @volume.unseal(stripe.number, position, sealed else []) else {
-    @logbook.mark_owed(stripe.number, position)
-    stripe.lost.add(position)
-    return false
-  }
-
-  @logbook.save_block(stripe.number, :fetched(position), block)
-  stripe.blocks[position] = block
-  true
+  found = site.fetch(position, edit station)
+  if found is none { @logbook.mark_owed(site.slot.stripe, position) }
+  found
 }
 
 // Writes a stripe's staged blocks to their drives, and returns how many it wrote. An entry stays
 // until its drive has confirmed the block, so a write that's torn is made again.
 fn Repair.deliver(edit self, number: Size, station: Station) -> Size fails Error {
+  owed = @survey.missing(number).union(@logbook.contents_of(number).owed)
+  if owed.is_empty() { return 0 }
+
+  site = Site.new(@volume, @seals, number)
   var written: Size = 0
-  for entry in @logbook.entries_of(number) {
-    :owed(position) = entry else continue
-    if @is_offline(number, position, station) { continue }
-    block = @logbook.block(number, entry) else fail :journal_failed
-    stations.put(@volume, number, position, @volume.seal(number, position, block))
-    @logbook.remove(number, entry)
+  for position in owed.ascending() {
+    if station.is_offline(site.home(position)) { continue }
+    sealed = @logbook.block(site, :owed(position)) else fail :journal_failed
+    stations.put(site.home(position), site.slot, sealed)
+    @logbook.remove_owed(number, position)
     written += 1
   }
 

@@ -1,6 +1,7 @@
 // Encodes a volume on every core, a batch of stripes at a time, and writes it to the drives.
 
 import parallel
+import ../devices { Slot }
 import ../station { Error }
 import ../volume as volumes { Layout, Volume }
 
@@ -64,6 +65,10 @@ fn reseal(volume: Volume, edit stripes: [Stripe]) {
 
 fn put(volume: Volume, first: Size, take stripes: List<Stripe>) fails Error {
   for index, stripe in take stripes {
-    for position, block in take stripe { station.put(volume, first + index, position, block) }
+    slot = Slot { volume: volume.id, stripe: first + index }
+    first_home = volume.layout.home(slot.stripe, 0)
+    for position, block in take stripe {
+      station.put(volume.layout.home_after(first_home, position), slot, block)
+    }
   }
 }
