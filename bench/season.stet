@@ -42,8 +42,8 @@ fn season(layout: Layout, readings: [u8]) -> Duration {
     herd.fetches.clear()
     start = Clock.monotonic()
     if lost.size == 3 {
-      // Repairing three drives takes about six calls for each read that it took to repair two.
-      herd.cut_power(3 * reads_before)
+      // This is about half the calls that it takes to repair three drives.
+      herd.cut_power(reads_before * 3 / 2)
       repair(edit herd, volume, lost[0])
       herd.restore_power()
     }

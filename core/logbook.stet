@@ -1,11 +1,15 @@
 // A volume's entries in the journal. Each name begins with the volume's id, and goes on:
 //
 //     -tally-0, -tally-1   the count of remote reads, written to each in turn
-//     -STRIPE-plan         the reads that are being made for a stripe
+//     -sheet-0, -sheet-1   the plan and the count of the stripe that's on the desk (desk.stet)
+//     -held-N              a survivor that has been read for that stripe
+//     -STRIPE-plan         the reads that are being made for any other stripe
 //     -STRIPE-fetched-N    a survivor that has been read, kept until its stripe is rebuilt
 //     -STRIPE-owed-N       a block that its drive needs, which is empty until it's rebuilt
 //
 // Every entry has a checksum, and one that fails it is treated as empty.
+
+part desk
 
 import bytes { Bytes }
 import crc
@@ -13,6 +17,7 @@ import ../devices { Journal }
 import ../station { Error, Traffic }
 import ../volume { Volume }
 import ./positions { Positions }
+import ./routes { Itinerary }
 import ./site { Site }
 
 pub type Entry = plan | fetched(Size) | owed(Size)
@@ -37,8 +42,13 @@ pub type Logbook {
   // By stripe. This leaves out the blocks that this run has staged, which its caller knows about.
   contents: Map<Size, Contents> = Map(),
   last_name: Text,  // Names are written in here, after the prefix.
+  desk: Desk,
   pub readonly traffic: Traffic = Traffic {},
+  tallied_reads: Size = 0,  // Any more are only counted on the desk.
 }
+
+// What's saved just before a read, and counts it.
+pub type Voucher = tally | sheet(List<u8>) | held(Size, List<u8>)
 
 pub fn Logbook.open(volume: Volume) -> Logbook fails Error {
   names = match take Journal.names() {
@@ -52,11 +62,17 @@ pub fn Logbook.open(volume: Volume) -> Logbook fails Error {
     volume,
     prefix,
     tally_names: ["{prefix}tally-0", "{prefix}tally-1"],
+    desk: Desk.new(prefix, volume.layout.code.width()),
     last_name: prefix,
   }
 
   for name in names {
-    if logbook.parse(name) is some((stripe, entry)) { logbook.note(stripe, entry) }
+    ending = name.strip_prefix(logbook.prefix) else continue
+    if logbook.parse(ending) is some((stripe, entry)) {
+      logbook.note(stripe, entry)
+    } else {
+      logbook.desk.note(ending)
+    }
   }
 
   for turn in 0..2 {
@@ -65,15 +81,34 @@ pub fn Logbook.open(volume: Volume) -> Logbook fails Error {
     if tally.traffic.remote_reads > logbook.traffic.remote_reads { logbook.traffic = tally.traffic }
   }
 
+  logbook.tallied_reads = logbook.traffic.remote_reads
+  on_desk = logbook.traffic_on_desk()
+  if on_desk.remote_reads > logbook.tallied_reads { logbook.traffic = on_desk }
   logbook
 }
 
-// Saves the count with one more read in it. If that's torn, the other copy has the count before it.
-pub fn Logbook.count(edit self, traffic: Traffic) fails Error {
-  require traffic.remote_reads == @traffic.remote_reads + 1
+// Counts the read that's about to be made, which brings the total to `traffic`.
+pub inline fn Logbook.count(edit self, take voucher: Voucher, traffic: Traffic) fails Error {
+  require voucher is not :tally or traffic.remote_reads == @tallied_reads + 1
 
-  save(@tally_names[traffic.remote_reads % 2], checked(Tally { traffic }))
+  match take voucher {
+    :tally => @write_tally(traffic)
+    :sheet(entry) => @save_sheet(entry)
+    :held(index, sealed) => @hold(index, sealed)
+  }
+
   @traffic = traffic
+}
+
+// Brings the tally up to date with the desk. One that's up to date isn't put at risk of tearing.
+fn Logbook.save_tally(edit self) fails Error {
+  if @traffic.remote_reads > @tallied_reads { @write_tally(@traffic) }
+}
+
+// If this is torn, the other copy or the desk has the count before it.
+fn Logbook.write_tally(edit self, traffic: Traffic) fails Error {
+  save(@tally_names[traffic.remote_reads % 2], checked(Tally { traffic }))
+  @tallied_reads = traffic.remote_reads
 }
 
 pub fn Logbook.has_entries(self, stripe: Size) -> Bool {
@@ -156,9 +191,9 @@ fn Logbook.name(edit self, stripe: Size, entry: Entry) -> edit Text {
   @last_name
 }
 
-// Returns none for a name that isn't about one of this volume's stripes.
-fn Logbook.parse(self, name: Str) -> (Size, Entry)? {
-  (number, rest) = (try name.strip_prefix(@prefix)).cut('-')
+// Reads what follows a name's prefix. Returns none if it isn't about one of the volume's stripes.
+fn Logbook.parse(self, ending: Str) -> (Size, Entry)? {
+  (number, rest) = ending.cut('-')
   stripe = try number_below(number, @volume.stripes())
   width = @volume.layout.code.width()
   match (try rest).cut('-') {

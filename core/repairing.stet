@@ -15,7 +15,7 @@ import ../code { zeros }
 import ../devices { Drives, Journal }
 import ../station as stations { Error, Station }
 import ../volume { Seals, Volume, seal_size }
-import ./logbook { Logbook, Plan }
+import ./logbook { Logbook, Plan, Voucher }
 import ./positions { Positions }
 import ./routes { Pattern, Route, Routes }
 import ./site { Site, padding }
@@ -51,6 +51,7 @@ pub fn repair(volume: Volume, edit station: Station) -> Size fails Error {
     if not job.stage(number, edit routes, edit station) { fail :undetermined([number]) }
   }
 
+  job.logbook.clear_desk()
   var written: Size = 0
   for number in 0..volume.stripes() { written += job.deliver(number, station) }
   written
@@ -71,16 +72,15 @@ pub fn salvage(volume: Volume, edit station: Station) -> Salvaged fails Error {
     }
   }
 
+  job.logbook.clear_desk()
   Salvaged { blocks_written, abandoned: abandoned.keys().sorted() }
 }
 
 fn Repair.start(volume: Volume, station: Station) -> Repair fails Error {
-  Repair {
-    volume,
-    seals: volume.seals(),
-    logbook: Logbook.open(volume),
-    survey: Survey.make(volume, station),
-  }
+  var logbook = Logbook.open(volume)
+  survey = Survey.make(volume, station)
+  logbook.file_desk()
+  Repair { volume, seals: volume.seals(), logbook, survey }
 }
 
 fn Repair.is_healthy(self, number: Size) -> Bool {
@@ -210,6 +210,9 @@ fn Repair.stage(edit self, number: Size, edit routes: Routes, edit station: Stat
     found = routes.find(site.first_home, @fresh_pattern(number), station)
     route = routes.answer(found) else return false
     if @stage_fresh(site, route, edit station) { return true }
+    @logbook.file_desk()
+  } else {
+    @logbook.clear_desk()
   }
 
   if not @staged.has(number) and not @stage_from_journal(number, edit routes, edit station) {
@@ -225,21 +228,21 @@ fn Repair.stage(edit self, number: Size, edit routes: Routes, edit station: Stat
 fn Repair.stage_fresh(edit self, site: Site, route: Route, edit station: Station) -> Bool
     fails Error {
   number = site.slot.stripe
-  @logbook.save_plan(number, Plan { wanted: route.wanted, reads: route.reads })
   var sums = @new_sums(route)
-  for position in route.reads {
-    sealed = @fetch(site, position, edit station) else return false
+  var voucher = Voucher.sheet(@logbook.sheet(number, route.itinerary))
+  for index, position in route.reads {
+    sealed = @fetch(site, position, voucher, edit station) else return false
     route.add(edit sums, position, sealed[..@volume.layout.block_size])
-    @logbook.save_fetched(number, position, sealed)
+    voucher = :held(index, sealed)
   }
 
+  if take voucher is :held(index, sealed) { @logbook.hold(index, sealed) }
   route.finish(edit sums)
   for index, position in route.wanted {
     site.seals.seal(position, edit sums[index])
     @logbook.stage(number, position, sums[index].take())
   }
 
-  @logbook.tidy(number)
   true
 }
 
@@ -304,7 +307,7 @@ fn Repair.rebuild(self, edit stripe: Stripe, route: Route) {
 // Puts a block in hand, or else marks it as lost and returns false. The journal gets either result.
 fn Repair.fetch_into(edit self, edit stripe: Stripe, position: Size, edit station: Station) -> Bool
     fails Error {
-  sealed = @fetch(stripe.site, position, edit station) else {
+  sealed = @fetch(stripe.site, position, :tally, edit station) else {
     stripe.lost.add(position)
     return false
   }
@@ -315,15 +318,22 @@ fn Repair.fetch_into(edit self, edit stripe: Stripe, position: Size, edit statio
 }
 
 // Returns a sealed block, or else tells the journal that it's lost.
-fn Repair.fetch(edit self, site: Site, position: Size, edit station: Station) -> List<u8>?
-    fails Error {
+fn Repair.fetch(
+  edit self,
+  site: Site,
+  position: Size,
+  take voucher: Voucher,
+  edit station: Station,
+) -> List<u8>? fails Error {
   // The count is saved first, so that a loss of power can't hide a read.
   claim before Drives.fetch(from, _) { from == old station.mooring or Journal.save returned :saved }
   claim Drives.fetch.calls.size <= 1
   claim never uses Drives.fetch except [Station.fetch]
 
   home = site.home(position)
-  if home != station.mooring { @logbook.count(station.charge(@logbook.traffic, home)) }
+  if home != station.mooring or voucher is not :tally {
+    @logbook.count(voucher, station.charge(@logbook.traffic, home))
+  }
 
   found = site.fetch(position, edit station)
   if found is none { @logbook.mark_owed(site.slot.stripe, position) }

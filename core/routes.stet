@@ -1,6 +1,7 @@
 // Works out how to rebuild each pattern of losses just once, since a lost drive puts the same few
 // questions to every stripe.
 
+import bytes { Bytes }
 import parallel
 import ../code { Code }
 import ../planner { Source }
@@ -12,14 +13,20 @@ import ./positions { Positions }
 // All that a plan depends on, apart from the station and where the stripe starts.
 pub data Pattern { in_hand: Positions, lost: Positions, wanted: Positions }
 
+// A plan as the journal keeps it. A read from the station's own drive has no `battery`.
+pub data Itinerary { wanted: List<Size>, reads: List<Step> }
+pub data Step { position: Size, battery: u32? }
+pub Itinerary is Bytes
+
 // A plan, and the arithmetic that goes with it. Each wanted block has a sum, which starts as zeros.
 // Once every block that's read or in hand has been added, `finish` leaves them rebuilt.
 pub type Route {
   pub readonly wanted: List<Size>,
   pub readonly reads: List<Size>,
-  pub readonly used: Positions,  // Adding any other block changes nothing.
-  factors: List<u8>,             // For each position, one for each sum.
-  carries: List<(Size, Size)>,   // A sum, and a finished one that it still needs.
+  pub readonly itinerary: List<u8>,  // Encoded.
+  pub readonly used: Positions,      // Adding any other block changes nothing.
+  factors: List<u8>,                 // For each position, one for each sum.
+  carries: List<(Size, Size)>,       // A sum, and a finished one that it still needs.
 }
 
 fn Route.plan(code: Code, sources: [Source], effort: Size) -> Route? {
@@ -32,7 +39,12 @@ fn Route.plan(code: Code, sources: [Source], effort: Size) -> Route? {
 
   solved = code.solve(wanted, position => known.has(position)) else panic("a plan is enough")
   factors = List.filled(code.width() * wanted.size, u8(0))
-  var route = Route { wanted, reads, used: Positions.empty(), factors, carries: [] }
+  steps = reads.map(position => {
+    Step { position, battery: if sources[position] is :remote(battery) { battery } else { none } }
+  })
+
+  itinerary = bytes.encode(Itinerary { wanted, reads: steps })
+  var route = Route { wanted, reads, itinerary, used: Positions.empty(), factors, carries: [] }
   for index, lost in wanted {
     // The last loss in a group is the XOR of the rest of it, which takes no multiplying.
     group = code.members(code.group_of(lost))

@@ -2,7 +2,7 @@
 
 import mooring { Code, Error, Layout, Station, Volume }
 import random
-import mooring/devices { Drives, Slot }
+import mooring/devices { Drives, Journal, Slot }
 import mooring/herd { Cut, Herd }
 import ./setup { has_only_tallies, herd_with, journaled_traffic, readings, repair, salvage }
 
@@ -103,6 +103,42 @@ test "a repair can be cut off again and again" (seed: Int, call: Call) {
   }
 
   expect_same_end(edit herd, alone, volume, station, cuts)
+}
+
+test "while the power is off, the journal has the meter's count, or one read more" (
+  seed: Int,
+  call: Call,
+) {
+  var rng = random.new(seed)
+  (start, volume, station) = after_a_storm(edit rng)
+  for steps in 10..60 {
+    var herd = copy start, at = copy station
+    herd.cut_power(steps, Cut.all[rng.below(3)])
+    with Drives, Journal = edit herd {
+      if call is :repair {
+        _ = mooring.repair(volume, edit at) catch _ { 0 }
+      } else {
+        _ = (mooring.salvage(volume, edit at).blocks_written) catch _ { 0 }
+      }
+    }
+
+    herd.restore_power()
+    counted = journaled_traffic(edit herd, volume)
+    extra = (counted.remote_reads - at.traffic.remote_reads, counted.battery - at.traffic.battery)
+    expect extra is (0, 0) | (1, 0..=2)
+  }
+}
+
+test "a sheet or a held block that can't be right is thrown away" {
+  (whole, volume) = herd_with(readings(40), small)
+  var herd = copy whole
+  herd.lose_drive(1)
+  for ending in ["sheet-0", "sheet-1", "held-0", "held-8"] {
+    herd.journal["{volume.id.hex(16)}-{ending}"] = readings(each(0, 12, 40))
+  }
+
+  expect attempt(edit herd, volume, Station { mooring: 1 }) is none
+  expect herd.drives == whole.drives and has_only_tallies(herd)
 }
 
 test "another drive can be lost before the restart" (steps: u8, second: u8) {

@@ -1,0 +1,141 @@
+// The desk is where a fresh stripe's reads are journaled, with one save for each and no removals.
+//
+// A *sheet* has the stripe's number, the count of reads before it, and its plan with the price of
+// each read. The blocks are then *held* in the plan's order, over those of the stripe before, which
+// their seals tell apart. Saving the sheet counts the first read, and holding a block counts the
+// next. Sheets are written to two entries in turn, so a torn one leaves the one before it.
+//
+// The desk is cleared at the start and the end of a run, and before a stripe's own entries are
+// used.
+
+part of logbook
+
+type Desk {
+  // The numbers of the entries that are in the journal.
+  sheets: Positions = Positions.empty(),
+  held: Positions = Positions.empty(),
+  sheet_names: [Text; 2],
+  held_names: List<Text>,
+  turn: Size = 0,
+}
+
+type Sheet { stripe: Size, before: Traffic, itinerary: Itinerary }
+
+// A sheet begins with a checksum and three numbers.
+const sheet_header_size = 28
+
+fn Desk.new(prefix: Str, width: Size) -> Desk {
+  Desk {
+    sheet_names: ["{prefix}sheet-0", "{prefix}sheet-1"],
+    held_names: List.filled_by(width, index => "{prefix}held-{index}"),
+  }
+}
+
+// Takes note of an entry, if its name after the prefix is one of the desk's.
+fn Desk.note(edit self, ending: Str) {
+  match ending.cut('-') {
+    ("sheet", some(text)) if number_below(text, 2) is some(turn) => @sheets.add(turn)
+    ("held", some(text)) if number_below(text, @held_names.size) is some(index) => @held.add(index)
+    else => {}
+  }
+}
+
+// Returns the sheet for a stripe, given its encoded Itinerary.
+pub fn Logbook.sheet(self, stripe: Size, itinerary: [u8]) -> List<u8> {
+  var entry = List<u8>()
+  entry.reserve_exact(sheet_header_size + itinerary.size)
+  entry.put_le32(0)
+  for number in [stripe, @traffic.remote_reads, @traffic.battery] { entry.put_le64(u64(number)) }
+  entry.extend(itinerary)
+  entry.store_le32(0, crc.crc32c(0, entry[4..]))
+  entry
+}
+
+fn Logbook.save_sheet(edit self, take entry: List<u8>) fails Error {
+  save(@desk.sheet_names[@desk.turn], entry)
+  @desk.sheets.add(@desk.turn)
+  @desk.turn = 1 - @desk.turn
+}
+
+// Saves the block from read number `index` of the latest sheet.
+pub fn Logbook.hold(edit self, index: Size, take sealed: List<u8>) fails Error {
+  save(@desk.held_names[index], sealed)
+  @desk.held.add(index)
+}
+
+// A run goes through the stripes in order, so its latest sheet has the highest number.
+fn Logbook.latest_sheet(self) -> Sheet? fails Error {
+  var sheets = List<Sheet>()
+  for turn in @desk.sheets.ascending() {
+    entry = load_checked(@desk.sheet_names[turn]) else continue
+    if @parse_sheet(entry) is some(sheet) { sheets.push(sheet) }
+  }
+
+  copy sheets.max_by(sheet => sheet.stripe)
+}
+
+fn Logbook.parse_sheet(self, entry: [u8]) -> Sheet? {
+  stripe = try Size.of(try entry.le64(0))
+  before = Traffic {
+    remote_reads: try Size.of(try entry.le64(8)),
+    battery: try Size.of(try entry.le64(16)),
+  }
+
+  itinerary = try bytes.try_decode<Itinerary>(entry[24..])
+  width = @volume.layout.code.width()
+  is_in_range = stripe < @volume.stripes()
+    and itinerary.reads.size <= width
+    and itinerary.reads.all(step => step.position < width)
+  if is_in_range { Sheet { stripe, before, itinerary } } else { none }
+}
+
+fn Logbook.held_block(self, sheet: Sheet, index: Size) -> List<u8>? fails Error {
+  if not @desk.held.has(index) { return none }
+  sealed = try load(@desk.held_names[index])
+  seals = @volume.seals().of(sheet.stripe)
+  if seals.is_sound(sheet.itinerary.reads[index].position, sealed) { sealed } else { none }
+}
+
+// The count of reads that's on the desk. It includes the one after the last block that's held.
+fn Logbook.traffic_on_desk(self) -> Traffic fails Error {
+  sheet = @latest_sheet() else return Traffic {}
+  var counted: Size = sheet.itinerary.reads.size
+  while counted > 1 and @held_block(sheet, counted - 2) is none { counted -= 1 }
+
+  var traffic = sheet.before
+  for step in sheet.itinerary.reads[..counted] {
+    battery = step.battery else continue
+    traffic = Traffic { remote_reads: traffic.remote_reads + 1, battery: traffic.battery + battery }
+  }
+
+  traffic
+}
+
+// Moves the latest sheet's plan and blocks to its stripe's own entries, and clears the desk.
+pub fn Logbook.file_desk(edit self) fails Error {
+  @save_tally()
+  if @latest_sheet() is some(sheet) {
+    reads = sheet.itinerary.reads.map(step => step.position)
+    @save_plan(sheet.stripe, Plan { wanted: sheet.itinerary.wanted, reads })
+    for index, position in reads {
+      sealed = @held_block(sheet, index) else continue
+      @save_fetched(sheet.stripe, position, sealed)
+      @drop_held(index)
+    }
+  }
+
+  @clear_desk()
+}
+
+// Call this once the latest sheet's stripe is staged.
+pub fn Logbook.clear_desk(edit self) fails Error {
+  @save_tally()
+  for index in @desk.held.ascending() { @drop_held(index) }
+  for turn in @desk.sheets.ascending() { remove(@desk.sheet_names[turn]) }
+  @desk.sheets = Positions.empty()
+}
+
+fn Logbook.drop_held(edit self, index: Size) fails Error {
+  remove(@desk.held_names[index])
+  @desk.held.remove(index)
+}
