@@ -20,6 +20,7 @@ pub type Herd {
   // which the package's counts can be checked against.
   pub fetches: List<Mooring> = [],
   pub puts: List<Mooring> = [],
+  heads: List<Size> = [],  // For each drive, the entry after the last one that was fetched.
 }
 
 pub fn Herd.new(moorings: Size) -> Herd { Herd { drives: List.filled(moorings, Drive {}) } }
@@ -69,18 +70,42 @@ fn Herd.answers(self, mooring: Mooring) -> Bool {
   mooring < @drives.size and @drives[mooring].is_reachable
 }
 
+const cache_line = 64
+const most_read_ahead = 1088
+
+// A drive is mostly read in the order it was written. So this tries the next entry before it hashes,
+// and starts to bring the block after that into the cache.
+inline fn Herd.read(edit self, mooring: Mooring, slot: Slot) -> List<u8>? {
+  @heads.grow_to(mooring + 1, 0)
+  (blocks, head) = (@drives[mooring].blocks, @heads[mooring])
+  at = if head < blocks.size and blocks.key_at(head) == slot { head } else { try blocks.position(slot) }
+  @heads[mooring] = at + 1
+  block = copy blocks.value_at(at)
+  if at + 1 < blocks.size {
+    next = blocks.value_at(at + 1)
+    for offset in 0..min(next.size, most_read_ahead) by cache_line { next.prefetch(offset) }
+  }
+
+  block
+}
+
 pub Herd is Drives {
   fn inventory(edit self, mooring: Mooring, volume: u64) -> Drives.inventory {
     if @step() is not none or not @answers(mooring) { return :unreachable }
-    slots = @drives[mooring].blocks.keys().filter(slot => slot.volume == volume)
-    :stripes(slots.map(slot => slot.stripe))
+    var stripes = List<Size>()
+    stripes.reserve_exact(@drives[mooring].blocks.size)
+    for slot, _ in @drives[mooring].blocks {
+      if slot.volume == volume { stripes.push(slot.stripe) }
+    }
+
+    :stripes(stripes)
   }
 
   fn fetch(edit self, mooring: Mooring, slot: Slot) -> Drives.fetch {
     cut = @step()
     if cut != :before { @fetches.push(mooring) }
     if cut is not none or not @answers(mooring) { return :unreachable }
-    if @drives[mooring].blocks.get(slot) is some(block) { :block(block) } else { :missing }
+    if @read(mooring, slot) is some(block) { :block(block) } else { :missing }
   }
 
   fn put(edit self, mooring: Mooring, slot: Slot, take block: List<u8>) -> Drives.put {
