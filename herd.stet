@@ -21,6 +21,9 @@ pub type Herd {
   pub fetches: List<Mooring> = [],
   pub puts: List<Mooring> = [],
   heads: List<Size> = [],  // For each drive, the entry after the last one that was fetched.
+  // The last entry that was loaded, and which way it was from the one before.
+  journal_head: Size = 0,
+  journal_step: Int = 1,
 }
 
 pub fn Herd.new(moorings: Size) -> Herd { Herd { drives: List.filled(moorings, Drive {}) } }
@@ -70,23 +73,51 @@ fn Herd.answers(self, mooring: Mooring) -> Bool {
   mooring < @drives.size and @drives[mooring].is_reachable
 }
 
-const cache_line = 64
+// Blocks and entries are mostly read in about the order they were written, or its reverse. So a
+// read looks near the last one before it hashes, and then starts to bring the next into the cache.
+const most_skipped = 48
 const most_read_ahead = 1088
+const cache_line = 64
 
-// A drive is mostly read in the order it was written. So this tries the next entry before it hashes,
-// and starts to bring the block after that into the cache.
-inline fn Herd.read(edit self, mooring: Mooring, slot: Slot) -> List<u8>? {
+inline fn Herd.read_block(edit self, mooring: Mooring, slot: Slot) -> List<u8>? {
   @heads.grow_to(mooring + 1, 0)
-  (blocks, head) = (@drives[mooring].blocks, @heads[mooring])
-  at = if head < blocks.size and blocks.key_at(head) == slot { head } else { try blocks.position(slot) }
+  blocks = @drives[mooring].blocks
+  at = try find_from(blocks, @heads[mooring], slot)
   @heads[mooring] = at + 1
-  block = copy blocks.value_at(at)
-  if at + 1 < blocks.size {
-    next = blocks.value_at(at + 1)
-    for offset in 0..min(next.size, most_read_ahead) by cache_line { next.prefetch(offset) }
+  copy_and_read_ahead(blocks, at, at + 1)
+}
+
+inline fn find_from(blocks: Map<Slot, List<u8>>, head: Size, slot: Slot) -> Size? {
+  for at in head..min(head + most_skipped, blocks.size) {
+    found = blocks.key_at(at)
+    if found == slot { return at }
+    if not 0 < slot.stripe - found.stripe < most_skipped { break }
   }
 
-  block
+  blocks.position(slot)
+}
+
+inline fn Herd.read_entry(edit self, name: Str) -> List<u8>? {
+  (last, step) = (@journal_head, @journal_step)
+  guess = last + step
+  at = if 0 <= guess < @journal.size and @journal.key_at(guess) == name {
+    guess
+  } else {
+    try @journal.position(name)
+  }
+
+  (@journal_head, @journal_step) = (at, if at < last { -1 } else { 1 })
+  copy_and_read_ahead(@journal, at, at + @journal_step)
+}
+
+inline fn copy_and_read_ahead<K: Key>(map: Map<K, List<u8>>, at: Size, next: Int) -> List<u8> {
+  copied = copy map.value_at(at)
+  if 0 <= next < map.size {
+    ahead = map.value_at(next)
+    for offset in 0..min(ahead.size, most_read_ahead) by cache_line { ahead.prefetch(offset) }
+  }
+
+  copied
 }
 
 pub Herd is Drives {
@@ -105,7 +136,7 @@ pub Herd is Drives {
     cut = @step()
     if cut != :before { @fetches.push(mooring) }
     if cut is not none or not @answers(mooring) { return :unreachable }
-    if @read(mooring, slot) is some(block) { :block(block) } else { :missing }
+    if @read_block(mooring, slot) is some(block) { :block(block) } else { :missing }
   }
 
   fn put(edit self, mooring: Mooring, slot: Slot, take block: List<u8>) -> Drives.put {
@@ -126,7 +157,7 @@ pub Herd is Journal {
 
   fn load(edit self, name: Str) -> Journal.load {
     if @step() is not none { return :failed }
-    if @journal.get(name) is some(entry) { :entry(entry) } else { :missing }
+    if @read_entry(name) is some(entry) { :entry(entry) } else { :missing }
   }
 
   fn save(edit self, name: Str, take entry: List<u8>) -> Journal.save {

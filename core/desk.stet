@@ -21,8 +21,8 @@ type Desk {
 
 type Sheet { stripe: Size, before: Traffic, itinerary: Itinerary }
 
-// A sheet begins with a checksum and three numbers.
-const sheet_header_size = 28
+// A sheet has a checksum, its itinerary and then three numbers.
+const numbers_size = 24
 
 fn Desk.new(prefix: Str, width: Size) -> Desk {
   Desk {
@@ -40,14 +40,17 @@ fn Desk.note(edit self, ending: Str) {
   }
 }
 
-// Returns the sheet for a stripe, given its encoded Itinerary.
-pub fn Logbook.sheet(self, stripe: Size, itinerary: [u8]) -> List<u8> {
+pub fn Logbook.sheet(self, stripe: Size, route: Route) -> List<u8> {
+  var numbers = [u8(0); numbers_size]
+  numbers.store_le64(0, u64(stripe))
+  numbers.store_le64(8, u64(@traffic.remote_reads))
+  numbers.store_le64(16, u64(@traffic.battery))
+
   var entry = List<u8>()
-  entry.reserve_exact(sheet_header_size + itinerary.size)
-  entry.put_le32(0)
-  for number in [stripe, @traffic.remote_reads, @traffic.battery] { entry.put_le64(u64(number)) }
-  entry.extend(itinerary)
-  entry.store_le32(0, crc.crc32c(0, entry[4..]))
+  entry.reserve_exact(4 + route.itinerary.size + numbers_size)
+  entry.put_le32(crc.crc32c(route.itinerary_crc, numbers))
+  entry.extend(route.itinerary)
+  entry.extend(numbers)
   entry
 }
 
@@ -75,13 +78,14 @@ fn Logbook.latest_sheet(self) -> Sheet? fails Error {
 }
 
 fn Logbook.parse_sheet(self, entry: [u8]) -> Sheet? {
-  stripe = try Size.of(try entry.le64(0))
+  at = try Size.of(entry.size - numbers_size)
+  itinerary = try bytes.try_decode<Itinerary>(entry[..at])
+  stripe = try Size.of(entry.load_le64(at))
   before = Traffic {
-    remote_reads: try Size.of(try entry.le64(8)),
-    battery: try Size.of(try entry.le64(16)),
+    remote_reads: try Size.of(entry.load_le64(at + 8)),
+    battery: try Size.of(entry.load_le64(at + 16)),
   }
 
-  itinerary = try bytes.try_decode<Itinerary>(entry[24..])
   width = @volume.layout.code.width()
   is_in_range = stripe < @volume.stripes()
     and itinerary.reads.size <= width

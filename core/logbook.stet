@@ -17,7 +17,7 @@ import ../devices { Journal }
 import ../station { Error, Traffic }
 import ../volume { Volume }
 import ./positions { Positions }
-import ./routes { Itinerary }
+import ./routes { Itinerary, Route }
 import ./site { Site }
 
 pub type Entry = plan | fetched(Size) | owed(Size)

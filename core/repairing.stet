@@ -229,7 +229,7 @@ fn Repair.stage_fresh(edit self, site: Site, route: Route, edit station: Station
     fails Error {
   number = site.slot.stripe
   var sums = @new_sums(route)
-  var voucher = Voucher.sheet(@logbook.sheet(number, route.itinerary))
+  var voucher = Voucher.sheet(@logbook.sheet(number, route))
   for index, position in route.reads {
     sealed = @fetch(site, position, voucher, edit station) else return false
     route.add(edit sums, position, sealed[..@volume.layout.block_size])

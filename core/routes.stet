@@ -2,6 +2,7 @@
 // questions to every stripe.
 
 import bytes { Bytes }
+import crc
 import parallel
 import ../code { Code }
 import ../planner { Source }
@@ -24,9 +25,10 @@ pub type Route {
   pub readonly wanted: List<Size>,
   pub readonly reads: List<Size>,
   pub readonly itinerary: List<u8>,  // Encoded.
-  pub readonly used: Positions,      // Adding any other block changes nothing.
-  factors: List<u8>,                 // For each position, one for each sum.
-  carries: List<(Size, Size)>,       // A sum, and a finished one that it still needs.
+  pub readonly itinerary_crc: u32,
+  pub readonly used: Positions,  // Adding any other block changes nothing.
+  factors: List<u8>,             // For each position, one for each sum.
+  carries: List<(Size, Size)>,   // A sum, and a finished one that it still needs.
 }
 
 fn Route.plan(code: Code, sources: [Source], effort: Size) -> Route? {
@@ -44,7 +46,16 @@ fn Route.plan(code: Code, sources: [Source], effort: Size) -> Route? {
   })
 
   itinerary = bytes.encode(Itinerary { wanted, reads: steps })
-  var route = Route { wanted, reads, itinerary, used: Positions.empty(), factors, carries: [] }
+  var route = Route {
+    wanted,
+    reads,
+    itinerary_crc: crc.crc32c(0, itinerary),
+    itinerary,
+    used: Positions.empty(),
+    factors,
+    carries: [],
+  }
+
   for index, lost in wanted {
     // The last loss in a group is the XOR of the rest of it, which takes no multiplying.
     group = code.members(code.group_of(lost))

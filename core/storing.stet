@@ -9,7 +9,7 @@ type Stripe = List<List<u8>>  // Sealed blocks, by position.
 
 // These are in bytes of data. Less than `least_shared` isn't worth waking other cores for.
 const least_shared = 1 << 20
-const batch_size = 16 << 20
+const batch_size = 160 << 20
 const most_early = 160 << 20
 
 pub fn store(layout: Layout, data: [u8]) -> Volume fails Error {
@@ -63,12 +63,20 @@ fn reseal(volume: Volume, edit stripes: [Stripe]) {
   })
 }
 
+// Writes to one drive after another, which keeps each one's index in the cache.
 fn put(volume: Volume, first: Size, take stripes: List<Stripe>) fails Error {
-  for index, stripe in take stripes {
-    slot = Slot { volume: volume.id, stripe: first + index }
-    first_home = volume.layout.home(slot.stripe, 0)
-    for position, block in take stripe {
-      station.put(volume.layout.home_after(first_home, position), slot, block)
+  if stripes.is_empty() { return }
+  (moorings, width) = (volume.layout.moorings, volume.layout.code.width())
+
+  // The blocks on a diagonal, where `index + position` is the same, have the same home.
+  diagonals = stripes.size + width - 1
+  for offset in 0..min(moorings, diagonals) {
+    mooring = (first + offset) % moorings
+    for diagonal in offset..diagonals by moorings {
+      for index in max(0, diagonal + 1 - width)..min(diagonal + 1, stripes.size) {
+        slot = Slot { volume: volume.id, stripe: first + index }
+        station.put(mooring, slot, stripes[index][diagonal - index].take())
+      }
     }
   }
 }
