@@ -2,6 +2,7 @@
 
 pub module
 
+import ./core/vectors
 import ./devices { Drives, Journal, Slot }
 import ./volume { Mooring }
 
@@ -76,8 +77,6 @@ fn Herd.answers(self, mooring: Mooring) -> Bool {
 // Blocks and entries are mostly read in about the order they were written, or its reverse. So a
 // read looks near the last one before it hashes, and then starts to bring the next into the cache.
 const most_skipped = 48
-const most_read_ahead = 1088
-const cache_line = 64
 
 inline fn Herd.read_block(edit self, mooring: Mooring, slot: Slot) -> List<u8>? {
   @heads.grow_to(mooring + 1, 0)
@@ -111,13 +110,11 @@ inline fn Herd.read_entry(edit self, name: Str) -> List<u8>? {
 }
 
 inline fn copy_and_read_ahead<K: Key>(map: Map<K, List<u8>>, at: Size, next: Int) -> List<u8> {
-  copied = copy map.value_at(at)
   if 0 <= next < map.size {
-    ahead = map.value_at(next)
-    for offset in 0..min(ahead.size, most_read_ahead) by cache_line { ahead.prefetch(offset) }
+    vectors.copy_from_cold(map.value_at(at), map.value_at(next))
+  } else {
+    copy map.value_at(at)
   }
-
-  copied
 }
 
 pub Herd is Drives {

@@ -5,8 +5,9 @@
 // are *spares*, and each can be spent to rewrite the recipes so that they don't use some block.
 
 import masks
-import ./field { Vector, vector_size }
+import ./field
 import ./positions { Positions }
+import ./vectors { Vector, vector_size }
 
 pub type Equations {
   width: Size,

@@ -1,5 +1,7 @@
 // Arithmetic in GF(256), on single bytes and on whole blocks. Adding and subtracting are both XOR.
 
+import ./vectors { Vector, load, store, vector_size }
+
 // The field's polynomial is x^8 + x^4 + x^3 + x^2 + 1. Stored parities depend on it.
 const reduction: u8 = 0x1d
 
@@ -53,9 +55,6 @@ pub fn inverse(a: u8) -> u8 {
   inverses[a]
 }
 
-pub const vector_size = 64
-pub type Vector = [u8; vector_size]
-
 pub inline fn multiple(factor: u8, source: Vector) -> Vector {
   plus_multiple([0; vector_size], factor, source)
 }
@@ -102,20 +101,6 @@ pub simd fn add_multiple(edit sum: [u8], factor: u8, source: [u8]) {
   }
 
   for i in whole..sum.size { sum[i] ^= low[source[i] & 15] ^ high[source[i] >> 4] }
-}
-
-inline fn load(bytes: [u8], at: Size) -> Vector {
-  require at + vector_size <= bytes.size
-
-  var vector = [u8(0); vector_size]
-  for k in 0..vector_size { vector[k] = bytes[at + k] }
-  vector
-}
-
-inline fn store(edit bytes: [u8], at: Size, vector: Vector) {
-  require at + vector_size <= bytes.size
-
-  for k in 0..vector_size { bytes[at + k] = vector[k] }
 }
 
 fn plain_add_multiple(edit sum: [u8], factor: u8, source: [u8]) {

@@ -5,6 +5,7 @@ import ../volume { Mooring, Volume }
 import ./positions { Positions }
 import ./routes { Pattern, Route, Routes }
 import ./site { Site }
+import ./vectors
 
 type Loader {
   volume: Volume,
@@ -123,7 +124,7 @@ fn Loader.explain(self, stripe: Size) -> Error {
 // Copies a block, or as much of the last one as is data.
 inline fn place(edit data: [u8], at: Size, block: [u8]) {
   size = min(block.size, data.size - at)
-  data[at..at + size].copy_from(block[..size])
+  vectors.copy_to_cold(edit data[at..], block[..size])
 }
 
 const page_size = 4096
