@@ -7,10 +7,12 @@ import ../volume as volumes { Layout, Volume }
 
 type Stripe = List<List<u8>>  // Sealed blocks, by position.
 
-// These are in bytes of data. Less than `least_shared` isn't worth waking other cores for.
+// Less data than this isn't worth waking other cores for.
 const least_shared = 1 << 20
-const batch_size = 160 << 20
-const most_early = 160 << 20
+
+// A batch takes at most this much memory, or as much as the data if that's less, or else one stripe.
+const most_held = 256 << 20
+const block_overhead = 64
 
 pub fn store(layout: Layout, data: [u8]) -> Volume fails Error {
   if data.size < least_shared {
@@ -20,14 +22,15 @@ pub fn store(layout: Layout, data: [u8]) -> Volume fails Error {
     return volume
   }
 
-  store_in_batches(layout, data, batch_size.ceil_div(layout.stripe_size()))
+  stripe_memory = layout.code.width() * (layout.block_size + block_overhead)
+  store_in_batches(layout, data, max(1, min(most_held, data.size) / stripe_memory))
 }
 
 // No block can be written until one core has hashed all the data for the volume's id. Meanwhile the
 // others have time to encode about half of it.
 fn store_in_batches(layout: Layout, data: [u8], batch: Size) -> Volume fails Error {
   unnamed = Volume.unnamed(layout, data.size)
-  count = min(data.size / 2, most_early) / layout.stripe_size()
+  count = min(unnamed.stripes() / 2, batch)
   var (volume, early) =
     parallel.both_complete(() => Volume.of(layout, data), () => encode_all(unnamed, data, 0, count))
 
