@@ -165,15 +165,18 @@ internal fn Code.solve(self, wanted: [Size], is_known: fn(Size) -> Bool) -> Equa
 
 // One equation for each group, and then one for each global parity.
 fn Code.equations(self) -> Equations {
-  Equations.new(@width(), @groups + 1 + @global_parities, (row, position) => {
-    group = @group_of(position)
-    if row <= @groups { return u8(Int(group == row)) }
-    parity = row - @groups - 1
-    if group == @groups { return u8(Int(position == @first_global() + parity)) }
-    if position % (@group_size + 1) == @group_size {
-      0
-    } else {
-      @coefficient(parity, position - group)
+  width = @width()
+  var rows = List.filled((@groups + 1 + @global_parities) * width, u8(0))
+  for position in 0..width { rows[@group_of(position) * width + position] = 1 }
+  for parity in 0..@global_parities {
+    edit row = rows.chunk(@groups + 1 + parity, width)
+    row[@first_global() + parity] = 1
+    for group in 0..@groups {
+      for index in group * @group_size..(group + 1) * @group_size {
+        row[index + group] = @coefficient(parity, index)
+      }
     }
-  })
+  }
+
+  Equations.new(width, rows)
 }

@@ -22,13 +22,14 @@ pub type Equations {
 }
 
 // Every equation starts as a spare. Earlier ones are preferred, so the shortest should come first.
-pub fn Equations.new(width: Size, rows: Size, coefficient: fn(Size, Size) -> u8) -> Equations {
+pub fn Equations.new(width: Size, coefficients: [u8]) -> Equations {
+  rows = coefficients.size / width
   cells = List.filled(width.ceil_div(vector_size) * rows, [u8(0); vector_size])
   var equations = Equations { width, cells, room: rows, rows }
   for row in 0..rows {
-    for block in 0..width {
-      equations.cells[block / vector_size * rows + row][block % vector_size] =
-        coefficient(row, block)
+    for band in 0..equations.bands() {
+      part = coefficients.chunk(row, width).chunk_up_to(band, vector_size)
+      equations.cells[band * rows + row][..part.size].copy_from(part)
     }
   }
 

@@ -10,7 +10,8 @@ type Stripe = List<List<u8>>  // Sealed blocks, by position.
 // Less data than this isn't worth waking other cores for.
 const least_shared = 1 << 20
 
-// A batch takes at most this much memory, or as much as the data if that's less, or else one stripe.
+// A batch takes at most this much memory, or as much as the data if that's less, or else one
+// stripe.
 const most_held = 256 << 20
 const block_overhead = 64
 
