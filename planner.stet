@@ -136,13 +136,11 @@ simd fn Search.explore(
 // Ends a branch that has spent its last spare on `choice`, and so has to read the later blocks that
 // are `used`. That's nearly all of them, so it's quicker to go through the others.
 inline fn Search.finish(edit self, used: Positions, choice: Choice, kept: Int) {
-  var spent = kept + choice.later_weight
-  for position in choice.later.without(used).ascending() { spent -= @weights[position] }
+  spent = kept + choice.later_weight - choice.later.without(used).total(@weights)
   if spent < @best_weight { @consider(used) }
 }
 
 fn Search.consider(edit self, used: Positions) {
-  var total = 0
-  for position in used.ascending() { total += @weights[position] }
+  total = used.total(@weights)
   if total < @best_weight { (@best, @best_weight) = (used, total) }
 }

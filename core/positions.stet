@@ -43,6 +43,22 @@ pub inline fn Positions.without(self, other: Positions) -> Positions {
   rest
 }
 
+// Adds up the numbers at these positions of a list.
+pub inline fn Positions.total(self, numbers: [Int]) -> Int {
+  var sum = 0
+  for index in 0..4 {
+    var word = @words[index]
+    while word != 0 {
+      decreases word
+
+      sum += numbers[64 * index + masks.first_set_bit(word)]
+      word &= word - 1
+    }
+  }
+
+  sum
+}
+
 pub inline fn Positions.ascending(self) -> Ascending { Ascending { words: @words } }
 
 pub type Ascending { words: [u64; 4] }

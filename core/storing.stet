@@ -75,11 +75,11 @@ fn put(volume: Volume, first: Size, take stripes: List<Stripe>) fails Error {
   // The blocks on a diagonal, where `index + position` is the same, have the same home.
   diagonals = stripes.size + width - 1
   for offset in 0..min(moorings, diagonals) {
-    mooring = (first + offset) % moorings
     for diagonal in offset..diagonals by moorings {
       for index in max(0, diagonal + 1 - width)..min(diagonal + 1, stripes.size) {
-        slot = Slot { volume: volume.id, stripe: first + index }
-        station.put(mooring, slot, stripes[index][diagonal - index].take())
+        (slot, position) = (Slot { volume: volume.id, stripe: first + index }, diagonal - index)
+        mooring = volume.layout.home(slot.stripe, position)
+        station.put(mooring, slot, stripes[index][position].take())
       }
     }
   }
