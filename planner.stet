@@ -50,7 +50,7 @@ pub fn plan(code: Code, sources: [Source], effort: Size = default_effort) -> Lis
   search.explore(equations, choices(outsiders_first, weights), 0, edit scratch)
   search.effort = effort
   search.explore(equations, choices(dearest_first, weights), 0, edit scratch)
-  search.best.ascending().filter(position => sources[position] is :local | :remote(_))
+  search.best.list().filter(position => sources[position] is :local | :remote(_))
 }
 
 fn Source.is_available(self) -> Bool { self is not (:wanted | :absent) }

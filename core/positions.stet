@@ -59,6 +59,18 @@ pub inline fn Positions.total(self, numbers: [Int]) -> Int {
   sum
 }
 
+// In ascending order.
+pub fn Positions.list(self) -> List<Size> {
+  var found = List<Size>()
+  for index, word in @words {
+    for bit in 0..word.bit_width() {
+      if ((word >> bit) & 1) == 1 { found.push(64 * index + bit) }
+    }
+  }
+
+  found
+}
+
 pub inline fn Positions.ascending(self) -> Ascending { Ascending { words: @words } }
 
 pub type Ascending { words: [u64; 4] }

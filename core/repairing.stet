@@ -8,8 +8,9 @@
 // Damage only shows when a block is fetched, so `repair` delivers nothing until every stripe is
 // staged. `salvage` delivers each stripe as it goes.
 //
-// There's no separate code for resuming: each run makes all four passes, and finds in the journal
-// what earlier runs did.
+// Each run makes all four passes, and finds in the journal what earlier runs did. A stripe with
+// nothing there is staged by `stage_fresh`, which is built for speed. `stage_from_journal` handles
+// any other, and takes over from it if a block turns out to be damaged.
 
 import ../code { zeros }
 import ../devices { Drives, Journal }
@@ -190,7 +191,7 @@ fn Stripe.has_plan(self, edit routes: Routes, station: Station) -> Bool {
 // but it might read other blocks, and so find other damage, and leave the drives different.
 fn Repair.unfinished_reads(edit self, stripe: Stripe, station: Station) -> List<Size> fails Error {
   plan = @logbook.plan(stripe.site.slot.stripe) else return []
-  applies = plan.wanted == stripe.wanted().ascending().list() and plan.reads.all(position => {
+  applies = plan.wanted == stripe.wanted().list() and plan.reads.all(position => {
     position < stripe.blocks.size and not station.is_offline(stripe.site.home(position))
   })
 

@@ -67,9 +67,7 @@ fn Route.plan(code: Code, sources: [Source], effort: Size) -> Route? {
         }
       }
     } else {
-      for position in known.ascending() {
-        route.use(position, index, solved.factor(index, position))
-      }
+      for position in known.list() { route.use(position, index, solved.factor(index, position)) }
     }
   }
 
