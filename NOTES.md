@@ -17,9 +17,11 @@
 - A block whose group is otherwise readable, and which is its stripe's only loss, is rebuilt from that group even where other blocks would be cheaper.
 - A repair finds missing blocks by asking each drive for its inventory. It only finds a damaged block if a plan happens to read it, and then it mends that too. It doesn't scrub.
 - Only fetches of blocks count as remote reads, including those that fail. Inventories and writes don't.
+- A large `store` writes a batch of stripes to one drive after another, so one that fails may have written no stripe in full.
 - A mooring that doesn't answer stops a `store`, a `repair` or a `salvage`. The last two go on without it once it's in the station's `offline`. `load` works around it unasked.
 - `:undetermined` is about the moorings that aren't `offline`. It lists every stripe that the inventories and the journal show to be hopeless, or else the first that turns out to be. For `load` it's always the first.
 - The zeros that pad the last stripe count as survivors, and are never fetched.
 - A repair that's refused keeps its work in the journal for the next try. One that succeeds leaves only its count of reads, and anything that's about an offline mooring.
+- Drives and journals that an earlier version wrote still open.
 - The journal's count covers all repairs of a volume, and is never reset.
 - A damaged journal never puts wrong bytes on a drive. It can cost repeated reads and part of the count. If its entries vanish just after a torn write to a drive, that block stays damaged until a plan reads it.

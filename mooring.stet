@@ -20,7 +20,8 @@ pub type Traffic = station.Traffic
 pub type Volume = volumes.Volume
 
 // Encodes data, and writes its blocks to the drives. Keep the Volume, since it's the only way to
-// find them again. If this fails part of the way through, it's safe to call it again.
+// find them again. If this fails part of the way through, it's safe to call it again. It works on
+// every core, and may hold up to 256 MB of blocks, or one stripe, before it writes them.
 pub fn store(layout: Layout, data: [u8]) -> Volume fails Error uses Drives {
   storing.store(layout, data)
 }

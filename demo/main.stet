@@ -21,7 +21,7 @@ fn main() {
 
   Console.print("\nA storm takes drives 7 and 8, and the power fails during their repair.")
   for lost in [7, 8] { herd.lose_drive(lost) }
-  herd.cut_power(1000)
+  herd.cut_power(500)
   repair(edit herd, volume, 7)
   herd.restore_power()
   Console.print("The power is back, and the repair carries on.")
