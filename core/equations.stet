@@ -19,7 +19,7 @@ pub type Equations {
   rows: Size,
   pub readonly used: Positions = Positions.empty(),    // The blocks that some recipe uses.
   pub readonly spared: Positions = Positions.empty(),  // Those that some spare uses.
-}
+} where recipes <= rows
 
 // Every equation starts as a spare. Earlier ones are preferred, so the shortest should come first.
 pub fn Equations.new(width: Size, coefficients: [u8]) -> Equations {
