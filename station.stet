@@ -9,6 +9,15 @@ import ./volume { Mooring, Volume }
 // A read counts when it's asked for, whatever comes back.
 pub data Traffic { remote_reads: Size = 0, battery: Size = 0 }
 
+// The battery that a read takes, or none if it doesn't use the link.
+internal type Price = u32?
+
+// The totals after one more read.
+internal inline fn Traffic.plus(self, price: Price) -> Traffic {
+  battery = price else return self
+  Traffic { remote_reads: @remote_reads + 1, battery: @battery + battery }
+}
+
 pub data Station {
   // Reads from this mooring's own drive are free. For a ship, use a number that's outside the herd.
   mooring: Mooring,
@@ -64,10 +73,8 @@ internal fn Station.source(self, mooring: Mooring) -> Source {
   }
 }
 
-// Returns `traffic` with one more read from a mooring.
-internal fn Station.charge(self, traffic: Traffic, mooring: Mooring) -> Traffic {
-  if mooring == @mooring { return traffic }
-  Traffic { remote_reads: traffic.remote_reads + 1, battery: traffic.battery + @link_cost(mooring) }
+internal inline fn Station.price(self, mooring: Mooring) -> Price {
+  if mooring == @mooring { none } else { @link_cost(mooring) }
 }
 
 // Reads a block from its drive, without checking its seal. Returns none if it's missing.
@@ -75,7 +82,7 @@ internal fn Station.fetch(edit self, mooring: Mooring, slot: Slot) -> List<u8>? 
   claim @traffic.remote_reads
     == old @traffic.remote_reads + Drives.fetch.calls.count(call => call.args.mooring != @mooring)
 
-  @traffic = @charge(@traffic, mooring)
+  @traffic = @traffic.plus(@price(mooring))
   match take Drives.fetch(mooring, slot) {
     :block(sealed) => sealed
     :missing => none

@@ -14,7 +14,7 @@ part desk
 import bytes { Bytes }
 import crc
 import ../devices { Journal }
-import ../station { Error, Traffic }
+import ../station { Error, Price, Traffic }
 import ../volume { Volume }
 import ./positions { Positions }
 import ./routes { Itinerary, Route }
@@ -87,10 +87,20 @@ pub fn Logbook.open(volume: Volume) -> Logbook fails Error {
   logbook
 }
 
-// Counts the read that's about to be made, which brings the total to `traffic`.
-pub inline fn Logbook.count(edit self, take voucher: Voucher, traffic: Traffic) fails Error {
-  require voucher is not :tally or traffic.remote_reads == @tallied_reads + 1
+// Counts the read that's about to be made.
+pub inline fn Logbook.count(edit self, take voucher: Voucher, price: Price) fails Error {
+  // A tally that's one more than the last goes to the other copy, so tearing it loses nothing.
+  require voucher is not :tally or (price is not none and @tallied_reads == @traffic.remote_reads)
 
+  // Whatever the voucher, a remote read adds exactly one, and only once its save is confirmed.
+  claim if succeeds and price is some(battery) {
+    @traffic.remote_reads == old @traffic.remote_reads + 1
+      and @traffic.battery == old @traffic.battery + battery
+  } else {
+    @traffic == old @traffic
+  }
+
+  traffic = @traffic.plus(price)
   match take voucher {
     :tally => @write_tally(traffic)
     :sheet(entry) => @save_sheet(entry)

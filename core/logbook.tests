@@ -38,14 +38,8 @@ test "a torn count falls back on the one before it" {
   var logbook = with Journal = edit herd { Logbook.open(volume) }
   herd.cut_power(saved)
   with Journal = edit herd {
-    for n in 1..=saved {
-      logbook.count(:tally, Traffic { remote_reads: n, battery: 5 * n })
-    }
-
-    expect logbook.count(:tally, Traffic {
-      remote_reads: saved + 1,
-      battery: 99,
-    }) fails :journal_failed
+    for _ in 0..saved { logbook.count(:tally, 5) }
+    expect logbook.count(:tally, 99) fails :journal_failed
   }
 
   herd.restore_power()

@@ -18,7 +18,7 @@ import ../station as stations { Error, Station }
 import ../volume { Seals, Volume, seal_size }
 import ./logbook { Logbook, Plan, Voucher }
 import ./positions { Positions }
-import ./routes { Pattern, Route, Routes }
+import ./routes { Pattern, Route, Routes, Step }
 import ./site { Site, padding }
 import ./survey { Survey }
 
@@ -231,9 +231,9 @@ fn Repair.stage_fresh(edit self, site: Site, route: Route, edit station: Station
   number = site.slot.stripe
   var sums = @new_sums(route)
   var voucher = Voucher.sheet(@logbook.sheet(number, route))
-  for index, position in route.reads {
-    sealed = @fetch(site, position, voucher, edit station) else return false
-    route.add(edit sums, position, sealed[..@volume.layout.block_size])
+  for index, step in route.steps {
+    sealed = @fetch(site, step, voucher, edit station) else return false
+    route.add(edit sums, step.position, sealed[..@volume.layout.block_size])
     voucher = :held(index, sealed)
   }
 
@@ -308,7 +308,8 @@ fn Repair.rebuild(self, edit stripe: Stripe, route: Route) {
 // Puts a block in hand, or else marks it as lost and returns false. The journal gets either result.
 fn Repair.fetch_into(edit self, edit stripe: Stripe, position: Size, edit station: Station) -> Bool
     fails Error {
-  sealed = @fetch(stripe.site, position, :tally, edit station) else {
+  step = Step { position, battery: station.price(stripe.site.home(position)) }
+  sealed = @fetch(stripe.site, step, :tally, edit station) else {
     stripe.lost.add(position)
     return false
   }
@@ -322,22 +323,21 @@ fn Repair.fetch_into(edit self, edit stripe: Stripe, position: Size, edit statio
 fn Repair.fetch(
   edit self,
   site: Site,
-  position: Size,
+  step: Step,
   take voucher: Voucher,
   edit station: Station,
 ) -> List<u8>? fails Error {
+  // After a restart, the count comes from the prices on the sheet, so they have to be the meter's.
+  require step.battery == station.price(site.home(step.position))
+
   // The count is saved first, so that a loss of power can't hide a read.
   claim before Drives.fetch(from, _) { from == old station.mooring or Journal.save returned :saved }
   claim Drives.fetch.calls.size <= 1
   claim never uses Drives.fetch except [Station.fetch]
 
-  home = site.home(position)
-  if home != station.mooring or voucher is not :tally {
-    @logbook.count(voucher, station.charge(@logbook.traffic, home))
-  }
-
-  found = site.fetch(position, edit station)
-  if found is none { @logbook.mark_owed(site.slot.stripe, position) }
+  if step.battery is not none or voucher is not :tally { @logbook.count(voucher, step.battery) }
+  found = site.fetch(step.position, edit station)
+  if found is none { @logbook.mark_owed(site.slot.stripe, step.position) }
   found
 }
 

@@ -24,6 +24,7 @@ pub Itinerary is Bytes
 pub type Route {
   pub readonly wanted: List<Size>,
   pub readonly reads: List<Size>,
+  pub readonly steps: List<Step>,    // The same reads, with their prices.
   pub readonly itinerary: List<u8>,  // Encoded.
   pub readonly itinerary_crc: u32,
   pub readonly used: Positions,  // Adding any other block changes nothing.
@@ -49,6 +50,7 @@ fn Route.plan(code: Code, sources: [Source], effort: Size) -> Route? {
   var route = Route {
     wanted,
     reads,
+    steps,
     itinerary_crc: crc.crc32c(0, itinerary),
     itinerary,
     used: Positions.empty(),
