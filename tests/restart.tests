@@ -4,22 +4,10 @@ import mooring { Code, Error, Layout, Station, Volume }
 import random
 import mooring/devices { Drives, Journal, Slot }
 import mooring/herd { Cut, Herd }
-import ./setup { has_only_tallies, herd_with, journaled_traffic, readings, repair, salvage }
+import ./setup { has_only_tallies, herd_with, journaled_traffic, readings }
+import ./trial { Call, Trial, attempt }
 
 const small = Layout { code: Code { groups: 2, group_size: 2 }, moorings: 10, block_size: 4 }
-
-type Call = repair | salvage
-
-// Returns how a call failed, if it did. Stripes that were abandoned count as a failure.
-fn attempt(edit herd: Herd, volume: Volume, station: Station, call: Call = :repair) -> Error? {
-  if call is :repair {
-    _ = repair(edit herd, volume, station) catch e { return e }
-    return none
-  }
-
-  salvaged = salvage(edit herd, volume, station) catch e { return e }
-  if salvaged.abandoned.is_empty() { none } else { :undetermined(salvaged.abandoned) }
-}
 
 // Up to four lost drives and five damaged blocks, which is sometimes too many.
 fn after_a_storm(edit rng: random.Rng) -> (Herd, Volume, Station) {
@@ -35,74 +23,26 @@ fn after_a_storm(edit rng: random.Rng) -> (Herd, Volume, Station) {
   (herd, volume, station)
 }
 
-fn remote_fetches(herd: Herd, station: Station) -> Size {
-  herd.fetches.count(from => from != station.mooring)
-}
-
-// Each cut can cost the one read that was under way, and can add one to the count without a read.
-fn expect_same_end(edit herd: Herd, alone: Herd, volume: Volume, station: Station, cuts: Size) {
-  expect herd.drives == alone.drives
-  counted = journaled_traffic(edit herd, volume).remote_reads
-  made = remote_fetches(herd, station)
-  expect made <= counted <= made + cuts
-  if has_only_tallies(alone) {
-    expect has_only_tallies(herd)
-    expect alone.fetches.size <= herd.fetches.size <= alone.fetches.size + cuts
-  }
-}
-
-fn cut_at_every_step(start: Herd, volume: Volume, station: Station, call: Call) {
-  var alone = copy start
-  ending = attempt(edit alone, volume, station, call)
-  for cut in Cut.all {
-    var steps: Size = 0
-    loop {
-      var herd = copy start
-      herd.cut_power(steps, cut)
-      interrupted = attempt(edit herd, volume, station, call)
-      if not herd.restore_power() { break }
-
-      expect interrupted is some(:unreachable(_) | :journal_failed)
-      expect attempt(edit herd, volume, station, call) == ending
-      expect_same_end(edit herd, alone, volume, station, 1)
-      steps += 1
-    }
-  }
-}
-
 test "a repair of two drives and a damaged block can be cut off at every step" {
   var (herd, volume) = herd_with(readings(100))
   for lost in [1, 2] { herd.lose_drive(lost) }
   expect herd.damage(3, Slot { volume: volume.id, stripe: 0 })
-  cut_at_every_step(herd, volume, Station { mooring: 4 }, each(Call.all))
+  Trial.new(herd, volume, Station { mooring: 4 }, each(Call.all)).cut_at_every_step(each(Cut.all))
 }
 
 test "any repair can be cut off at every step" (seed: Int, call: Call) {
   set_time_limit(120s)
   var rng = random.new(seed)
   (herd, volume, station) = after_a_storm(edit rng)
-  cut_at_every_step(herd, volume, station, call)
+  for cut in Cut.all {
+    Trial.new(herd, volume, station, call).cut_at_every_step(cut)
+  }
 }
 
 test "a repair can be cut off again and again" (seed: Int, call: Call) {
   var rng = random.new(seed)
-  var (herd, volume, station) = after_a_storm(edit rng)
-  var alone = copy herd
-  ending = attempt(edit alone, volume, station, call)
-
-  var cuts: Size = 0
-  loop {
-    herd.cut_power(10 + rng.below(40 + cuts), Cut.all[rng.below(3)])
-    outcome = attempt(edit herd, volume, station, call)
-    if not herd.restore_power() {
-      expect outcome == ending
-      break
-    }
-
-    cuts += 1
-  }
-
-  expect_same_end(edit herd, alone, volume, station, cuts)
+  (herd, volume, station) = after_a_storm(edit rng)
+  Trial.new(herd, volume, station, call).cut_again_and_again(40, edit rng)
 }
 
 test "while the power is off, the journal has the meter's count, or one read more" (
