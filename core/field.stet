@@ -47,10 +47,15 @@ fn all_inverses() -> [u8; 256] {
   all
 }
 
-pub fn times(a: u8, b: u8) -> u8 { multiples[a].low[b & 15] ^ multiples[a].high[b >> 4] }
+pub fn times(a: u8, b: u8) -> u8 {
+  claim result == product(a, b) by { tables_match(a) }
+
+  multiples[a].low[b & 15] ^ multiples[a].high[b >> 4]
+}
 
 pub fn inverse(a: u8) -> u8 {
   require a != 0
+  claim product(a, result) == 1 by bits
 
   inverses[a]
 }
@@ -60,6 +65,9 @@ pub inline fn multiple(factor: u8, source: Vector) -> Vector {
 }
 
 pub inline fn plus_multiple(sum: Vector, factor: u8, source: Vector) -> Vector {
+  claim every k in 0..vector_size { result[k] == (sum[k] ^ product(factor, source[k])) }
+
+  proof tables_match(factor)
   var low = [u8(0); 16], high = [u8(0); 16], result = [u8(0); vector_size]
   for k in 0..16 {
     (low[k], high[k]) = (multiples[factor].low[k], multiples[factor].high[k])
@@ -75,24 +83,40 @@ pub inline fn plus_multiple(sum: Vector, factor: u8, source: Vector) -> Vector {
 // Adds `factor` times `source` to `sum`, byte by byte. Nearly all of the coding time is spent here.
 pub simd fn add_multiple(edit sum: [u8], factor: u8, source: [u8]) {
   require source.size == sum.size
-  tested claim same as plain_add_multiple
+  claim is_added(sum, old sum, factor, source, sum.size)
+  claim never panics
 
+  proof tables_match(factor)
+  prove every b: u8 { product(0, b) == 0 and product(1, b) == b }
   if factor == 0 { return }
   whole = sum.size / vector_size * vector_size
   if factor == 1 {
     for at in 0..whole by vector_size {
+      invariant is_added(sum, old sum, factor, source, at)
+
       var vector = load(sum, at)
       more = load(source, at)
       for k in 0..vector_size { vector[k] ^= more[k] }
       store(edit sum, at, vector)
+      prove at + vector_size <= whole
+      prove is_added(sum, old sum, factor, source, at + vector_size)
     }
 
-    for i in whole..sum.size { sum[i] ^= source[i] }
+    for i in whole..sum.size {
+      invariant is_added(sum, old sum, factor, source, i)
+
+      sum[i] ^= source[i]
+    }
+
     return
   }
 
   for at in 0..whole by vector_size {
+    invariant is_added(sum, old sum, factor, source, at)
+
     store(edit sum, at, plus_multiple(load(sum, at), factor, load(source, at)))
+    prove at + vector_size <= whole
+    prove is_added(sum, old sum, factor, source, at + vector_size)
   }
 
   var low = [u8(0); 16], high = [u8(0); 16]
@@ -100,19 +124,47 @@ pub simd fn add_multiple(edit sum: [u8], factor: u8, source: [u8]) {
     (low[k], high[k]) = (multiples[factor].low[k], multiples[factor].high[k])
   }
 
-  for i in whole..sum.size { sum[i] ^= low[source[i] & 15] ^ high[source[i] >> 4] }
+  for i in whole..sum.size {
+    invariant is_added(sum, old sum, factor, source, i)
+
+    sum[i] ^= low[source[i] & 15] ^ high[source[i] >> 4]
+  }
 }
 
-fn plain_add_multiple(edit sum: [u8], factor: u8, source: [u8]) {
-  require source.size == sum.size
+// The first `done` bytes have had their multiple added, and the rest are as they were.
+spec fn is_added(sum: [u8], before: [u8], factor: u8, source: [u8], done: Int) -> Bool {
+  opaque
 
-  for i in 0..sum.size { sum[i] ^= product(factor, source[i]) }
+  sum.size == before.size and sum.size == source.size and every i in 0..sum.size {
+    sum[i] == if i < done { before[i] ^ product(factor, source[i]) } else { before[i] }
+  }
 }
 
 // Parities can be solved for the data only because these laws hold.
 pub proof fn product_obeys_the_laws(a: u8, b: u8, c: u8) {
   claim product(a, 1) == a by bits
+  claim product(a, product(b, c)) == product(product(a, b), c) by bits
   claim product(a, b) == product(b, a) by bits
   claim product(a, b ^ c) == (product(a, b) ^ product(a, c)) by bits
   claim if a != 0 and b != 0 { product(a, b) != 0 } by bits
+}
+
+// The tables that the build worked out give the right product of any two bytes.
+proof fn tables_match(factor: u8) {
+  spec row = multiples[factor]
+
+  claim every b: u8 { (row.low[b & 15] ^ row.high[b >> 4]) == product(factor, b) }
+
+  prove every half in 0..16 { multiples[factor].low[half] == product(factor, u8(half)) } by bits
+  prove every half in 0..16 {
+    multiples[factor].high[half] == product(factor, u8(half * 16))
+  } by bits
+
+  prove every b: u8 { (row.low[b & 15] ^ row.high[b >> 4]) == product(factor, b) } by {
+    halves_add_up(factor, b)
+  }
+}
+
+proof fn halves_add_up(a: u8, b: u8) {
+  claim (product(a, b & 15) ^ product(a, u8((b >> 4) * 16))) == product(a, b) by bits
 }

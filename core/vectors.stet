@@ -5,6 +5,7 @@ pub type Vector = [u8; vector_size]
 
 pub inline fn load(bytes: [u8], at: Size) -> Vector {
   require at + vector_size <= bytes.size
+  claim every k in 0..vector_size { result[k] == bytes[at + k] }
 
   var vector = [u8(0); vector_size]
   for k in 0..vector_size { vector[k] = bytes[at + k] }
@@ -13,6 +14,9 @@ pub inline fn load(bytes: [u8], at: Size) -> Vector {
 
 pub inline fn store(edit bytes: [u8], at: Size, vector: Vector) {
   require at + vector_size <= bytes.size
+  claim every i in 0..bytes.size {
+    bytes[i] == if at <= i < at + vector_size { vector[i - at] } else { (old bytes)[i] }
+  }
 
   for k in 0..vector_size { bytes[at + k] = vector[k] }
 }
