@@ -31,6 +31,7 @@ pub fn store(layout: Layout, data: [u8]) -> Volume fails Error uses Drives {
 pub fn load(volume: Volume, edit at: Station) -> List<u8> fails Error uses Drives {
   claim Drives.put never called
   claim never uses Drives.fetch except [Station.fetch]
+  claim before Drives.fetch(from, _) { not (old at).offline.has(from) }
 
   loading.load(volume, edit at)
 }
@@ -44,12 +45,22 @@ pub fn load(volume: Volume, edit at: Station) -> List<u8> fails Error uses Drive
 pub fn repair(volume: Volume, edit at: Station) -> ignorable Size fails Error uses Drives, Journal {
   claim if fails Error.undetermined(_) { Drives.put never called }
 
+  // A block is only written to its home, with a checksum that passes, and never to an offline one.
+  claim before Drives.put(to, slot, block) { volume.is_at_home(to, slot, block) }
+  claim before Drives.put(to, _, _) { not (old at).offline.has(to) }
+
   repairing.repair(volume, edit at)
 }
 
 // Repairs the stripes that can be repaired, and lists the others, which it doesn't write to. It can
 // be restarted like `repair`, and its journal only has to hold about one stripe at a time.
 pub fn salvage(volume: Volume, edit at: Station) -> Salvaged fails Error uses Drives, Journal {
+  claim before Drives.put(to, slot, block) { volume.is_at_home(to, slot, block) }
+  claim before Drives.put(to, _, _) { not (old at).offline.has(to) }
+  claim if succeeds {
+    every Drives.put(_, slot, _) returned _ { not result.abandoned.has(slot.stripe) }
+  }
+
   repairing.salvage(volume, edit at)
 }
 

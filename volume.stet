@@ -6,6 +6,7 @@ import bytes { Bytes }
 import crc
 import xxh
 import ./code { Code }
+import ./devices { Slot }
 
 // Moorings are numbered from 0.
 pub type Mooring = Size
@@ -31,6 +32,7 @@ pub fn Layout.stripe_size(self) -> Size { @code.data_blocks() * @block_size }
 pub fn Layout.home(self, stripe: Size, position: Size) -> Mooring {
   require position < @code.width()
   claim result < @moorings
+  claim result == (stripe + position) % @moorings
 
   @home_after(stripe % @moorings, position)
 }
@@ -39,6 +41,12 @@ pub fn Layout.home(self, stripe: Size, position: Size) -> Mooring {
 internal inline fn Layout.home_after(self, first: Mooring, position: Size) -> Mooring {
   unwrapped = first + position
   if unwrapped < @moorings { unwrapped } else { unwrapped - @moorings }
+}
+
+pub proof fn the_first_home_gives_the_others(layout: Layout, stripe: Size, position: Size) {
+  require position < layout.code.width()
+
+  claim layout.home_after(layout.home(stripe, 0), position) == layout.home(stripe, position)
 }
 
 pub proof fn no_drive_holds_two_blocks_of_a_stripe(layout: Layout, stripe: Size, a: Size, b: Size) {
@@ -118,4 +126,12 @@ internal fn StripeSeals.seal(self, position: Size, edit block: List<u8>) {
 internal fn StripeSeals.is_sound(self, position: Size, sealed: [u8]) -> Bool {
   sealed.size == @block_size + seal_size
     and sealed.load_le64(@block_size) == @checksum(position, sealed[..@block_size])
+}
+
+// Says whether these bytes pass the checksum of the block whose home is this slot of this drive.
+internal spec fn Volume.is_at_home(self, mooring: Mooring, slot: Slot, sealed: [u8]) -> Bool {
+  slot.volume == @id and slot.stripe < @stripes() and any position in 0..@layout.code.width() {
+    mooring == @layout.home(slot.stripe, position)
+      and @seals().of(slot.stripe).is_sound(position, sealed)
+  }
 }

@@ -1,5 +1,6 @@
 // Reads a volume back, rebuilding in memory whatever its drives can't supply.
 
+import ../devices { Drives }
 import ../station { Error, Station }
 import ../volume { Mooring, Volume }
 import ./positions { Positions }
@@ -22,6 +23,8 @@ type Loader {
 }
 
 pub fn load(volume: Volume, edit station: Station) -> List<u8> fails Error {
+  claim never uses Drives.fetch except [Site.fetch]
+
   (code, seals) = (volume.layout.code, volume.seals())
   data_positions = List.filled_by(code.data_blocks(), index => code.data_position(index))
   var loader = Loader { volume, all_data: Positions.of(data_positions), data_positions }

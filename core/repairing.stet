@@ -29,6 +29,7 @@ type Repair {
   logbook: Logbook,
   staged: Set<Size> = Set(),  // The stripes whose lost blocks an earlier run staged.
 }
+  claim @seals == @volume.seals()
 
 // What's known about a stripe that isn't fresh.
 type Stripe {
@@ -60,11 +61,21 @@ pub fn repair(volume: Volume, edit station: Station) -> Size fails Error {
 
 pub fn salvage(volume: Volume, edit station: Station) -> Salvaged fails Error {
   claim never uses Drives.fetch except [Repair.fetch]
+  claim if succeeds {
+    every Drives.put(_, slot, _) returned _ { not result.abandoned.has(slot.stripe) }
+  }
+
+  // Even a run that goes on to fail only writes to a stripe that it has just found to be rebuilt.
+  claim before Drives.put(_, slot, _) { last Repair.stage(number: slot.stripe) returned true }
 
   var job = Repair.start(volume, station), routes = Routes.new(volume.layout, station.effort)
   var abandoned = Set.of(job.hopeless_stripes(edit routes, edit station))
   var blocks_written: Size = 0
   for number in 0..volume.stripes() {
+    invariant every Drives.put(_, slot, _) returned _ {
+      slot.stripe < number and not abandoned.has(slot.stripe)
+    }
+
     if abandoned.has(number) { continue }
     if job.stage(number, edit routes, edit station) {
       blocks_written += job.deliver(number, station)
@@ -334,6 +345,7 @@ fn Repair.fetch(
   claim before Drives.fetch(from, _) { from == old station.mooring or Journal.save returned :saved }
   claim Drives.fetch.calls.size <= 1
   claim never uses Drives.fetch except [Station.fetch]
+  claim never uses Drives.fetch except [Site.fetch]
 
   if step.battery is not none or voucher is not :tally { @logbook.count(voucher, step.battery) }
   found = site.fetch(step.position, edit station)
@@ -344,6 +356,8 @@ fn Repair.fetch(
 // Writes a stripe's staged blocks to their drives, and returns how many it wrote. An entry stays
 // until its drive has confirmed the block, so a write that's torn is made again.
 fn Repair.deliver(edit self, number: Size, station: Station) -> Size fails Error {
+  claim every Drives.put(_, slot, _) returned _ { slot.stripe == number }
+
   owed = @survey.missing(number).union(@logbook.contents_of(number).owed)
   if owed.is_empty() { return 0 }
 
