@@ -29,6 +29,7 @@ pub fn store(layout: Layout, data: [u8]) -> Volume fails Error uses Drives {
 // Returns a volume's data, and writes nothing. It works around blocks that are lost or damaged, and
 // moorings that don't answer.
 pub fn load(volume: Volume, edit at: Station) -> List<u8> fails Error uses Drives {
+  claim at.has_metered(old at, Drives.fetch.calls)
   claim Drives.put never called
   claim never uses Drives.fetch except [Station.fetch]
   claim before Drives.fetch(from, _) { not (old at).offline.has(from) }
@@ -43,6 +44,7 @@ pub fn load(volume: Volume, edit at: Station) -> List<u8> fails Error uses Drive
 // of power, call it again with the same journal, and it carries on from where it stopped. To go on
 // without a mooring that doesn't answer, add that to the station's `offline`.
 pub fn repair(volume: Volume, edit at: Station) -> ignorable Size fails Error uses Drives, Journal {
+  claim at.has_metered(old at, Drives.fetch.calls)
   claim if fails Error.undetermined(_) { Drives.put never called }
 
   // A block is only written to its home, with a checksum that passes, and never to an offline one.
@@ -55,6 +57,7 @@ pub fn repair(volume: Volume, edit at: Station) -> ignorable Size fails Error us
 // Repairs the stripes that can be repaired, and lists the others, which it doesn't write to. It can
 // be restarted like `repair`, and its journal only has to hold about one stripe at a time.
 pub fn salvage(volume: Volume, edit at: Station) -> Salvaged fails Error uses Drives, Journal {
+  claim at.has_metered(old at, Drives.fetch.calls)
   claim before Drives.put(to, slot, block) { volume.is_at_home(to, slot, block) }
   claim before Drives.put(to, _, _) { not (old at).offline.has(to) }
   claim if succeeds {

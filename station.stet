@@ -77,10 +77,28 @@ internal inline fn Station.price(self, mooring: Mooring) -> Price {
   if mooring == @mooring { none } else { @link_cost(mooring) }
 }
 
+// Says whether this is `before` with these fetches added to its meter, and nothing else changed.
+internal spec fn Station.has_metered(
+  self,
+  before: Station,
+  fetches: [CallOf<Drives.fetch>],
+) -> Bool {
+  identical(self, Station { ..before, traffic: @traffic })
+    and @traffic.remote_reads
+      == before.traffic.remote_reads + fetches.count(call => call.args.mooring != before.mooring)
+    and @traffic.battery
+      == before.traffic.battery + fetches.sum(call => {
+        if call.args.mooring == before.mooring {
+          0
+        } else {
+          Int(before.link_costs.get(call.args.mooring) else 1)
+        }
+      })
+}
+
 // Reads a block from its drive, without checking its seal. Returns none if it's missing.
 internal fn Station.fetch(edit self, mooring: Mooring, slot: Slot) -> List<u8>? fails Error {
-  claim @traffic.remote_reads
-    == old @traffic.remote_reads + Drives.fetch.calls.count(call => call.args.mooring != @mooring)
+  claim @has_metered(old self, Drives.fetch.calls)
 
   @traffic = @traffic.plus(@price(mooring))
   match take Drives.fetch(mooring, slot) {

@@ -23,6 +23,7 @@ type Loader {
 }
 
 pub fn load(volume: Volume, edit station: Station) -> List<u8> fails Error {
+  claim station.has_metered(old station, Drives.fetch.calls)
   claim never uses Drives.fetch except [Site.fetch]
 
   (code, seals) = (volume.layout.code, volume.seals())
@@ -37,6 +38,8 @@ pub fn load(volume: Volume, edit station: Station) -> List<u8> fails Error {
 }
 
 fn Loader.gather(edit self, site: Site, edit routes: Routes, edit station: Station) fails Error {
+  claim station.has_metered(old station, Drives.fetch.calls)
+
   (stripe, block_size) = (site.slot.stripe, @volume.layout.block_size)
   (@lost, @first_silent) = (Positions.empty(), none)
   start = stripe * @volume.layout.stripe_size()
@@ -69,6 +72,8 @@ fn Loader.fetch_parities(
   edit in_hand: Positions,
   edit station: Station,
 ) -> Bool fails Error {
+  claim station.has_metered(old station, Drives.fetch.calls)
+
   for position in reads {
     sealed = @fetch(site, position, edit station) else return false
     @parities.push((position, sealed))
@@ -81,6 +86,8 @@ fn Loader.fetch_parities(
 // Returns a sealed block, or else marks it as lost.
 inline fn Loader.fetch(edit self, site: Site, position: Size, edit station: Station) -> List<u8>?
     fails Error {
+  claim station.has_metered(old station, Drives.fetch.calls)
+
   home = site.home(position)
   if not station.is_offline(home) and (@silent.is_empty() or not @silent.has(home)) {
     found = site.fetch(position, edit station) catch :unreachable(_) {

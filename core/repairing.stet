@@ -43,6 +43,7 @@ type Stripe {
 pub data Salvaged { blocks_written: Size, abandoned: List<Size> }
 
 pub fn repair(volume: Volume, edit station: Station) -> Size fails Error {
+  claim station.has_metered(old station, Drives.fetch.calls)
   claim never uses Drives.fetch except [Repair.fetch]
 
   var job = Repair.start(volume, station), routes = Routes.new(volume.layout, station.effort)
@@ -50,6 +51,8 @@ pub fn repair(volume: Volume, edit station: Station) -> Size fails Error {
   if not hopeless.is_empty() { fail :undetermined(hopeless) }
 
   for number in 0..volume.stripes() {
+    invariant station.has_metered(old station, Drives.fetch.calls)
+
     if not job.stage(number, edit routes, edit station) { fail :undetermined([number]) }
   }
 
@@ -60,6 +63,7 @@ pub fn repair(volume: Volume, edit station: Station) -> Size fails Error {
 }
 
 pub fn salvage(volume: Volume, edit station: Station) -> Salvaged fails Error {
+  claim station.has_metered(old station, Drives.fetch.calls)
   claim never uses Drives.fetch except [Repair.fetch]
   claim if succeeds {
     every Drives.put(_, slot, _) returned _ { not result.abandoned.has(slot.stripe) }
@@ -72,6 +76,7 @@ pub fn salvage(volume: Volume, edit station: Station) -> Salvaged fails Error {
   var abandoned = Set.of(job.hopeless_stripes(edit routes, edit station))
   var blocks_written: Size = 0
   for number in 0..volume.stripes() {
+    invariant station.has_metered(old station, Drives.fetch.calls)
     invariant every Drives.put(_, slot, _) returned _ {
       slot.stripe < number and not abandoned.has(slot.stripe)
     }
@@ -111,6 +116,8 @@ fn Repair.fresh_pattern(self, number: Size) -> Pattern {
 
 fn Repair.hopeless_stripes(edit self, edit routes: Routes, edit station: Station) -> List<Size>
     fails Error {
+  claim station.has_metered(old station, Drives.fetch.calls)
+
   for number in 0..@volume.stripes() {
     if @is_healthy(number) or not @is_fresh(number) { continue }
     _ = routes.ask(@volume.layout.home(number, 0), @fresh_pattern(number), station)
@@ -136,6 +143,8 @@ fn Repair.hopeless_stripes(edit self, edit routes: Routes, edit station: Station
 // have garbled them, or they may have been written again since.
 fn Repair.has_plan(edit self, number: Size, edit routes: Routes, edit station: Station) -> Bool
     fails Error {
+  claim station.has_metered(old station, Drives.fetch.calls)
+
   var stripe = @recall(number, station)
   if stripe.lost.without(stripe.staged).is_empty() {
     @staged.add(number)
@@ -216,6 +225,8 @@ fn Repair.unfinished_reads(edit self, stripe: Stripe, station: Station) -> List<
 // Rebuilds a stripe's lost blocks into the journal. Returns false if they can't be determined.
 fn Repair.stage(edit self, number: Size, edit routes: Routes, edit station: Station) -> Bool
     fails Error {
+  claim station.has_metered(old station, Drives.fetch.calls)
+
   if @is_healthy(number) { return true }
   if @is_fresh(number) {
     site = Site.new(@volume, @seals, number)
@@ -239,6 +250,8 @@ fn Repair.stage(edit self, number: Size, edit routes: Routes, edit station: Stat
 // false if one turns out to be lost.
 fn Repair.stage_fresh(edit self, site: Site, route: Route, edit station: Station) -> Bool
     fails Error {
+  claim station.has_metered(old station, Drives.fetch.calls)
+
   number = site.slot.stripe
   var sums = @new_sums(route)
   var voucher = Voucher.sheet(@logbook.sheet(number, route))
@@ -268,6 +281,8 @@ fn Repair.stage_from_journal(
   edit routes: Routes,
   edit station: Station,
 ) -> Bool fails Error {
+  claim station.has_metered(old station, Drives.fetch.calls)
+
   var stripe = @recall(number, station)
   var reads = @unfinished_reads(stripe, station)
   loop {
@@ -319,6 +334,8 @@ fn Repair.rebuild(self, edit stripe: Stripe, route: Route) {
 // Puts a block in hand, or else marks it as lost and returns false. The journal gets either result.
 fn Repair.fetch_into(edit self, edit stripe: Stripe, position: Size, edit station: Station) -> Bool
     fails Error {
+  claim station.has_metered(old station, Drives.fetch.calls)
+
   step = Step { position, battery: station.price(stripe.site.home(position)) }
   sealed = @fetch(stripe.site, step, :tally, edit station) else {
     stripe.lost.add(position)
@@ -344,6 +361,7 @@ fn Repair.fetch(
   // The count is saved first, so that a loss of power can't hide a read.
   claim before Drives.fetch(from, _) { from == old station.mooring or Journal.save returned :saved }
   claim Drives.fetch.calls.size <= 1
+  claim station.has_metered(old station, Drives.fetch.calls)
   claim never uses Drives.fetch except [Station.fetch]
   claim never uses Drives.fetch except [Site.fetch]
 
