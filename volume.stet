@@ -124,6 +124,9 @@ internal fn StripeSeals.seal(self, position: Size, edit block: List<u8>) {
 
 // Says whether this is the block that was sealed at a position.
 internal fn StripeSeals.is_sound(self, position: Size, sealed: [u8]) -> Bool {
+  require position < code.max_width
+  claim never panics
+
   sealed.size == @block_size + seal_size
     and sealed.load_le64(@block_size) == @checksum(position, sealed[..@block_size])
 }

@@ -117,6 +117,8 @@ fn Logbook.traffic_on_desk(self) -> Traffic fails Error {
 
 // Moves the latest sheet's plan and blocks to its stripe's own entries, and clears the desk.
 pub fn Logbook.file_desk(edit self) fails Error {
+  claim @traffic == old @traffic
+
   @save_tally()
   if @latest_sheet() is some(sheet) {
     reads = sheet.itinerary.reads.map(step => step.position)
@@ -133,6 +135,9 @@ pub fn Logbook.file_desk(edit self) fails Error {
 
 // Call this once the latest sheet's stripe is staged.
 pub fn Logbook.clear_desk(edit self) fails Error {
+  claim @traffic == old @traffic
+  claim if succeeds { @tallied == @traffic }
+
   @save_tally()
   for index in @desk.held.ascending() { @drop_held(index) }
   for turn in @desk.sheets.ascending() { remove(@desk.sheet_names[turn]) }

@@ -44,8 +44,9 @@ pub type Logbook {
   last_name: Text,  // Names are written in here, after the prefix.
   desk: Desk,
   pub readonly traffic: Traffic = Traffic {},
-  tallied_reads: Size = 0,  // Any more are only counted on the desk.
+  pub readonly tallied: Traffic = Traffic {},  // Any more is only counted on the desk.
 }
+  claim @tallied == @traffic or @tallied.remote_reads < @traffic.remote_reads
 
 // What's saved just before a read, and counts it.
 pub type Voucher = tally | sheet(List<u8>) | held(Size, List<u8>)
@@ -78,19 +79,20 @@ pub fn Logbook.open(volume: Volume) -> Logbook fails Error {
   for turn in 0..2 {
     saved = load_checked(logbook.tally_names[turn]) else continue
     tally = bytes.try_decode<Tally>(saved) else continue
-    if tally.traffic.remote_reads > logbook.traffic.remote_reads { logbook.traffic = tally.traffic }
+    if tally.traffic.remote_reads > logbook.tallied.remote_reads {
+      (logbook.tallied, logbook.traffic) = (tally.traffic, tally.traffic)
+    }
   }
 
-  logbook.tallied_reads = logbook.traffic.remote_reads
   on_desk = logbook.traffic_on_desk()
-  if on_desk.remote_reads > logbook.tallied_reads { logbook.traffic = on_desk }
+  if on_desk.remote_reads > logbook.tallied.remote_reads { logbook.traffic = on_desk }
   logbook
 }
 
 // Counts the read that's about to be made.
 pub inline fn Logbook.count(edit self, take voucher: Voucher, price: Price) fails Error {
   // A tally that's one more than the last goes to the other copy, so tearing it loses nothing.
-  require voucher is not :tally or (price is not none and @tallied_reads == @traffic.remote_reads)
+  require voucher is not :tally or (price is not none and @tallied == @traffic)
 
   // Whatever the voucher, a remote read adds exactly one, and only once its save is confirmed.
   claim if succeeds and price is some(battery) {
@@ -112,13 +114,19 @@ pub inline fn Logbook.count(edit self, take voucher: Voucher, price: Price) fail
 
 // Brings the tally up to date with the desk. One that's up to date isn't put at risk of tearing.
 fn Logbook.save_tally(edit self) fails Error {
-  if @traffic.remote_reads > @tallied_reads { @write_tally(@traffic) }
+  if @traffic.remote_reads > @tallied.remote_reads { @write_tally(@traffic) }
 }
 
 // If this is torn, the other copy or the desk has the count before it.
 fn Logbook.write_tally(edit self, traffic: Traffic) fails Error {
+  claim if succeeds {
+    any Journal.save(_, entry) returned :saved { entry == checked(Tally { traffic: @tallied }) }
+  } else {
+    @tallied == old @tallied
+  }
+
   save(@tally_names[traffic.remote_reads % 2], checked(Tally { traffic }))
-  @tallied_reads = traffic.remote_reads
+  (@tallied, @traffic) = (traffic, traffic)
 }
 
 pub fn Logbook.has_entries(self, stripe: Size) -> Bool {

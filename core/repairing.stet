@@ -14,7 +14,7 @@
 
 import ../code { zeros }
 import ../devices { Drives, Journal }
-import ../station as stations { Error, Station }
+import ../station as stations { Error, Station, Traffic }
 import ../volume { Seals, Volume, seal_size }
 import ./logbook { Logbook, Plan, Voucher }
 import ./positions { Positions }
@@ -44,14 +44,20 @@ pub data Salvaged { blocks_written: Size, abandoned: List<Size> }
 
 pub fn repair(volume: Volume, edit station: Station) -> Size fails Error {
   claim station.has_metered(old station, Drives.fetch.calls)
+  claim if succeeds { has_tallied(old station, station) }
   claim never uses Drives.fetch except [Repair.fetch]
+  claim before Drives.put(to, slot, block) {
+    volume.is_at_home(to, slot, block) and not (old station).offline.has(to)
+  }
 
   var job = Repair.start(volume, station), routes = Routes.new(volume.layout, station.effort)
+  spec at_start = lead(job.logbook.traffic, station)
   hopeless = job.hopeless_stripes(edit routes, edit station)
   if not hopeless.is_empty() { fail :undetermined(hopeless) }
 
   for number in 0..volume.stripes() {
     invariant station.has_metered(old station, Drives.fetch.calls)
+    invariant lead(job.logbook.traffic, station) == at_start
 
     if not job.stage(number, edit routes, edit station) { fail :undetermined([number]) }
   }
@@ -64,7 +70,12 @@ pub fn repair(volume: Volume, edit station: Station) -> Size fails Error {
 
 pub fn salvage(volume: Volume, edit station: Station) -> Salvaged fails Error {
   claim station.has_metered(old station, Drives.fetch.calls)
+  claim if succeeds { has_tallied(old station, station) }
   claim never uses Drives.fetch except [Repair.fetch]
+  claim before Drives.put(to, slot, block) {
+    volume.is_at_home(to, slot, block) and not (old station).offline.has(to)
+  }
+
   claim if succeeds {
     every Drives.put(_, slot, _) returned _ { not result.abandoned.has(slot.stripe) }
   }
@@ -73,10 +84,12 @@ pub fn salvage(volume: Volume, edit station: Station) -> Salvaged fails Error {
   claim before Drives.put(_, slot, _) { last Repair.stage(number: slot.stripe) returned true }
 
   var job = Repair.start(volume, station), routes = Routes.new(volume.layout, station.effort)
+  spec at_start = lead(job.logbook.traffic, station)
   var abandoned = Set.of(job.hopeless_stripes(edit routes, edit station))
   var blocks_written: Size = 0
   for number in 0..volume.stripes() {
     invariant station.has_metered(old station, Drives.fetch.calls)
+    invariant lead(job.logbook.traffic, station) == at_start
     invariant every Drives.put(_, slot, _) returned _ {
       slot.stripe < number and not abandoned.has(slot.stripe)
     }
@@ -93,7 +106,26 @@ pub fn salvage(volume: Volume, edit station: Station) -> Salvaged fails Error {
   Salvaged { blocks_written, abandoned: abandoned.keys().sorted() }
 }
 
+// How far the journal's count is ahead of the meter, in reads and in battery. A run keeps it so.
+spec fn lead(counted: Traffic, station: Station) -> (Int, Int) {
+  (counted.remote_reads - station.traffic.remote_reads, counted.battery - station.traffic.battery)
+}
+
+// The run has left a tally that's the journal's count at its start, plus all that it metered.
+spec fn has_tallied(before: Station, now: Station) -> Bool {
+  any Logbook.open(_) returned opened {
+    any Logbook.clear_desk(closed) returned _ {
+      lead(closed.tallied, now) == lead(opened.traffic, before)
+    }
+  }
+}
+
 fn Repair.start(volume: Volume, station: Station) -> Repair fails Error {
+  claim if succeeds { identical(result.volume, volume) }
+  claim if succeeds {
+    any Logbook.open(_) returned opened { result.logbook.traffic == opened.traffic }
+  }
+
   var logbook = Logbook.open(volume)
   survey = Survey.make(volume, station)
   logbook.file_desk()
@@ -117,6 +149,7 @@ fn Repair.fresh_pattern(self, number: Size) -> Pattern {
 fn Repair.hopeless_stripes(edit self, edit routes: Routes, edit station: Station) -> List<Size>
     fails Error {
   claim station.has_metered(old station, Drives.fetch.calls)
+  claim lead(@logbook.traffic, station) == lead(old @logbook.traffic, old station)
 
   for number in 0..@volume.stripes() {
     if @is_healthy(number) or not @is_fresh(number) { continue }
@@ -144,6 +177,7 @@ fn Repair.hopeless_stripes(edit self, edit routes: Routes, edit station: Station
 fn Repair.has_plan(edit self, number: Size, edit routes: Routes, edit station: Station) -> Bool
     fails Error {
   claim station.has_metered(old station, Drives.fetch.calls)
+  claim lead(@logbook.traffic, station) == lead(old @logbook.traffic, old station)
 
   var stripe = @recall(number, station)
   if stripe.lost.without(stripe.staged).is_empty() {
@@ -226,6 +260,7 @@ fn Repair.unfinished_reads(edit self, stripe: Stripe, station: Station) -> List<
 fn Repair.stage(edit self, number: Size, edit routes: Routes, edit station: Station) -> Bool
     fails Error {
   claim station.has_metered(old station, Drives.fetch.calls)
+  claim lead(@logbook.traffic, station) == lead(old @logbook.traffic, old station)
 
   if @is_healthy(number) { return true }
   if @is_fresh(number) {
@@ -251,6 +286,7 @@ fn Repair.stage(edit self, number: Size, edit routes: Routes, edit station: Stat
 fn Repair.stage_fresh(edit self, site: Site, route: Route, edit station: Station) -> Bool
     fails Error {
   claim station.has_metered(old station, Drives.fetch.calls)
+  claim lead(@logbook.traffic, station) == lead(old @logbook.traffic, old station)
 
   number = site.slot.stripe
   var sums = @new_sums(route)
@@ -282,6 +318,7 @@ fn Repair.stage_from_journal(
   edit station: Station,
 ) -> Bool fails Error {
   claim station.has_metered(old station, Drives.fetch.calls)
+  claim lead(@logbook.traffic, station) == lead(old @logbook.traffic, old station)
 
   var stripe = @recall(number, station)
   var reads = @unfinished_reads(stripe, station)
@@ -335,6 +372,7 @@ fn Repair.rebuild(self, edit stripe: Stripe, route: Route) {
 fn Repair.fetch_into(edit self, edit stripe: Stripe, position: Size, edit station: Station) -> Bool
     fails Error {
   claim station.has_metered(old station, Drives.fetch.calls)
+  claim lead(@logbook.traffic, station) == lead(old @logbook.traffic, old station)
 
   step = Step { position, battery: station.price(stripe.site.home(position)) }
   sealed = @fetch(stripe.site, step, :tally, edit station) else {
@@ -362,6 +400,7 @@ fn Repair.fetch(
   claim before Drives.fetch(from, _) { from == old station.mooring or Journal.save returned :saved }
   claim Drives.fetch.calls.size <= 1
   claim station.has_metered(old station, Drives.fetch.calls)
+  claim lead(@logbook.traffic, station) == lead(old @logbook.traffic, old station)
   claim never uses Drives.fetch except [Station.fetch]
   claim never uses Drives.fetch except [Site.fetch]
 
@@ -374,7 +413,13 @@ fn Repair.fetch(
 // Writes a stripe's staged blocks to their drives, and returns how many it wrote. An entry stays
 // until its drive has confirmed the block, so a write that's torn is made again.
 fn Repair.deliver(edit self, number: Size, station: Station) -> Size fails Error {
+  proved require number < @volume.stripes()
   claim every Drives.put(_, slot, _) returned _ { slot.stripe == number }
+  claim before Drives.put(to, slot, block) {
+    slot.stripe == number
+      and (old @volume).is_at_home(to, slot, block)
+      and not station.offline.has(to)
+  }
 
   owed = @survey.missing(number).union(@logbook.contents_of(number).owed)
   if owed.is_empty() { return 0 }
