@@ -43,6 +43,36 @@ internal inline fn Layout.home_after(self, first: Mooring, position: Size) -> Mo
   if unwrapped < @moorings { unwrapped } else { unwrapped - @moorings }
 }
 
+// The position of a stripe's block on a mooring. It's past the stripe's end if there's none.
+internal inline fn Layout.position_on(self, mooring: Mooring, stripe: Size) -> Size {
+  proved require mooring < @moorings
+  claim every position in 0..@code.width() {
+    (@home(stripe, position) == mooring) == (position == result)
+  }
+
+  ahead = mooring - stripe % @moorings
+  if ahead < 0 { ahead + @moorings } else { ahead }
+}
+
+// The first stripe that has this position on a mooring. So does every `moorings`th one after it.
+internal fn Layout.first_stripe_on(self, mooring: Mooring, position: Size) -> Size {
+  proved require mooring < @moorings, position < @code.width()
+  claim result < @moorings
+  claim every stripe: Size {
+    (@home(stripe, position) == mooring) == (stripe % @moorings == result)
+  }
+
+  (mooring - position).floor_mod(@moorings)
+}
+
+// A loop that steps by the number of moorings skips nothing that has the same remainder.
+internal proof fn stride_skips_none(at: Int, moorings: Int) {
+  require at >= 0, moorings > 0
+
+  claim (at + moorings) % moorings == at % moorings
+  claim every other in at + 1..at + moorings { other % moorings != at % moorings }
+}
+
 pub proof fn the_first_home_gives_the_others(layout: Layout, stripe: Size, position: Size) {
   require position < layout.code.width()
 
