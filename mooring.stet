@@ -23,6 +23,12 @@ pub type Volume = volumes.Volume
 // find them again. If this fails part of the way through, it's safe to call it again. It works on
 // every core, and may hold up to 256 MB of blocks, or one stripe, before it writes them.
 pub fn store(layout: Layout, data: [u8]) -> Volume fails Error uses Drives {
+  // Every block's slot on its home is written exactly once.
+  claim if succeeds { result.layout == layout and result.size == data.size }
+  claim if succeeds {
+    storing.has_written(Drives.put.calls, result, (stripe, _) => stripe < result.stripes())
+  }
+
   storing.store(layout, data)
 }
 
