@@ -1,5 +1,6 @@
 import ../herd { Herd }
 import ../volume { Layout }
+import ./routes { Step }
 
 fn volume_of(data: [u8]) -> Volume { Volume.of(Layout { moorings: 18, block_size: 2 }, data) }
 
@@ -56,4 +57,19 @@ test "names that are out of range or aren't ours are ignored" {
 
   logbook = with Journal = edit herd { Logbook.open(volume) }
   expect logbook.contents.is_empty()
+}
+
+test "a sheet whose checksum passes is still ignored if it's out of range" {
+  volume = volume_of("tide")
+  (stripe, position, reads, counted) =
+    each((0, 17, 1, 8), (1, 17, 1, 0), (0, 18, 1, 0), (0, 17, 19, 0))
+  var entry =
+    checked(Itinerary { wanted: [0], reads: List.filled(reads, Step { position, battery: 1 }) })
+  for number in [stripe, 7, 7] { entry.put_le64(u64(number)) }
+  entry.store_le32(0, crc.crc32c(0, entry[4..]))
+
+  var herd = Herd.new(0)
+  herd.journal["{volume.id.hex(16)}-sheet-0"] = entry
+  logbook = with Journal = edit herd { Logbook.open(volume) }
+  expect logbook.traffic == Traffic { remote_reads: counted, battery: counted }
 }

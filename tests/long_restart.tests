@@ -4,8 +4,8 @@ import mooring { Code, Layout, Station }
 import random
 import mooring/devices { Slot }
 import mooring/herd { Cut }
-import ./setup { herd_with, readings }
-import ./trial { Call, Trial }
+import ./setup { has_only_tallies, herd_with, readings }
+import ./trial { Call, Trial, attempt }
 
 // No two links cost the same, so a read that's counted in place of another shows in the battery.
 fn station_at(here: Size, layout: Layout) -> Station {
@@ -82,4 +82,28 @@ test "a long repair in any code can be cut off again and again" (seed: Int, call
   var rng = random.new(seed)
   long = any_trial(call, edit rng)
   long.cut_again_and_again(150, edit rng)
+}
+
+test "a long repair can meet new losses, new links and a rotten journal when it's restarted" (
+  seed: Int,
+  call: Call,
+) {
+  set_time_limit(120s)
+  layout = Layout { moorings: 20, block_size: 2 }
+  (whole, volume) = herd_with(readings(23 * layout.stripe_size() - 5), layout)
+  var herd = copy whole, rng = random.new(seed)
+  for _ in 0..3 {
+    herd.lose_drive(rng.below(20))
+    herd.cut_power(20 + rng.below(300), Cut.all[rng.below(3)])
+    _ = attempt(edit herd, volume, station_at(rng.below(20), layout), call)
+    herd.restore_power()
+
+    for name in herd.journal.keys() {
+      edit entry = herd.journal.get(name) else continue
+      if not entry.is_empty() and rng.chance(0.2) { entry[rng.below(entry.size)] ^= 4 }
+    }
+  }
+
+  expect attempt(edit herd, volume, station_at(0, layout), call) is none
+  expect herd.drives == whole.drives and has_only_tallies(herd)
 }

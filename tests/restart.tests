@@ -125,3 +125,19 @@ test "blocks for a mooring that goes offline wait in the journal until it's back
   expect attempt(edit herd, volume, Station { mooring: 1 }) is none
   expect herd.drives == whole.drives and herd.fetches.is_empty()
 }
+
+test "a rebuilt block that comes back from the journal damaged isn't written" {
+  (whole, volume) = herd_with(readings(40), small)
+  var herd = copy whole
+  herd.lose_drive(1)
+
+  // The first two loads are of the tallies. The third gets a sound block, but of another stripe.
+  for _ in 0..2 { Journal.load.answer_next(:missing) }
+  Journal.load.answer_next(:entry(whole.drives[1].blocks[Slot { volume: volume.id, stripe: 1 }]))
+  call = each(Call.all)
+  expect attempt(edit herd, volume, Station { mooring: 1 }, call) is some(:journal_failed)
+  expect herd.puts.is_empty()
+
+  expect attempt(edit herd, volume, Station { mooring: 1 }, call) is none
+  expect herd.drives == whole.drives
+}
