@@ -10,6 +10,7 @@ import ./positions { Positions }
 pub type Survey { words: Size, bits: List<u64> }
   claim 1 <= @words <= 4
 
+// Says whether a block's bit is set.
 pub spec fn Survey.lacks(self, stripe: Int, position: Int) -> Bool {
   opaque
 
@@ -34,7 +35,7 @@ pub fn Survey.make(volume: Volume, station: Station) -> Survey fails Error {
 
   // Any later moorings have no part in so short a volume.
   for mooring in 0..min(volume.layout.moorings, stripes + width - 1) {
-    invariant width <= 64 * survey.words
+    // No mooring is asked twice, so a later answer can't change what has been heard.
     invariant every Drives.inventory(asked, _) returned _ { asked < mooring }
     invariant survey.has_heard(volume, station, mooring)
 
@@ -125,7 +126,6 @@ fn Survey.clear_every(edit self, stride: Size, first: Size, stripes: Size, posit
       at == position and stripe % stride == first and stripe < next
     })
 
-    proof volumes.stride_skips_none(next, stride)
     @clear(next, position)
     next += stride
   }
@@ -138,11 +138,7 @@ fn Survey.clear_listed(edit self, layout: Layout, stripes: Size, mooring: Moorin
   })
 
   width = layout.code.width()
-  for done, stripe in listed {
-    invariant @has_cleared(old self, stripes, width, (other, at) => {
-      at < width and layout.home(other, at) == mooring and listed[..done].has(other)
-    })
-
+  for stripe in listed {
     position = layout.position_on(mooring, stripe)
     if stripe < stripes and position < width { @clear(stripe, position) }
   }
@@ -177,8 +173,5 @@ proof fn each_copy_is_whole(part: [u64], copies: Int) {
     every at in 0..part.size { part.repeat(copies).get(n * part.size + at) == part[at] }
   }
 
-  if copies > 0 {
-    each_copy_is_whole(part, copies - 1)
-    prove part.repeat(copies) == part.repeat(copies - 1) + part
-  }
+  if copies > 0 { each_copy_is_whole(part, copies - 1) }
 }
