@@ -66,3 +66,18 @@ test "a cancel stops a load, and isn't taken for a lost block" {
   Drives.fetch.answer_next(:canceled)
   with Drives = edit herd { expect mooring.load(volume, edit station) fails :canceled }
 }
+
+test "moorings that each miss one call don't add up to a stripe that's out of reach" {
+  data = readings(2 * 96)
+  var (herd, volume) = herd_with(data)
+  for _ in 0..4 { Drives.fetch.answer_next(:unreachable) }
+  expect load(edit herd, volume) == data
+}
+
+test "a block that the link garbles once doesn't cost its stripe" {
+  data = readings(96)
+  var (herd, volume) = herd_with(data)
+  for lost in 1..4 { herd.lose_drive(lost) }
+  Drives.fetch.answer_next(:block(readings(16)))
+  expect load(edit herd, volume) == data
+}
