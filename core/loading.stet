@@ -13,11 +13,11 @@ type Loader {
   data_positions: List<Size>,
   all_data: Positions,
   data: List<u8> = [],           // Each block of data goes straight to its place in here.
-  silent: Set<Mooring> = Set(),  // A mooring that doesn't answer isn't asked again.
+  silent: Set<Mooring> = Set(),  // These didn't answer, and are only asked as a last resort.
 
   // These are about the current stripe.
   lost: Positions = Positions.empty(),
-  first_silent: Mooring? = none,
+  in_hand: Positions = Positions.empty(),
   parities: List<(Size, List<u8>)> = [],  // Sealed, with their positions.
   sums: List<List<u8>> = [],
 }
@@ -40,9 +40,8 @@ pub fn load(volume: Volume, edit station: Station) -> List<u8> fails Error {
 fn Loader.gather(edit self, site: Site, edit routes: Routes, edit station: Station) fails Error {
   claim station.has_metered(old station, Drives.fetch.calls)
 
-  (stripe, block_size) = (site.slot.stripe, @volume.layout.block_size)
-  (@lost, @first_silent) = (Positions.empty(), none)
-  start = stripe * @volume.layout.stripe_size()
+  (start, block_size) = (offset(site, 0), @volume.layout.block_size)
+  @lost = Positions.empty()
   for index in 0..@data_positions.size {
     at = start + index * block_size
     if at >= @volume.size { break }
@@ -51,33 +50,57 @@ fn Loader.gather(edit self, site: Site, edit routes: Routes, edit station: Stati
   }
 
   if @lost.is_empty() { return }
-  wanted = @lost
-  var in_hand = @all_data.without(wanted)
+  @in_hand = @all_data.without(@lost)
   @parities.clear()
   loop {
-    number = routes.find(site.first_home, Pattern { in_hand, lost: @lost, wanted }, station)
-    route = routes.answer(number) else fail @explain(stripe)
-    if @fetch_parities(site, route.reads, edit in_hand, edit station) {
-      @rebuild(route, start)
+    number = routes.find(site.first_home, @pattern(), station)
+    route = routes.answer(number) else {
+      if not @try_again(site, edit routes, edit station) { fail @explain(site) }
+      continue
+    }
+
+    if @fetch_all(site, route.reads, edit station) {
+      @rebuild(site, route)
       return
     }
   }
 }
 
-// Returns false at the first one that's lost.
-fn Loader.fetch_parities(
-  edit self,
-  site: Site,
-  reads: [Size],
-  edit in_hand: Positions,
-  edit station: Station,
-) -> Bool fails Error {
+fn Loader.pattern(self) -> Pattern {
+  Pattern { in_hand: @in_hand, lost: @lost, wanted: @all_data.without(@in_hand) }
+}
+
+// Before giving up on a stripe, this asks again for the blocks that didn't come, since the link may
+// have dropped or garbled them. Returns true as soon as there's a plan.
+fn Loader.try_again(edit self, site: Site, edit routes: Routes, edit station: Station) -> Bool
+    fails Error {
+  claim station.has_metered(old station, Drives.fetch.calls)
+
+  for position in @lost.list() {
+    _ = @silent.swap_remove(site.home(position))
+    if @fetch_all(site, [position], edit station)
+        and routes.has_plan(site.first_home, @pattern(), station) {
+      return true
+    }
+  }
+
+  false
+}
+
+// Puts blocks in hand. Returns false at the first one that's lost.
+fn Loader.fetch_all(edit self, site: Site, reads: [Size], edit station: Station) -> Bool
+    fails Error {
   claim station.has_metered(old station, Drives.fetch.calls)
 
   for position in reads {
     sealed = @fetch(site, position, edit station) else return false
-    @parities.push((position, sealed))
-    in_hand.add(position)
+    @lost.remove(position)
+    @in_hand.add(position)
+    if @all_data.has(position) {
+      place(edit @data, offset(site, position), sealed[..@volume.layout.block_size])
+    } else {
+      @parities.push((position, sealed))
+    }
   }
 
   true
@@ -103,13 +126,12 @@ inline fn Loader.fetch(edit self, site: Site, position: Size, edit station: Stat
   }
 
   @lost.add(position)
-  if @first_silent is none and @silent.has(home) { @first_silent = home }
   none
 }
 
-// Rebuilds the lost data of the stripe whose data begins at `start`.
-fn Loader.rebuild(edit self, route: Route, start: Size) {
-  (code, block_size) = (@volume.layout.code, @volume.layout.block_size)
+// Rebuilds a stripe's lost data.
+fn Loader.rebuild(edit self, site: Site, route: Route) {
+  (start, block_size) = (offset(site, 0), @volume.layout.block_size)
   while @sums.size < route.wanted.size { @sums.push(List.filled(block_size, u8(0))) }
   edit sums = @sums[..route.wanted.size]
   for (position, sealed) in @parities { route.add(edit sums, position, sealed[..block_size]) }
@@ -121,14 +143,24 @@ fn Loader.rebuild(edit self, route: Route, start: Size) {
 
   route.finish(edit sums)
   for index, position in route.wanted {
-    place(edit @data, start + (position - code.group_of(position)) * block_size, sums[index])
+    place(edit @data, offset(site, position), sums[index])
     sums[index].fill(0)
   }
 }
 
 // A stripe may only be beyond reach for now, if it has a block on a mooring that didn't answer.
-fn Loader.explain(self, stripe: Size) -> Error {
-  if @first_silent is some(mooring) { :unreachable(mooring) } else { :undetermined([stripe]) }
+fn Loader.explain(self, site: Site) -> Error {
+  for position in @lost.ascending() {
+    if @silent.has(site.home(position)) { return :unreachable(site.home(position)) }
+  }
+
+  :undetermined([site.slot.stripe])
+}
+
+// Where a block of data begins in the volume.
+fn offset(site: Site, position: Size) -> Size {
+  index = position - site.layout.code.group_of(position)
+  site.slot.stripe * site.layout.stripe_size() + index * site.layout.block_size
 }
 
 // Copies a block, or as much of the last one as is data.

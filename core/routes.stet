@@ -140,6 +140,11 @@ pub fn Routes.find(edit self, first_home: Mooring, pattern: Pattern, station: St
   number
 }
 
+pub fn Routes.has_plan(edit self, first_home: Mooring, pattern: Pattern, station: Station) -> Bool {
+  number = @find(first_home, pattern, station)
+  @answer(number) is not none
+}
+
 fn Routes.answer_all(edit self) {
   (first, count) = (@answers.size, @questions.size - @answers.size)
   answers = if count > 1 and @layout.code.width() >= least_shared_width {

@@ -46,13 +46,16 @@ fn try_to_load(volume: Volume) -> Loaded {
   (Loaded.data(mooring.load(volume, edit ship))) catch e { :failed(e) }
 }
 
-test "a load over a poor link ends as it does over a perfect one" (seed: Int) {
+test "a load over a poor link ends as it does over a perfect one" (seed: Int, can_drop: Bool) {
   var rng = random.new(seed)
   var (herd, volume) = after_a_storm(edit rng)
+  faults: List<Fault> = if can_drop { [:drop, :garble] } else { [:garble] }
   with Drives = edit herd {
     perfect = try_to_load(volume)
-    with Drives = PoorLink { faults: [:drop, :garble], rng } {
-      expect try_to_load(volume) == perfect
-    }
+    poor = with Drives = PoorLink { faults, rng } { try_to_load(volume) }
+
+    // If a block comes bad and the second request for it is dropped, the load can't know it's gone.
+    is_in_doubt = can_drop and perfect is :failed(_) and poor is :failed(:unreachable(_))
+    expect poor == perfect or is_in_doubt
   }
 }

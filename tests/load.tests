@@ -81,3 +81,11 @@ test "a block that the link garbles once doesn't cost its stripe" {
   Drives.fetch.answer_next(:block(readings(16)))
   expect load(edit herd, volume) == data
 }
+
+test "a block that came garbled, and then didn't come, is only out of reach" {
+  var (herd, volume) = herd_with(readings(96))
+  for lost in 1..4 { herd.lose_drive(lost) }
+  herd.drives[0].is_reachable = false
+  Drives.fetch.answer_next(:block(readings(16)))
+  expect load(edit herd, volume) fails :unreachable(0)
+}

@@ -10,7 +10,7 @@ type Loader {
   volume: Volume,
   plans: Plans,
   data_positions: List<Size>,
-  silent: Set<Mooring> = Set(),  // A mooring that doesn't answer isn't asked again.
+  silent: Set<Mooring> = Set(),  // These didn't answer, and are only asked as a last resort.
 }
 
 pub fn load(volume: Volume, edit station: Station) -> List<u8> fails Error {
@@ -43,17 +43,35 @@ fn Loader.gather(edit self, number: Size, edit station: Station) -> Stripe fails
     _ = @fetch(edit stripe, position, edit station)
   }
 
-  wanted = stripe.lacking(@data_positions)
   loop {
-    reads = @plans.get(stripe.sources(@volume, station, wanted)) else fail @explain(stripe)
+    reads = @plan(stripe, station) else {
+      if not @try_again(edit stripe, edit station) { fail @explain(stripe) }
+      continue
+    }
+
     if reads.is_empty() { break }
     for position in reads {
       if not @fetch(edit stripe, position, edit station) { break }
     }
   }
 
-  stripe.rebuild(@volume, wanted)
+  stripe.rebuild(@volume, @data_positions)
   stripe
+}
+
+fn Loader.plan(edit self, stripe: Stripe, station: Station) -> List<Size>? {
+  @plans.get(stripe.sources(@volume, station, stripe.lacking(@data_positions)))
+}
+
+// Asks again for the blocks that didn't come, until there's a plan.
+fn Loader.try_again(edit self, edit stripe: Stripe, edit station: Station) -> Bool fails Error {
+  for position in stripe.lacking(stripe.lost.keys().sorted()) {
+    _ = @silent.swap_remove(@volume.layout.home(stripe.number, position))
+    _ = @fetch(edit stripe, position, edit station)
+    if @plan(stripe, station) is not none { return true }
+  }
+
+  false
 }
 
 // Puts a block in hand, or else marks it as lost and returns false.
@@ -78,7 +96,7 @@ fn Loader.fetch(edit self, edit stripe: Stripe, position: Size, edit station: St
 
 // A stripe may only be beyond reach for now, if it has a block on a mooring that didn't answer.
 fn Loader.explain(self, stripe: Stripe) -> Error {
-  homes = stripe.lost.map(position => @volume.layout.home(stripe.number, position))
+  homes = stripe.lost.keys().sorted().map(position => @volume.layout.home(stripe.number, position))
   if homes.first_where(home => @silent.has(home)) is some(mooring) { return :unreachable(mooring) }
   :undetermined([stripe.number])
 }
