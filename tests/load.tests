@@ -89,3 +89,10 @@ test "a block that came garbled, and then didn't come, is only out of reach" {
   Drives.fetch.answer_next(:block(readings(16)))
   expect load(edit herd, volume) fails :unreachable(0)
 }
+
+test "data that's gone is reported, even if a mooring that couldn't help is silent" {
+  var (herd, volume) = herd_with(readings(96))
+  for lost in 0..4 { herd.lose_drive(lost) }
+  herd.drives[7].is_reachable = false
+  expect load(edit herd, volume) fails :undetermined([0])
+}
