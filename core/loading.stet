@@ -53,9 +53,12 @@ fn Loader.gather(edit self, site: Site, edit routes: Routes, edit station: Stati
   @in_hand = @all_data.without(@lost)
   @parities.clear()
   loop {
-    number = routes.find(site.first_home, @pattern(), station)
+    number = routes.find(site.first_home, @pattern(@in_hand), station)
     route = routes.answer(number) else {
-      if not @try_again(site, edit routes, edit station) { fail @explain(site) }
+      if not @try_again(site, edit routes, edit station) {
+        fail @explain(site, edit routes, station)
+      }
+
       continue
     }
 
@@ -66,8 +69,8 @@ fn Loader.gather(edit self, site: Site, edit routes: Routes, edit station: Stati
   }
 }
 
-fn Loader.pattern(self) -> Pattern {
-  Pattern { in_hand: @in_hand, lost: @lost, wanted: @all_data.without(@in_hand) }
+fn Loader.pattern(self, in_hand: Positions) -> Pattern {
+  Pattern { in_hand, lost: @lost, wanted: @all_data.without(in_hand) }
 }
 
 // Before giving up on a stripe, this asks again for the blocks that didn't come, since the link may
@@ -79,7 +82,7 @@ fn Loader.try_again(edit self, site: Site, edit routes: Routes, edit station: St
   for position in @lost.list() {
     _ = @silent.swap_remove(site.home(position))
     if @fetch_all(site, [position], edit station)
-        and routes.has_plan(site.first_home, @pattern(), station) {
+        and routes.has_plan(site.first_home, @pattern(@in_hand), station) {
       return true
     }
   }
@@ -148,10 +151,12 @@ fn Loader.rebuild(edit self, site: Site, route: Route) {
   }
 }
 
-// A stripe may only be beyond reach for now, if it has a block on a mooring that didn't answer.
-fn Loader.explain(self, site: Site) -> Error {
-  for position in @lost.ascending() {
-    if @silent.has(site.home(position)) { return :unreachable(site.home(position)) }
+// A stripe is only beyond reach for now if it would have a plan with the silent moorings' blocks.
+fn Loader.explain(self, site: Site, edit routes: Routes, station: Station) -> Error {
+  unheard = @lost.list().filter(position => @silent.has(site.home(position)))
+  at_best = @pattern(@in_hand.union(Positions.of(unheard)))
+  if unheard.first() is some(position) and routes.has_plan(site.first_home, at_best, station) {
+    return :unreachable(site.home(position))
   }
 
   :undetermined([site.slot.stripe])

@@ -45,7 +45,7 @@ fn Loader.gather(edit self, number: Size, edit station: Station) -> Stripe fails
 
   loop {
     reads = @plan(stripe, station) else {
-      if not @try_again(edit stripe, edit station) { fail @explain(stripe) }
+      if not @try_again(edit stripe, edit station) { fail @explain(stripe, station) }
       continue
     }
 
@@ -94,9 +94,16 @@ fn Loader.fetch(edit self, edit stripe: Stripe, position: Size, edit station: St
   stripe.blocks[position] is not none
 }
 
-// A stripe may only be beyond reach for now, if it has a block on a mooring that didn't answer.
-fn Loader.explain(self, stripe: Stripe) -> Error {
-  homes = stripe.lost.keys().sorted().map(position => @volume.layout.home(stripe.number, position))
-  if homes.first_where(home => @silent.has(home)) is some(mooring) { return :unreachable(mooring) }
+// A stripe is only beyond reach for now if it would have a plan with the silent moorings' blocks.
+fn Loader.explain(edit self, take stripe: Stripe, station: Station) -> Error {
+  var first: Mooring? = none
+  for position in stripe.lost.keys().sorted() {
+    home = @volume.layout.home(stripe.number, position)
+    if not @silent.has(home) { continue }
+    first = first else home
+    stripe.blocks[position] = List<u8>()
+  }
+
+  if first is some(mooring) and @plan(stripe, station) is not none { return :unreachable(mooring) }
   :undetermined([stripe.number])
 }
