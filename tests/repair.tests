@@ -106,6 +106,34 @@ test "a stripe isn't given up for good because its blocks once arrived damaged" 
   expect herd.drives == whole.drives and has_only_tallies(herd)
 }
 
+test "damage that another station has since mended isn't counted against a stripe" {
+  (whole, volume) = herd_with(readings(96))
+  slot = Slot { volume: volume.id, stripe: 0 }
+  var herd = copy whole
+  herd.lose_drive(0)
+  expect herd.damage(1, slot)
+  herd.cut_power(24)
+  expect repair(edit herd, volume) fails :journal_failed
+  herd.restore_power()
+  expect herd.journal.any((name, _) => name.ends_with("0-owed-1"))
+
+  // Three losses can always be rebuilt.
+  herd.drives = whole.drives
+  for lost in [0, 2] { herd.lose_drive(lost) }
+  expect herd.damage(3, slot)
+  _ = repair(edit herd, volume)
+  expect herd.drives == whole.drives and has_only_tallies(herd)
+}
+
+test "a block that the link garbles once doesn't make a stripe hopeless" {
+  (whole, volume) = herd_with(readings(96))
+  var herd = copy whole
+  for lost in 0..3 { herd.lose_drive(lost) }
+  Drives.fetch.answer_next(:block(readings(16)))
+  expect salvage(edit herd, volume).abandoned.is_empty()
+  expect herd.drives == whole.drives
+}
+
 test "salvage mends the stripes that it can, and leaves the others as they were" {
   (whole, volume) = herd_with(readings(7 * 96))
   var herd = copy whole
