@@ -1,10 +1,10 @@
 // A poor link may cost reads, but it has no say in which data survives.
 
-import mooring { Code, Layout, Station, Volume }
+import mooring { Error, Station, Volume }
 import random
-import mooring/devices { Drives, Slot }
-import mooring/herd { Herd }
-import ./setup { herd_with, readings }
+import mooring/devices { Drives, Journal, Slot }
+import ./storms { any_herd, batter, expect_fair_ending }
+import ./trial { Call }
 
 type Fault = drop | garble
 
@@ -24,22 +24,7 @@ PoorLink is Drives {
   }
 }
 
-// Up to 12 stripes in any small code, whose losses are sometimes too many.
-fn after_a_storm(edit rng: random.Rng) -> (Herd, Volume) {
-  (groups, group_size) = (1 + rng.below(3), 1 + rng.below(4))
-  code = Code { groups, group_size, global_parities: 1 + rng.below(2) }
-  layout = Layout { code, moorings: code.width() + rng.below(3), block_size: 3 }
-  var (herd, volume) = herd_with(readings(1 + rng.below(12 * layout.stripe_size())), layout)
-  for _ in 0..rng.below(5) { herd.lose_drive(rng.below(layout.moorings)) }
-  for _ in 0..rng.below(volume.stripes()) {
-    slot = Slot { volume: volume.id, stripe: rng.below(volume.stripes()) }
-    _ = herd.damage(rng.below(layout.moorings), slot)
-  }
-
-  (herd, volume)
-}
-
-type Loaded = data(List<u8>) | failed(mooring.Error)
+type Loaded = data(List<u8>) | failed(Error)
 
 fn try_to_load(volume: Volume) -> Loaded {
   var ship = Station { mooring: 99 }
@@ -48,7 +33,8 @@ fn try_to_load(volume: Volume) -> Loaded {
 
 test "a load over a poor link ends as it does over a perfect one" (seed: Int, can_drop: Bool) {
   var rng = random.new(seed)
-  var (herd, volume) = after_a_storm(edit rng)
+  var (herd, volume) = any_herd(edit rng)
+  batter(edit herd, volume, edit rng)
   faults: List<Fault> = if can_drop { [:drop, :garble] } else { [:garble] }
   with Drives = edit herd {
     perfect = try_to_load(volume)
@@ -58,4 +44,16 @@ test "a load over a poor link ends as it does over a perfect one" (seed: Int, ca
     is_in_doubt = can_drop and perfect is :failed(_) and poor is :failed(:unreachable(_))
     expect poor == perfect or is_in_doubt
   }
+}
+
+test "a repair over a link that garbles only refuses data that's gone" (seed: Int, call: Call) {
+  var rng = random.new(seed)
+  (whole, volume) = any_herd(edit rng)
+  var herd = copy whole, station = Station { mooring: rng.below(whole.drives.size) }
+  batter(edit herd, volume, edit rng)
+  outcome = with Drives, Journal = edit herd {
+    with Drives = PoorLink { faults: [:garble], rng } { call.run(volume, edit station) }
+  }
+
+  expect_fair_ending(whole, herd, volume, outcome)
 }
