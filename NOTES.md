@@ -19,7 +19,7 @@
 - Only fetches of blocks count as remote reads, including those that fail. Inventories and writes don't.
 - A large `store` writes a batch of stripes to one drive after another, so one that fails may have written no stripe in full.
 - A mooring that doesn't answer stops a `store`, a `repair` or a `salvage`. The last two go on without it once it's in the station's `offline`. `load` works around it unasked, and leaves it alone until a stripe can't do without it.
-- Before `load` gives up on a stripe, it asks once more for each block that didn't come, or came damaged. It then says `:unreachable` only if the blocks of the moorings that didn't answer might be enough.
+- Before a call gives up on a stripe, it asks once more for each block that was asked for and came damaged, or didn't come. `load` then says `:unreachable` only if the blocks of the moorings that didn't answer might be enough.
 - A timeout or a malformed answer counts as `:unreachable` from a drive, and as `:journal_failed` from the journal. A call whose task is canceled fails with `:canceled` at its next use of a port, and can be made again.
 - `:undetermined` is about the moorings that aren't `offline`. It lists every stripe that the inventories and the journal show to be hopeless, or else the first that turns out to be. For `load` it's always the first.
 - The zeros that pad the last stripe count as survivors, and are never fetched.

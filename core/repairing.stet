@@ -160,8 +160,7 @@ fn Repair.hopeless_stripes(edit self, edit routes: Routes, edit station: Station
   for number in 0..@volume.stripes() {
     if @is_healthy(number) { continue }
     has_plan = if @is_fresh(number) {
-      found = routes.find(@volume.layout.home(number, 0), @fresh_pattern(number), station)
-      routes.answer(found) is not none
+      routes.has_plan(@volume.layout.home(number, 0), @fresh_pattern(number), station)
     } else {
       @has_plan(number, edit routes, edit station)
     }
@@ -172,8 +171,6 @@ fn Repair.hopeless_stripes(edit self, edit routes: Routes, edit station: Station
   hopeless
 }
 
-// Before giving up, this tries again the blocks that an earlier run found damaged. The link may
-// have garbled them, or they may have been written again since.
 fn Repair.has_plan(edit self, number: Size, edit routes: Routes, edit station: Station) -> Bool
     fails Error {
   claim station.has_metered(old station, Drives.fetch.calls)
@@ -185,14 +182,27 @@ fn Repair.has_plan(edit self, number: Size, edit routes: Routes, edit station: S
     return true
   }
 
-  for position in stripe.wanted().ascending() {
-    if stripe.has_plan(edit routes, station) { return true }
-    if not @survey.missing(number).has(position) {
-      _ = @fetch_into(edit stripe, position, edit station)
+  stripe.has_plan(edit routes, station) or @try_again(edit stripe, edit routes, edit station)
+}
+
+// Before a stripe is given up, this asks again for the blocks that came damaged. The link may have
+// garbled them, or they may have been written again since. Returns true as soon as there's a plan.
+fn Repair.try_again(
+  edit self,
+  edit stripe: Stripe,
+  edit routes: Routes,
+  edit station: Station,
+) -> Bool fails Error {
+  claim station.has_metered(old station, Drives.fetch.calls)
+  claim lead(@logbook.traffic, station) == lead(old @logbook.traffic, old station)
+
+  for position in stripe.wanted().without(@survey.missing(stripe.site.slot.stripe)).ascending() {
+    if @fetch_into(edit stripe, position, edit station) and stripe.has_plan(edit routes, station) {
+      return true
     }
   }
 
-  stripe.has_plan(edit routes, station)
+  false
 }
 
 // Puts together what the survey and the journal say about a stripe.
@@ -228,17 +238,12 @@ fn Stripe.hold(edit self, position: Size, take sealed: List<u8>) {
 
 fn Stripe.wanted(self) -> Positions { @lost.without(@in_hand) }
 
-fn Stripe.route(self, edit routes: Routes, station: Station) -> Size {
-  routes.find(
-    @site.first_home,
-    Pattern { in_hand: @in_hand, lost: @lost, wanted: @wanted() },
-    station,
-  )
+fn Stripe.pattern(self) -> Pattern {
+  Pattern { in_hand: @in_hand, lost: @lost, wanted: @wanted() }
 }
 
 fn Stripe.has_plan(self, edit routes: Routes, station: Station) -> Bool {
-  number = @route(edit routes, station)
-  routes.answer(number) is not none
+  routes.has_plan(@site.first_home, @pattern(), station)
 }
 
 // Returns what's left of an earlier run's plan, if it still applies. A new plan could be as cheap,
@@ -327,8 +332,13 @@ fn Repair.stage_from_journal(
       if not @fetch_into(edit stripe, position, edit station) { break }
     }
 
-    found = stripe.route(edit routes, station)
-    route = routes.answer(found) else return false
+    found = routes.find(stripe.site.first_home, stripe.pattern(), station)
+    route = routes.answer(found) else {
+      if not @try_again(edit stripe, edit routes, edit station) { return false }
+      reads = []
+      continue
+    }
+
     if route.reads.is_empty() {
       @rebuild(edit stripe, route)
       break

@@ -77,16 +77,21 @@ fn Repair.hopeless_stripes(edit self, edit station: Station) -> List<Size> fails
   hopeless
 }
 
-// Before giving up, this tries again the blocks that an earlier run found damaged. The link may
-// have garbled them, or they may have been written again since.
 fn Repair.has_plan(edit self, number: Size, edit station: Station) -> Bool fails Error {
   var stripe = @recall(number, station)
+  @plan_or_try_again(edit stripe, edit station) is not none
+}
+
+// Before giving up, this tries again the blocks that came damaged. The link may have garbled them,
+// or they may have been written again since.
+fn Repair.plan_or_try_again(edit self, edit stripe: Stripe, edit station: Station) -> Plan?
+    fails Error {
   for position in wanted(stripe) {
-    if @new_plan(stripe, station) is not none { return true }
-    if not @missing[number].has(position) { _ = @fetch(edit stripe, position, edit station) }
+    if @new_plan(stripe, station) is not none { break }
+    if not @missing[stripe.number].has(position) { _ = @fetch(edit stripe, position, edit station) }
   }
 
-  @new_plan(stripe, station) is not none
+  @new_plan(stripe, station)
 }
 
 fn Repair.is_healthy(self, number: Size) -> Bool {
@@ -143,7 +148,7 @@ fn Repair.stage(edit self, number: Size, edit station: Station) -> Bool fails Er
       if not @fetch(edit stripe, position, edit station) { break }
     }
 
-    plan = @new_plan(stripe, station) else return false
+    plan = @plan_or_try_again(edit stripe, edit station) else return false
     if plan.reads.is_empty() { break }
     @logbook.save_plan(number, plan)
     reads = plan.reads
