@@ -1,9 +1,11 @@
 // A mooring's journal may have far less room than a drive.
 
 import mooring { Error, Layout, Station, Volume }
+import random
 import mooring/devices { Drives, Journal, Slot }
-import mooring/herd { Herd }
+import mooring/herd { Cut, Herd }
 import ./setup { herd_with, readings }
+import ./storms { any_herd, batter }
 import ./trial { Call }
 
 // Refuses a save that would take the enclosing journal past `room` bytes.
@@ -49,4 +51,33 @@ test "stripes that a salvage abandons don't fill its journal" {
   expect expected is some(:undetermined(_))
   expect attempt_within(one_stripe(roomy), edit herd, volume, :salvage) == expected
   expect herd.drives == unlimited.drives
+}
+
+// Salvages within one stripe's room, through a few power cuts, and expects that no more would help.
+fn expect_room_to_salvage(edit herd: Herd, volume: Volume, edit rng: random.Rng) {
+  var unlimited = copy herd
+  expected = attempt_within(1 << 30, edit unlimited, volume, :salvage)
+  for _ in 0..rng.below(8) {
+    herd.cut_power(rng.below(300), Cut.all[rng.below(3)])
+    _ = attempt_within(one_stripe(volume.layout), edit herd, volume, :salvage)
+    herd.restore_power()
+  }
+
+  expect attempt_within(one_stripe(volume.layout), edit herd, volume, :salvage) == expected
+  expect herd.drives == unlimited.drives
+}
+
+test "room for one stripe is enough for any salvage" (seed: Int) {
+  var rng = random.new(seed)
+  (whole, volume) = any_herd(edit rng, roomy.block_size)
+  var herd = copy whole
+  batter(edit herd, volume, edit rng)
+  expect_room_to_salvage(edit herd, volume, edit rng)
+
+  // The damage is mended, which gives the abandoned stripes another chance.
+  for at, edit drive in herd.drives {
+    for slot in drive.blocks.keys() { drive.blocks[slot] = whole.drives[at].blocks[slot] }
+  }
+
+  expect_room_to_salvage(edit herd, volume, edit rng)
 }

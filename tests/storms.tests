@@ -9,10 +9,10 @@ import ./setup { herd_with, readings }
 import ./trial { Call, attempt }
 
 // Up to 12 stripes in any small code.
-pub fn any_herd(edit rng: random.Rng) -> (Herd, Volume) {
+pub fn any_herd(edit rng: random.Rng, block_size: Size = 3) -> (Herd, Volume) {
   (groups, group_size) = (1 + rng.below(3), 1 + rng.below(4))
   code = Code { groups, group_size, global_parities: 1 + rng.below(2) }
-  layout = Layout { code, moorings: code.width() + rng.below(3), block_size: 3 }
+  layout = Layout { code, moorings: code.width() + rng.below(3), block_size }
   herd_with(readings(1 + rng.below(12 * layout.stripe_size())), layout)
 }
 
