@@ -24,6 +24,7 @@
 - `:undetermined` is about the moorings that aren't `offline`. It lists every stripe that the inventories and the journal show to be hopeless, or else the first that turns out to be. For `load` it's always the first.
 - The zeros that pad the last stripe count as survivors, and are never fetched.
 - A repair that's refused keeps its work in the journal for the next try. One that succeeds leaves only its count of reads, and anything that's about an offline mooring.
+- For a stripe that it abandons, `salvage` only keeps a note of which blocks are damaged, and any block in the journal that may be the only copy. So if that stripe can be rebuilt later, its other blocks are fetched again.
 - Drives and journals that an earlier version wrote still open.
 - The journal's count covers all repairs of a volume, and is never reset.
 - A damaged journal never puts wrong bytes on a drive. It can cost repeated reads and part of the count. If its entries vanish just after a torn write to a drive, that block stays damaged until a plan reads it.

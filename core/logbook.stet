@@ -169,12 +169,16 @@ pub fn Logbook.mark_owed(edit self, stripe: Size, position: Size) fails Error {
   @note(stripe, :owed(position))
 }
 
-// Removes a stripe's plan and the survivors that were fetched for it.
-pub fn Logbook.tidy(edit self, stripe: Size) fails Error {
+// Removes a stripe's plan, and the survivors that were fetched for it apart from those to be
+// `kept`.
+pub fn Logbook.tidy(edit self, stripe: Size, kept: Positions = Positions.empty()) fails Error {
   contents = @contents_of(stripe)
+  dropped = contents.fetched.without(kept)
   if contents.has_plan { remove(@name(stripe, :plan)) }
-  for position in contents.fetched.ascending() { remove(@name(stripe, :fetched(position))) }
-  if edit @contents.get(stripe) is some(left) { left = Contents { owed: contents.owed } }
+  for position in dropped.ascending() { remove(@name(stripe, :fetched(position))) }
+  if edit @contents.get(stripe) is some(left) {
+    left = Contents { fetched: contents.fetched.without(dropped), owed: contents.owed }
+  }
 }
 
 // Removes a block that has been delivered, which is the last that a run does with it.

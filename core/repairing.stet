@@ -6,11 +6,12 @@
 // 4. Deliver the staged blocks to their drives.
 //
 // Damage only shows when a block is fetched, so `repair` delivers nothing until every stripe is
-// staged. `salvage` delivers each stripe as it goes.
+// staged. `salvage` skips the second pass, and delivers or abandons each stripe as it goes, so that
+// the journal needs little room.
 //
-// Each run makes all four passes, and finds in the journal what earlier runs did. A stripe with
-// nothing there is staged by `stage_fresh`, which is built for speed. `stage_from_journal` handles
-// any other, and takes over from it if a block turns out to be damaged.
+// Each run starts from the first pass, and finds in the journal what earlier runs did. A stripe
+// with nothing there is staged by `stage_fresh`, which is built for speed. `stage_from_journal`
+// handles any other, and takes over from it if a block turns out to be damaged.
 
 import ../code { zeros }
 import ../devices { Drives, Journal }
@@ -85,8 +86,8 @@ pub fn salvage(volume: Volume, edit station: Station) -> Salvaged fails Error {
 
   var job = Repair.start(volume, station), routes = Routes.new(volume.layout, station.effort)
   spec at_start = lead(job.logbook.traffic, station)
-  var abandoned = Set.of(job.hopeless_stripes(edit routes, edit station))
-  var blocks_written: Size = 0
+  job.ask_for_fresh_routes(edit routes, station)
+  var abandoned = List<Size>(), blocks_written: Size = 0
   for number in 0..volume.stripes() {
     invariant station.has_metered(old station, Drives.fetch.calls)
     invariant lead(job.logbook.traffic, station) == at_start
@@ -94,16 +95,16 @@ pub fn salvage(volume: Volume, edit station: Station) -> Salvaged fails Error {
       slot.stripe < number and not abandoned.has(slot.stripe)
     }
 
-    if abandoned.has(number) { continue }
     if job.stage(number, edit routes, edit station) {
       blocks_written += job.deliver(number, station)
     } else {
-      abandoned.add(number)
+      job.abandon(number, station)
+      abandoned.push(number)
     }
   }
 
   job.logbook.clear_desk()
-  Salvaged { blocks_written, abandoned: abandoned.keys().sorted() }
+  Salvaged { blocks_written, abandoned }
 }
 
 // How far the journal's count is ahead of the meter, in reads and in battery. A run keeps it so.
@@ -146,16 +147,20 @@ fn Repair.fresh_pattern(self, number: Size) -> Pattern {
   Pattern { in_hand: Positions.empty(), lost: missing, wanted: missing }
 }
 
+// Questions that are asked together can be answered on every core.
+fn Repair.ask_for_fresh_routes(self, edit routes: Routes, station: Station) {
+  for number in 0..@volume.stripes() {
+    if @is_healthy(number) or not @is_fresh(number) { continue }
+    _ = routes.ask(@volume.layout.home(number, 0), @fresh_pattern(number), station)
+  }
+}
+
 fn Repair.hopeless_stripes(edit self, edit routes: Routes, edit station: Station) -> List<Size>
     fails Error {
   claim station.has_metered(old station, Drives.fetch.calls)
   claim lead(@logbook.traffic, station) == lead(old @logbook.traffic, old station)
 
-  for number in 0..@volume.stripes() {
-    if @is_healthy(number) or not @is_fresh(number) { continue }
-    _ = routes.ask(@volume.layout.home(number, 0), @fresh_pattern(number), station)
-  }
-
+  @ask_for_fresh_routes(edit routes, station)
   var hopeless = List<Size>()
   for number in 0..@volume.stripes() {
     if @is_healthy(number) { continue }
@@ -418,6 +423,17 @@ fn Repair.fetch(
   found = site.fetch(step.position, edit station)
   if found is none { @logbook.mark_owed(site.slot.stripe, step.position) }
   found
+}
+
+// Frees the room that a hopeless stripe takes in the journal. A fetched block stays if its drive is
+// offline or has lost it since, because that may be the only copy.
+fn Repair.abandon(edit self, number: Size, station: Station) fails Error {
+  var kept = @survey.missing(number)
+  for position in @logbook.contents_of(number).fetched.ascending() {
+    if station.is_offline(@volume.layout.home(number, position)) { kept.add(position) }
+  }
+
+  @logbook.tidy(number, kept)
 }
 
 // Writes a stripe's staged blocks to their drives, and returns how many it wrote. An entry stays

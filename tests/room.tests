@@ -4,9 +4,9 @@ import mooring { Error, Layout, Station, Volume }
 import random
 import mooring/devices { Drives, Journal, Slot }
 import mooring/herd { Cut, Herd }
-import ./setup { herd_with, readings }
+import ./setup { herd_with, readings, salvage }
 import ./storms { any_herd, batter }
-import ./trial { Call }
+import ./trial { Call, attempt }
 
 // Refuses a save that would take the enclosing journal past `room` bytes.
 type Quota { room: Size, sizes: Map<Text, Size> }
@@ -80,4 +80,20 @@ test "room for one stripe is enough for any salvage" (seed: Int) {
   }
 
   expect_room_to_salvage(edit herd, volume, edit rng)
+}
+
+test "a salvage keeps the only copy of a block, even of a stripe that it abandons" {
+  (whole, volume) = herd_with(readings(roomy.stripe_size()), roomy)
+  var herd = copy whole
+  herd.lose_drive(0)
+  Drives.fetch.answer_next(:block(whole.drives[1].blocks[Slot { volume: volume.id, stripe: 0 }]))
+  Drives.fetch.answer_next(:unreachable)
+  expect attempt(edit herd, volume, Station { mooring: 0 }) is some(:unreachable(2))
+
+  // Block 1 is now in the journal alone, and the stripe needs both it and the global parities.
+  for lost in 1..4 { herd.lose_drive(lost) }
+  offline = Set<Size>.of([15, 16, each(1, 17)])
+  expect salvage(edit herd, volume, Station { mooring: 0, offline }).abandoned == [0]
+  expect salvage(edit herd, volume).abandoned.is_empty()
+  expect herd.drives == whole.drives
 }

@@ -30,18 +30,18 @@ pub fn repair(volume: Volume, edit station: Station) -> Size fails Error {
 
 pub fn salvage(volume: Volume, edit station: Station) -> Salvaged fails Error {
   var job = Repair.start(volume, station)
-  var abandoned = Set.of(job.hopeless_stripes(edit station))
+  var abandoned = List<Size>()
   var blocks_written: Size = 0
   for number in 0..volume.stripes() {
-    if abandoned.has(number) { continue }
     if job.stage(number, edit station) {
       blocks_written += job.deliver(number, station)
     } else {
-      abandoned.add(number)
+      job.abandon(number, station)
+      abandoned.push(number)
     }
   }
 
-  Salvaged { blocks_written, abandoned: abandoned.keys().sorted() }
+  Salvaged { blocks_written, abandoned }
 }
 
 fn Repair.start(volume: Volume, station: Station) -> Repair fails Error {
@@ -184,6 +184,19 @@ fn Repair.fetch(edit self, edit stripe: Stripe, position: Size, edit station: St
   @logbook.save_block(stripe.number, :fetched(position), block)
   stripe.blocks[position] = block
   true
+}
+
+// Removes a hopeless stripe's plan, and the fetched blocks that their drives can still supply.
+fn Repair.abandon(edit self, number: Size, station: Station) fails Error {
+  for entry in @logbook.entries_of(number) {
+    is_kept = match entry {
+      :plan => false
+      :fetched(at) => @missing[number].has(at) or @is_offline(number, at, station)
+      :owed(_) => true
+    }
+
+    if not is_kept { @logbook.remove(number, entry) }
+  }
 }
 
 // Writes a stripe's staged blocks to their drives, and returns how many it wrote. An entry stays
