@@ -97,3 +97,12 @@ test "a salvage keeps the only copy of a block, even of a stripe that it abandon
   expect salvage(edit herd, volume).abandoned.is_empty()
   expect herd.drives == whole.drives
 }
+
+test "a salvage finishes a repair that ran out of room" {
+  (whole, volume) = herd_with(readings(40 * roomy.stripe_size()), roomy)
+  var herd = copy whole
+  herd.lose_drive(0)
+  expect attempt_within(one_stripe(roomy), edit herd, volume, :repair) is some(:journal_failed)
+  expect attempt_within(one_stripe(roomy), edit herd, volume, :salvage) is none
+  expect herd.drives == whole.drives
+}
