@@ -4,7 +4,7 @@ import mooring { Error, Layout, Station, Volume }
 import random
 import mooring/devices { Drives, Journal, Slot }
 import mooring/herd { Cut, Herd }
-import ./setup { herd_with, readings, salvage }
+import ./setup { has_only_tallies, herd_with, readings, salvage }
 import ./storms { any_herd, batter }
 import ./trial { Call, attempt }
 
@@ -105,4 +105,34 @@ test "a salvage finishes a repair that ran out of room" {
   expect attempt_within(one_stripe(roomy), edit herd, volume, :repair) is some(:journal_failed)
   expect attempt_within(one_stripe(roomy), edit herd, volume, :salvage) is none
   expect herd.drives == whole.drives
+}
+
+test "wherever a repair runs out of room, a salvage finishes the job" (seed: Int) {
+  var rng = random.new(seed)
+  var (herd, volume) = any_herd(edit rng, roomy.block_size)
+  batter(edit herd, volume, edit rng)
+  var unlimited = copy herd
+  expected = attempt_within(1 << 30, edit unlimited, volume, :salvage)
+
+  room = one_stripe(volume.layout) + rng.below(4 * roomy.block_size)
+  for call in [Call.repair, :repair, :salvage] {
+    if call is :salvage { herd.cut_power(rng.below(100), Cut.all[rng.below(3)]) }
+    _ = attempt_within(room, edit herd, volume, call)
+  }
+
+  herd.restore_power()
+  expect attempt_within(room, edit herd, volume, :salvage) == expected
+  expect herd.drives == unlimited.drives
+  if expected is none { expect has_only_tallies(herd) }
+}
+
+test "room for the lost blocks and one stripe is enough for any repair" (seed: Int) {
+  var rng = random.new(seed)
+  var (herd, volume) = any_herd(edit rng, roomy.block_size)
+  batter(edit herd, volume, edit rng)
+  var unlimited = copy herd
+  if attempt(edit unlimited, volume, Station { mooring: 0 }) is not none { return }
+
+  room = one_stripe(volume.layout) + unlimited.puts.size * (roomy.block_size + 8)
+  expect attempt_within(room, edit herd, volume, :repair) is none
 }
