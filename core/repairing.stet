@@ -53,6 +53,7 @@ pub fn repair(volume: Volume, edit station: Station) -> Size fails Error {
 
   var job = Repair.start(volume, station), routes = Routes.new(volume.layout, station.effort)
   spec at_start = lead(job.logbook.traffic, station)
+  job.logbook.file_desk()
   hopeless = job.hopeless_stripes(edit routes, edit station)
   if not hopeless.is_empty() { fail :undetermined(hopeless) }
 
@@ -82,19 +83,38 @@ pub fn salvage(volume: Volume, edit station: Station) -> Salvaged fails Error {
   }
 
   // Even a run that goes on to fail only writes to a stripe that it has just found to be rebuilt.
-  claim before Drives.put(_, slot, _) { last Repair.stage(number: slot.stripe) returned true }
+  claim before Drives.put(_, slot, _) {
+    last Repair.stage(number: slot.stripe) returned true
+      or last Repair.is_staged(number: slot.stripe) returned true
+  }
 
   var job = Repair.start(volume, station), routes = Routes.new(volume.layout, station.effort)
   spec at_start = lead(job.logbook.traffic, station)
+
+  // A repair may have filled the journal, so what it staged is delivered before anything is saved.
+  var delivered = Set<Size>(), blocks_written: Size = 0
+  for number in 0..volume.stripes() {
+    invariant every Drives.put(_, slot, _) returned _ { delivered.has(slot.stripe) }
+
+    if not job.is_staged(number, station) { continue }
+    blocks_written += job.deliver(number, station)
+    delivered.add(number)
+  }
+
+  job.logbook.file_desk()
+  for number in delivered { job.logbook.tidy(number) }
+
   job.ask_for_fresh_routes(edit routes, station)
-  var abandoned = List<Size>(), blocks_written: Size = 0
+  var abandoned = List<Size>()
   for number in 0..volume.stripes() {
     invariant station.has_metered(old station, Drives.fetch.calls)
     invariant lead(job.logbook.traffic, station) == at_start
+    invariant abandoned.all(stripe => stripe < number)
     invariant every Drives.put(_, slot, _) returned _ {
-      slot.stripe < number and not abandoned.has(slot.stripe)
+      (slot.stripe < number or delivered.has(slot.stripe)) and not abandoned.has(slot.stripe)
     }
 
+    if delivered.has(number) { continue }
     if job.stage(number, edit routes, edit station) {
       blocks_written += job.deliver(number, station)
     } else {
@@ -127,10 +147,8 @@ fn Repair.start(volume: Volume, station: Station) -> Repair fails Error {
     any Logbook.open(_) returned opened { result.logbook.traffic == opened.traffic }
   }
 
-  var logbook = Logbook.open(volume)
-  survey = Survey.make(volume, station)
-  logbook.file_desk()
-  Repair { volume, seals: volume.seals(), logbook, survey }
+  logbook = Logbook.open(volume)
+  Repair { volume, seals: volume.seals(), logbook, survey: Survey.make(volume, station) }
 }
 
 fn Repair.is_healthy(self, number: Size) -> Bool {
@@ -182,7 +200,7 @@ fn Repair.has_plan(edit self, number: Size, edit routes: Routes, edit station: S
   claim lead(@logbook.traffic, station) == lead(old @logbook.traffic, old station)
 
   var stripe = @recall(number, station)
-  if stripe.lost.without(stripe.staged).is_empty() {
+  if stripe.unstaged().is_empty() {
     @staged.add(number)
     return true
   }
@@ -208,6 +226,11 @@ fn Repair.try_again(
   }
 
   false
+}
+
+// Says whether an earlier run left all of a stripe's lost blocks in the journal.
+fn Repair.is_staged(edit self, number: Size, station: Station) -> Bool fails Error {
+  @logbook.has_entries(number) and @recall(number, station).unstaged().is_empty()
 }
 
 // Puts together what the survey and the journal say about a stripe.
@@ -242,6 +265,8 @@ fn Stripe.hold(edit self, position: Size, take sealed: List<u8>) {
 }
 
 fn Stripe.wanted(self) -> Positions { @lost.without(@in_hand) }
+
+fn Stripe.unstaged(self) -> Positions { @lost.without(@staged) }
 
 fn Stripe.pattern(self) -> Pattern {
   Pattern { in_hand: @in_hand, lost: @lost, wanted: @wanted() }
@@ -354,7 +379,7 @@ fn Repair.stage_from_journal(
   }
 
   // Saving a staged block again could tear the only copy.
-  for position in stripe.lost.without(stripe.staged).ascending() {
+  for position in stripe.unstaged().ascending() {
     sealed = stripe.blocks[position].take() else {
       var padding_block = zeros(@volume.layout.block_size, seal_size)
       stripe.site.seals.seal(position, edit padding_block)
