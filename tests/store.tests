@@ -1,4 +1,4 @@
-import mooring
+import mooring { Code, Layout }
 import mooring/devices { Drives }
 import mooring/herd { Herd }
 import ./setup { herd_with, layout, readings }
@@ -24,4 +24,9 @@ test "a store that fails can be run again" {
   herd.drives[7].is_reachable = true
   with Drives = edit herd { _ = mooring.store(layout, readings(200)) }
   expect herd.drives == herd_with(readings(200)).0.drives
+}
+
+test "a layout with as many moorings as it accepts can be stored" {
+  vast = Layout.of(Code {}, 1 << 56, 8) else panic("this is accepted")
+  with Drives = Herd.new(20) { expect mooring.store(vast, readings(200)).size == 200 }
 }
