@@ -1,5 +1,6 @@
 import mooring { Layout, Salvaged, Station, Traffic }
 import mooring/devices { Drives, Journal, Slot }
+import mooring/herd { Herd }
 import ./setup { has_only_tallies, herd_with, journaled_traffic, layout, readings, repair, salvage }
 
 test "a lost drive is rebuilt byte for byte, each block from its own group" {
@@ -151,4 +152,26 @@ test "salvage mends the stripes that it can, and leaves the others as they were"
       expect drive.blocks.get(slot) == expected[mooring].blocks.get(slot)
     }
   }
+}
+
+// No stripe of so short a volume reaches past mooring 20.
+test "moorings that a volume never reaches change nothing, however many there are" (
+  bits: u8,
+  fewer: u8,
+  lost: u8,
+  offline: u8,
+) {
+  data = readings(300)
+  vast: Int = (1 << (56 - 15 * Int(bits % 4))) - Int(fewer % 16)
+  fetches = [21, vast].map(moorings => {
+    var herd = Herd.new(21)
+    var station = Station { mooring: 0, offline: Set<Size>.of([offline % 21]) }
+    volume = with Drives = edit herd { mooring.store(Layout { ..layout, moorings }, data) }
+    herd.lose_drive(lost % 21)
+    _ = repair(edit herd, volume, station)
+    with Drives = edit herd { expect mooring.load(volume, edit station) == data }
+    herd.fetches
+  })
+
+  expect fetches[0] == fetches[1]
 }
