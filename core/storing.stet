@@ -167,7 +167,7 @@ fn put_on_drive(volume: Volume, first: Size, edit stripes: [Stripe], offset: Siz
     })
   }
 
-  var diagonal = offset
+  var diagonal: Int = offset  // Its last step may take it past the largest Size.
   while diagonal < stripes.size + volume.layout.code.width() - 1 {
     invariant diagonal % moorings == offset
     invariant has_kept(

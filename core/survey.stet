@@ -119,7 +119,7 @@ fn Survey.clear_every(edit self, stride: Size, first: Size, stripes: Size, posit
     at == position and stripe % stride == first
   })
 
-  var next = first
+  var next: Int = first  // Its last step may take it past the largest Size.
   while next < stripes {
     invariant next % stride == first
     invariant @has_cleared(old self, stripes, max_width, (stripe, at) => {
