@@ -72,3 +72,34 @@ test "whatever earlier runs left in the journal, a repair only refuses data that
     if not herd.restore_power() { expect_fair_ending(whole, herd, volume, outcome) }
   }
 }
+
+test "whatever earlier runs left in the journal, a restarted repair ends like one left alone" (
+  seed: Int,
+  call: Call,
+) {
+  set_time_limit(120s)
+  var rng = random.new(seed)
+  (whole, volume) = any_herd(edit rng)
+  var start = copy whole
+  for _ in 0..4 {
+    start.drives = whole.drives
+    batter(edit start, volume, edit rng)
+    station = Station { mooring: rng.below(start.drives.size), effort: 0 }
+    var alone = copy start
+    ending = attempt(edit alone, volume, station, call)
+
+    // The journal of one of these cuts is the next round's.
+    var next = copy start
+    for _ in 0..8 {
+      var herd = copy start
+      herd.cut_power(herd.drives.size + rng.below(120), Cut.all[rng.below(3)])
+      _ = attempt(edit herd, volume, station, call)
+      herd.restore_power()
+      next = copy herd
+      expect attempt(edit herd, volume, station, call) == ending
+      expect herd.drives == alone.drives
+    }
+
+    start = next
+  }
+}
