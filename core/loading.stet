@@ -53,6 +53,8 @@ fn Loader.gather(edit self, site: Site, edit routes: Routes, edit station: Stati
   @in_hand = @all_data.without(@lost)
   @parities.clear()
   loop {
+    invariant station.has_metered(old station, Drives.fetch.calls)
+
     number = routes.find(site.first_home, @pattern(@in_hand), station)
     route = routes.answer(number) else {
       if not @try_again(site, edit routes, edit station) {

@@ -358,6 +358,8 @@ fn Repair.stage_from_journal(
   var stripe = @recall(number, station)
   var reads = @unfinished_reads(stripe, station)
   loop {
+    invariant station.has_metered(old station, Drives.fetch.calls)
+
     for position in reads {
       if not @fetch_into(edit stripe, position, edit station) { break }
     }
