@@ -37,7 +37,7 @@ pub fn Herd.lose_drive(edit self, mooring: Mooring) {
 }
 
 // Flips a bit in a block, as a failing drive might. Returns false if there's nothing there to
-// damage.
+// damage. It's always the same bit, so a second call undoes the first.
 pub fn Herd.damage(edit self, mooring: Mooring, slot: Slot) -> Bool {
   require mooring < @drives.size
 

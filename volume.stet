@@ -87,7 +87,7 @@ pub proof fn no_drive_holds_two_blocks_of_a_stripe(layout: Layout, stripe: Size,
 
 // All that's needed to find a volume's blocks again. It isn't kept on the drives, so save it, as
 // with `bytes.encode`. The id is a hash of the layout and the data, so storing the same data again
-// writes the same blocks, and other data leaves those alone.
+// writes the same blocks, and other data leaves those alone, unless it was crafted to have that id.
 pub type Volume { pub readonly id: u64, pub readonly layout: Layout, pub readonly size: Size }
 pub Volume is Bytes, Equal
 

@@ -37,6 +37,7 @@ pub fn Survey.make(volume: Volume, station: Station) -> Survey fails Error {
   for mooring in 0..min(volume.layout.moorings, stripes + width - 1) {
     // No mooring is asked twice, so a later answer can't change what has been heard.
     invariant every Drives.inventory(asked, _) returned _ { asked < mooring }
+
     // The claim is built up one mooring at a time.
     invariant survey.has_heard(volume, station, mooring)
 
