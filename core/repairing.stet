@@ -13,14 +13,14 @@
 // with nothing there is staged by `stage_fresh`, which is built for speed. `stage_from_journal`
 // handles any other, and takes over from it if a block turns out to be damaged.
 
-import ../code { zeros }
 import ../devices { Drives, Journal }
 import ../station as stations { Error, Station, Traffic }
-import ../volume { Seals, Volume, seal_size }
+import ../volume { Seals, Volume }
 import ./logbook { Logbook, Plan, Voucher }
 import ./positions { Positions }
 import ./routes { Pattern, Route, Routes, Step }
 import ./site { Site, padding }
+import ./stripe { Stripe, new_sums }
 import ./survey { Survey }
 
 type Repair {
@@ -31,15 +31,6 @@ type Repair {
   staged: Set<Size> = Set(),  // The stripes whose lost blocks an earlier run staged.
 }
   claim @seals == @volume.seals()
-
-// What's known about a stripe that isn't fresh.
-type Stripe {
-  site: Site,
-  blocks: List<List<u8>?>,  // By position, and sealed. The zeros of the padding are left out.
-  in_hand: Positions,
-  lost: Positions,  // The positions that their drives can't supply.
-  staged: Positions = Positions.empty(),
-}
 
 pub data Salvaged { blocks_written: Size, abandoned: List<Size> }
 
@@ -236,44 +227,7 @@ fn Repair.is_staged(edit self, number: Size, station: Station) -> Bool fails Err
 // Puts together what the survey and the journal say about a stripe.
 fn Repair.recall(edit self, number: Size, station: Station) -> Stripe fails Error {
   site = Site.new(@volume, @seals, number)
-  blocks = List<List<u8>?>.filled(@volume.layout.code.width(), none)
-  var stripe = Stripe {
-    site,
-    blocks,
-    in_hand: padding(@volume, number),
-    lost: @survey.missing(number),
-  }
-
-  contents = @logbook.contents_of(number)
-  for position in contents.fetched.ascending() {
-    if @logbook.block(site, :fetched(position)) is some(sealed) { stripe.hold(position, sealed) }
-  }
-
-  for position in contents.owed.ascending() {
-    if not station.is_offline(site.home(position)) { stripe.lost.add(position) }
-    sealed = @logbook.block(site, :owed(position)) else continue
-    stripe.hold(position, sealed)
-    stripe.staged.add(position)
-  }
-
-  stripe
-}
-
-fn Stripe.hold(edit self, position: Size, take sealed: List<u8>) {
-  @blocks[position] = sealed
-  @in_hand.add(position)
-}
-
-fn Stripe.wanted(self) -> Positions { @lost.without(@in_hand) }
-
-fn Stripe.unstaged(self) -> Positions { @lost.without(@staged) }
-
-fn Stripe.pattern(self) -> Pattern {
-  Pattern { in_hand: @in_hand, lost: @lost, wanted: @wanted() }
-}
-
-fn Stripe.has_plan(self, edit routes: Routes, station: Station) -> Bool {
-  routes.has_plan(@site.first_home, @pattern(), station)
+  Stripe.recall(site, padding(@volume, number), @survey.missing(number), edit @logbook, station)
 }
 
 // Returns what's left of an earlier run's plan, if it still applies. A new plan could be as cheap,
@@ -324,7 +278,7 @@ fn Repair.stage_fresh(edit self, site: Site, route: Route, edit station: Station
   claim lead(@logbook.traffic, station) == lead(old @logbook.traffic, old station)
 
   number = site.slot.stripe
-  var sums = @new_sums(route)
+  var sums = new_sums(site, route)
   var voucher = Voucher.sheet(@logbook.sheet(number, route))
   for index, step in route.steps {
     sealed = @fetch(site, step, voucher, edit station) else return false
@@ -340,10 +294,6 @@ fn Repair.stage_fresh(edit self, site: Site, route: Route, edit station: Station
   }
 
   true
-}
-
-fn Repair.new_sums(self, route: Route) -> List<List<u8>> {
-  List.filled_by(route.wanted.size, _ => zeros(@volume.layout.block_size, seal_size))
 }
 
 fn Repair.stage_from_journal(
@@ -372,7 +322,7 @@ fn Repair.stage_from_journal(
     }
 
     if route.reads.is_empty() {
-      @rebuild(edit stripe, route)
+      stripe.rebuild(route)
       break
     }
 
@@ -380,34 +330,8 @@ fn Repair.stage_from_journal(
     reads = route.reads
   }
 
-  // Saving a staged block again could tear the only copy.
-  for position in stripe.unstaged().ascending() {
-    sealed = stripe.blocks[position].take() else {
-      var padding_block = zeros(@volume.layout.block_size, seal_size)
-      stripe.site.seals.seal(position, edit padding_block)
-      padding_block
-    }
-
-    @logbook.stage(number, position, sealed)
-  }
-
+  stripe.stage(edit @logbook)
   true
-}
-
-// Puts the wanted blocks in hand. Call it once the planner has nothing more to read.
-fn Repair.rebuild(self, edit stripe: Stripe, route: Route) {
-  var sums = @new_sums(route)
-  for position, block in stripe.blocks {
-    if block is some(sealed) {
-      route.add(edit sums, position, sealed[..@volume.layout.block_size])
-    }
-  }
-
-  route.finish(edit sums)
-  for index, position in route.wanted {
-    stripe.site.seals.seal(position, edit sums[index])
-    stripe.hold(position, sums[index].take())
-  }
 }
 
 // Puts a block in hand, or else marks it as lost and returns false. The journal gets either result.
