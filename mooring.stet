@@ -5,7 +5,9 @@ pub module
 import ./code
 import ./core/loading
 import ./core/logbook { Logbook }
+import ./core/progress
 import ./core/repairing
+import ./core/scrubbing
 import ./core/storing
 import ./devices { Drives, Journal }
 import ./station
@@ -15,6 +17,7 @@ pub type Code = code.Code
 pub type Error = station.Error
 pub type Layout = volumes.Layout
 pub type Salvaged = repairing.Salvaged
+pub type ScrubReport = progress.ScrubReport
 pub type Station = station.Station
 pub type Traffic = station.Traffic
 pub type Volume = volumes.Volume
@@ -74,8 +77,14 @@ pub fn salvage(volume: Volume, edit at: Station) -> Salvaged fails Error uses Dr
   repairing.salvage(volume, edit at)
 }
 
-// The remote reads of all the repairs of a volume that have used this journal. Each is recorded
-// just before it's made, so a run that was cut off may have added one that it didn't get to make.
+// Reads every block, mends those that are missing or damaged, and reports whose they were. A stripe
+// that can't be mended is listed as hopeless, and isn't written to.
+pub fn scrub(volume: Volume, edit at: Station) -> ScrubReport fails Error uses Drives, Journal {
+  scrubbing.scrub(volume, edit at)
+}
+
+// The remote reads of all the repairs and scrubs of a volume that have used this journal. Each is
+// recorded just before it's made, so a run that was cut off may have added one that it didn't make.
 pub fn repair_traffic(volume: Volume) -> Traffic fails Error uses Journal {
   Logbook.open(volume).traffic
 }

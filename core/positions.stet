@@ -12,6 +12,13 @@ pub fn Positions.of(positions: [Size]) -> Positions {
   set
 }
 
+// Every position of a stripe that's this wide.
+pub fn Positions.below(width: Size) -> Positions {
+  var set = Positions {}
+  for position in 0..width { set.add(position) }
+  set
+}
+
 pub inline fn Positions.has(self, position: Size) -> Bool {
   ((@words[position / 64] >> (position % 64)) & 1) == 1
 }
@@ -30,6 +37,8 @@ pub inline fn Positions.set_word(edit self, index: Size, word: u64) { @words[ind
 pub inline fn Positions.is_empty(self) -> Bool {
   (@words[0] | @words[1] | @words[2] | @words[3]) == 0
 }
+
+pub fn Positions.size(self) -> Size { @words.sum(word => word.count_ones()) }
 
 pub inline fn Positions.union(self, other: Positions) -> Positions {
   var both = self

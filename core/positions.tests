@@ -8,6 +8,7 @@ test "a set of positions acts like a Set" (a: List<u8>, b: List<u8>) {
   expect first.union(second).ascending().list() == plain_first.union(plain_second).keys().sorted()
   expect first.without(second).ascending().list()
     == plain_first.difference(plain_second).keys().sorted()
+  expect first.size() == plain_first.size
   expect first.list() == first.ascending().list()
   expect first.total(List.filled_by(256, i => i)) == plain_first.keys().sum(i => Int(i))
 
@@ -15,4 +16,9 @@ test "a set of positions acts like a Set" (a: List<u8>, b: List<u8>) {
   for position in second.ascending() { rest.remove(position) }
   expect rest == first.without(second)
   for position in 0..256 { expect first.has(position) == plain_first.has(position) }
+}
+
+test "the positions below a width" {
+  width = each(0, 1, 64, 65, 256)
+  expect Positions.below(width).list() == List<Size>.filled_by(width, position => position)
 }

@@ -1,6 +1,6 @@
 // Helpers that the tests of the whole package share.
 
-import mooring { Layout, Salvaged, Station, Traffic, Volume }
+import mooring { Layout, Salvaged, ScrubReport, Station, Traffic, Volume }
 import random
 import mooring/devices { Drives, Journal }
 import mooring/herd { Herd }
@@ -35,6 +35,13 @@ pub fn salvage(
   take station: Station = Station { mooring: 0 },
 ) -> Salvaged {
   with Drives, Journal = edit herd { mooring.salvage(volume, edit station) }
+}
+
+// Its number is outside any herd that the tests use.
+pub fn ship() -> Station { Station { mooring: 999 } }
+
+pub fn scrub(edit herd: Herd, volume: Volume, take station: Station = ship()) -> ScrubReport {
+  with Drives, Journal = edit herd { mooring.scrub(volume, edit station) }
 }
 
 pub fn journaled_traffic(edit herd: Herd, volume: Volume) -> Traffic {

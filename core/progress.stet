@@ -1,0 +1,62 @@
+// How far a pass of the scrub has got, and what it has found.
+
+import ../volume { Mooring }
+import ./positions { Positions }
+import ./site { Site }
+
+// What a pass has found in the stripes that it has finished, in any call.
+pub data ScrubReport {
+  is_finished: Bool = false,
+  stripes: Size = 0,
+  // These count blocks whether or not they were mended. A mooring with none isn't listed.
+  damaged: Map<Mooring, Size> = Map(),
+  missing: Map<Mooring, Size> = Map(),
+  mended: Size = 0,
+  passed_over: Size = 0,      // The blocks of offline moorings.
+  hopeless: List<Size> = [],  // The stripes that couldn't be mended, in order.
+}
+
+// What a pass has found so far in the stripe that it's on.
+pub data Findings {
+  unchecked: Positions,
+  doubted: Positions = Positions.empty(),  // These didn't come sound, and get one more read.
+  damaged: Positions = Positions.empty(),
+  missing: Positions = Positions.empty(),
+  passed_over: Positions = Positions.empty(),
+}
+
+pub fn Findings.new(width: Size) -> Findings { Findings { unchecked: Positions.below(width) } }
+
+pub fn Findings.faulty(self) -> Positions { @damaged.union(@missing) }
+
+// The counts are those of a report.
+pub data Progress {
+  stripes: Size = 0,
+  damaged: Map<Mooring, Size> = Map(),
+  missing: Map<Mooring, Size> = Map(),
+  mended: Size = 0,
+  passed_over: Size = 0,
+  findings: Findings,
+}
+
+// Adds a stripe's findings to the counts, and moves on to the next.
+pub fn Progress.finish_stripe(edit self, site: Site, mended: Positions) {
+  for at in @findings.damaged.ascending() { @damaged.get_or_insert(site.home(at), 0) += 1 }
+  for at in @findings.missing.ascending() { @missing.get_or_insert(site.home(at), 0) += 1 }
+  @mended += mended.size()
+  @passed_over += @findings.passed_over.size()
+  @stripes += 1
+  @findings = Findings.new(site.layout.code.width())
+}
+
+pub fn Progress.report(self, all_stripes: Size, take hopeless: List<Size>) -> ScrubReport {
+  ScrubReport {
+    is_finished: @stripes == all_stripes,
+    stripes: @stripes,
+    damaged: @damaged,
+    missing: @missing,
+    mended: @mended,
+    passed_over: @passed_over,
+    hopeless,
+  }
+}

@@ -1,0 +1,97 @@
+// The cases that the owner gave for a scrub, and others that are worth spelling out.
+
+import mooring { Layout, ScrubReport, Station, Traffic, Volume }
+import mooring/devices { Drives, Journal, Slot }
+import mooring/herd { Herd }
+import ./setup { herd_with, journaled_traffic, readings, scrub, ship }
+
+const layout = Layout { moorings: 18, block_size: 16 }
+
+fn three_stripes() -> (Herd, Volume) { herd_with(readings(576), layout) }
+
+fn damage(edit herd: Herd, volume: Volume, stripe: Size, moorings: [Size]) {
+  for mooring in moorings {
+    expect herd.damage(mooring, Slot { volume: volume.id, stripe })
+  }
+}
+
+fn counts(pairs: [(Size, Size)]) -> Map<Size, Size> { Map.of(pairs, pair => pair) }
+
+fn all_sound() -> ScrubReport { ScrubReport { is_finished: true, stripes: 3 } }
+
+// Drive 7 is lost, and stripe 1's block on mooring 4 is damaged.
+fn worn() -> (Herd, Volume) {
+  var (herd, volume) = three_stripes()
+  herd.lose_drive(7)
+  damage(edit herd, volume, 1, [4])
+  (herd, volume)
+}
+
+fn worn_report() -> ScrubReport {
+  ScrubReport { ..all_sound(), mended: 4, damaged: counts([(4, 1)]), missing: counts([(7, 3)]) }
+}
+
+fn is_as_stored(herd: Herd) -> Bool { herd.drives == three_stripes().0.drives }
+
+test "a sound herd is read once, in order, and not written to" {
+  var (herd, volume) = three_stripes()
+  expect scrub(edit herd, volume) == all_sound()
+  expect herd.fetches == List<Size>.filled_by(54, read => (read / 18 + read % 18) % 18)
+  expect herd.puts.is_empty()
+}
+
+test "a scrub's reads from its own drive aren't counted" {
+  var (herd, volume) = three_stripes(), station = Station { mooring: 5 }
+  with Drives, Journal = edit herd { expect mooring.scrub(volume, edit station) == all_sound() }
+  expect herd.fetches.size == 54 and station.traffic == Traffic { remote_reads: 51, battery: 51 }
+  expect journaled_traffic(edit herd, volume) == station.traffic
+}
+
+test "a lost drive and a damaged block are mended and reported" {
+  var (herd, volume) = worn()
+  expect scrub(edit herd, volume) == worn_report()
+  expect herd.fetches.size == 52 and herd.puts == [7, 4, 7, 7] and is_as_stored(herd)
+}
+
+test "a hopeless stripe isn't written to, and the pass goes on" {
+  var (herd, volume) = three_stripes()
+  damage(edit herd, volume, 0, [0, 1, 2, 3])
+  damage(edit herd, volume, 2, [9])
+  damaged = counts([(0, 1), (1, 1), (2, 1), (3, 1), (9, 1)])
+  expect scrub(edit herd, volume)
+    == ScrubReport { ..all_sound(), mended: 1, hopeless: [0], damaged }
+  expect herd.fetches.size == 59 and herd.puts == [9]
+}
+
+test "a mooring that doesn't answer stops a scrub, unless it's offline" {
+  var (herd, volume) = three_stripes()
+  herd.drives[6].is_reachable = false
+  damage(edit herd, volume, 0, [5])
+  expect scrub(edit herd, volume) fails :unreachable(6)
+
+  expect scrub(edit herd, volume, Station { ..ship(), offline: Set.of([6]) })
+    == ScrubReport { ..all_sound(), mended: 1, passed_over: 3, damaged: counts([(5, 1)]) }
+  expect herd.fetches.size == 52 and herd.puts == [5]
+}
+
+test "a block that the link garbles once isn't damaged" {
+  var (herd, volume) = three_stripes()
+  Drives.fetch.answer_next(each(:block(readings(24)), :missing))
+  expect scrub(edit herd, volume) == all_sound()
+  expect Drives.fetch.calls.size == 55 and herd.puts.is_empty()
+}
+
+test "padding is never fetched, but is written again if it's missing" {
+  // Positions 0 and 1 have data, and ten others have only zeros.
+  (whole, volume) = herd_with(readings(17), layout)
+  var herd = copy whole
+  herd.lose_drive(2)
+  expect scrub(edit herd, volume)
+    == ScrubReport { is_finished: true, stripes: 1, mended: 1, missing: counts([(2, 1)]) }
+  expect herd.fetches == [0, 1, 4, 9, 14, 15, 16, 17] and herd.drives == whole.drives
+}
+
+test "a pass over an empty volume is finished at once" {
+  var (herd, volume) = herd_with([], layout)
+  expect scrub(edit herd, volume) == ScrubReport { is_finished: true }
+}
