@@ -79,8 +79,12 @@ pub fn salvage(volume: Volume, edit at: Station) -> Salvaged fails Error uses Dr
 
 // Reads every block, mends those that are missing or damaged, and reports whose they were. A stripe
 // that can't be mended is listed as hopeless, and isn't written to.
-pub fn scrub(volume: Volume, edit at: Station) -> ScrubReport fails Error uses Drives, Journal {
-  scrubbing.scrub(volume, edit at)
+//
+// If `pass` is the number of the journal's latest pass, this carries that on, as after a failure or
+// a loss of power, or just returns its report if it's finished. Any other number starts a new pass.
+pub fn scrub(volume: Volume, edit at: Station, pass: Int) -> ScrubReport fails Error
+    uses Drives, Journal {
+  scrubbing.scrub(volume, edit at, pass)
 }
 
 // The remote reads of all the repairs and scrubs of a volume that have used this journal. Each is

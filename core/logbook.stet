@@ -6,10 +6,14 @@
 //     -STRIPE-plan         the reads that are being made for any other stripe
 //     -STRIPE-fetched-N    a survivor that has been read, kept until its stripe is rebuilt
 //     -STRIPE-owed-N       a block that its drive needs, which is empty until it's rebuilt
+//     -pass-0, -pass-1     the progress of the latest scrub, written to each in turn (bookmark.stet)
+//     -STRIPE-sound-N      a block that the scrub has read, kept until it finishes the stripe
+//     -STRIPE-faulty-N     an empty entry, from when the scrub finds a block bad until it's written
+//     -STRIPE-hopeless     an empty entry, for a stripe that the scrub couldn't mend
 //
 // Every entry has a checksum, and one that fails it is treated as empty.
 
-part desk
+part bookmark, desk
 
 import bytes { Bytes }
 import crc
@@ -17,10 +21,11 @@ import ../devices { Journal }
 import ../station { Error, Price, Traffic }
 import ../volume { Volume }
 import ./positions { Positions }
+import ./progress { Progress }
 import ./routes { Itinerary, Route }
 import ./site { Site }
 
-pub type Entry = plan | fetched(Size) | owed(Size)
+pub type Entry = plan | fetched(Size) | owed(Size) | sound(Size) | faulty(Size) | hopeless
 
 pub data Plan { wanted: List<Size>, reads: List<Size> }
 Plan is Bytes
@@ -33,14 +38,18 @@ pub data Contents {
   has_plan: Bool = false,
   fetched: Positions = Positions.empty(),
   owed: Positions = Positions.empty(),
+  sound: Positions = Positions.empty(),
+  faulty: Positions = Positions.empty(),
 }
 
 pub type Logbook {
   volume: Volume,
   prefix: Text,
   tally_names: [Text; 2],
+  progress_names: [Text; 2],
   // By stripe. This leaves out the blocks that this run has staged, which its caller knows about.
   contents: Map<Size, Contents> = Map(),
+  hopeless: Set<Size> = Set(),
   last_name: Text,  // Names are written in here, after the prefix.
   desk: Desk,
   pub readonly traffic: Traffic = Traffic {},
@@ -63,6 +72,7 @@ pub fn Logbook.open(volume: Volume) -> Logbook fails Error {
     volume,
     prefix,
     tally_names: ["{prefix}tally-0", "{prefix}tally-1"],
+    progress_names: ["{prefix}pass-0", "{prefix}pass-1"],
     desk: Desk.new(prefix, volume.layout.code.width()),
     last_name: prefix,
   }
@@ -177,28 +187,35 @@ pub fn Logbook.tidy(edit self, stripe: Size, kept: Positions = Positions.empty()
   if contents.has_plan { remove(@name(stripe, :plan)) }
   for position in dropped.ascending() { remove(@name(stripe, :fetched(position))) }
   if edit @contents.get(stripe) is some(left) {
-    left = Contents { fetched: contents.fetched.without(dropped), owed: contents.owed }
+    left = Contents { ..contents, has_plan: false, fetched: contents.fetched.without(dropped) }
   }
 }
 
 // Removes a block that has been delivered, which is the last that a run does with it.
 pub fn Logbook.remove_owed(edit self, stripe: Size, position: Size) fails Error {
   remove(@name(stripe, :owed(position)))
+  if @contents_of(stripe).faulty.has(position) { @unmark_faulty(stripe, position) }
 }
 
 fn Logbook.note(edit self, stripe: Size, entry: Entry) {
-  edit contents = @contents.get_or_insert(stripe, Contents {})
   match entry {
-    :plan => contents.has_plan = true
-    :fetched(position) => contents.fetched.add(position)
-    :owed(position) => contents.owed.add(position)
+    :plan => @notes_on(stripe).has_plan = true
+    :fetched(position) => @notes_on(stripe).fetched.add(position)
+    :owed(position) => @notes_on(stripe).owed.add(position)
+    :sound(position) => @notes_on(stripe).sound.add(position)
+    :faulty(position) => @notes_on(stripe).faulty.add(position)
+    :hopeless => @hopeless.add(stripe)
   }
+}
+
+fn Logbook.notes_on(edit self, stripe: Size) -> edit Contents {
+  @contents.get_or_insert(stripe, Contents {})
 }
 
 fn Entry.position(self) -> Size {
   match self {
-    :fetched(position) | :owed(position) => position
-    :plan => panic("a plan isn't a block")
+    :fetched(position) | :owed(position) | :sound(position) => position
+    :plan | :faulty(_) | :hopeless => panic("this entry isn't a block")
   }
 }
 
@@ -208,6 +225,9 @@ fn Logbook.name(edit self, stripe: Size, entry: Entry) -> edit Text {
     :plan => @last_name.add("{stripe}-plan")
     :fetched(position) => @last_name.add("{stripe}-fetched-{position}")
     :owed(position) => @last_name.add("{stripe}-owed-{position}")
+    :sound(position) => @last_name.add("{stripe}-sound-{position}")
+    :faulty(position) => @last_name.add("{stripe}-faulty-{position}")
+    :hopeless => @last_name.add("{stripe}-hopeless")
   }
 
   @last_name
@@ -222,6 +242,9 @@ fn Logbook.parse(self, ending: Str) -> (Size, Entry)? {
     ("plan", none) => (stripe, :plan)
     ("fetched", some(position)) => (stripe, :fetched(try number_below(position, width)))
     ("owed", some(position)) => (stripe, :owed(try number_below(position, width)))
+    ("sound", some(position)) => (stripe, :sound(try number_below(position, width)))
+    ("faulty", some(position)) => (stripe, :faulty(try number_below(position, width)))
+    ("hopeless", none) => (stripe, :hopeless)
     else => none
   }
 }

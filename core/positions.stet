@@ -1,8 +1,10 @@
 // A set of positions in a stripe, with a bit for each.
 
+import bytes { Bytes }
 import masks
 
 pub type Positions { words: [u64; 4] = [0; 4] }
+pub Positions is Bytes
 
 pub fn Positions.empty() -> Positions { Positions {} }
 
@@ -45,6 +47,8 @@ pub inline fn Positions.union(self, other: Positions) -> Positions {
   for index in 0..4 { both.words[index] |= other.words[index] }
   both
 }
+
+pub fn Positions.intersection(self, other: Positions) -> Positions { @without(@without(other)) }
 
 pub inline fn Positions.without(self, other: Positions) -> Positions {
   var rest = self

@@ -8,6 +8,7 @@ test "a set of positions acts like a Set" (a: List<u8>, b: List<u8>) {
   expect first.union(second).ascending().list() == plain_first.union(plain_second).keys().sorted()
   expect first.without(second).ascending().list()
     == plain_first.difference(plain_second).keys().sorted()
+  expect first.intersection(second).list() == plain_first.intersection(plain_second).keys().sorted()
   expect first.size() == plain_first.size
   expect first.list() == first.ascending().list()
   expect first.total(List.filled_by(256, i => i)) == plain_first.keys().sum(i => Int(i))

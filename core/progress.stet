@@ -1,6 +1,7 @@
 // How far a pass of the scrub has got, and what it has found.
 
-import ../volume { Mooring }
+import bytes { Bytes }
+import ../volume { Mooring, Volume }
 import ./positions { Positions }
 import ./site { Site }
 
@@ -23,20 +24,32 @@ pub data Findings {
   damaged: Positions = Positions.empty(),
   missing: Positions = Positions.empty(),
   passed_over: Positions = Positions.empty(),
+  is_hopeless: Bool = false,
 }
 
 pub fn Findings.new(width: Size) -> Findings { Findings { unchecked: Positions.below(width) } }
 
 pub fn Findings.faulty(self) -> Positions { @damaged.union(@missing) }
 
-// The counts are those of a report.
+// A pass, as the journal keeps it. The counts are those of a report.
 pub data Progress {
+  pass: Int,
+  saves: Size,  // This goes on from one pass to the next, and shows which of two copies is newer.
   stripes: Size = 0,
   damaged: Map<Mooring, Size> = Map(),
   missing: Map<Mooring, Size> = Map(),
   mended: Size = 0,
   passed_over: Size = 0,
   findings: Findings,
+}
+
+pub Progress is Bytes
+
+// Says whether progress that was read back is in range.
+pub fn Progress.fits(self, volume: Volume) -> Bool {
+  positions = @findings.faulty().union(@findings.unchecked).union(@findings.passed_over)
+  @stripes <= volume.stripes()
+    and positions.without(Positions.below(volume.layout.code.width())).is_empty()
 }
 
 // Adds a stripe's findings to the counts, and moves on to the next.

@@ -1,9 +1,9 @@
 // Reads every block of a volume, and mends those that are missing or damaged. For each stripe:
 //
-// 1. Check its blocks, by position.
+// 1. Check its blocks, by position. The journal gets each sound one, and what each read showed.
 // 2. Rebuild the faulty ones from all that's in hand, stage them in the journal as a repair does,
 //    and deliver them. So a write that's torn is made again, even if a repair comes next.
-// 3. Add its findings to the report.
+// 3. Free its room in the journal, and add its findings to the report.
 
 import ../station as stations { Error, Station }
 import ../volume { Seals, Volume }
@@ -22,23 +22,42 @@ type Scrub {
   logbook: Logbook,
   routes: Routes,
   progress: Progress,
-  hopeless: List<Size> = [],
 }
 
-pub fn scrub(volume: Volume, edit station: Station) -> ScrubReport fails Error {
+pub fn scrub(volume: Volume, edit station: Station, pass: Int) -> ScrubReport fails Error {
+  logbook = Logbook.open(volume)
+  latest = logbook.latest_progress()
+  progress = if latest is some(saved) and saved.pass == pass {
+    if saved.stripes == volume.stripes() { return report(volume, saved, logbook) }
+    saved
+  } else {
+    Progress {
+      pass,
+      saves: latest?.saves else 0,
+      findings: Findings.new(volume.layout.code.width()),
+    }
+  }
+
   var job = Scrub {
     volume,
     seals: volume.seals(),
-    logbook: Logbook.open(volume),
     survey: Survey.make(volume, station),
+    logbook,
     routes: Routes.new(volume.layout, station.effort),
-    progress: Progress { findings: Findings.new(volume.layout.code.width()) },
+    progress,
   }
 
+  if latest?.pass != pass { job.save_progress() }
   job.logbook.file_desk()
-  for number in 0..volume.stripes() { job.scrub_stripe(number, edit station) }
-  job.progress.report(volume.stripes(), job.hopeless)
+  for number in job.progress.stripes..volume.stripes() { job.scrub_stripe(number, edit station) }
+  report(volume, job.progress, job.logbook)
 }
+
+fn report(volume: Volume, progress: Progress, logbook: Logbook) -> ScrubReport {
+  progress.report(volume.stripes(), logbook.hopeless_before(progress.stripes))
+}
+
+fn Scrub.save_progress(edit self) fails Error { @logbook.save_progress(edit @progress) }
 
 fn Scrub.scrub_stripe(edit self, number: Size, edit station: Station) fails Error {
   site = Site.new(@volume, @seals, number)
@@ -48,14 +67,20 @@ fn Scrub.scrub_stripe(edit self, number: Size, edit station: Station) fails Erro
     @check(edit stripe, position, edit station)
   }
 
-  stripe.lost = @progress.findings.faulty()
-  if @rebuild(edit stripe, station) {
-    @mend(edit stripe)
-    @progress.finish_stripe(site, stripe.lost)
-  } else {
-    @hopeless.push(number)
-    @progress.finish_stripe(site, Positions.empty())
+  stripe.lost = @unmended(number)
+  if not @progress.findings.is_hopeless and not stripe.lost.is_empty() {
+    // Once blocks are written or released, the stripe can't be judged again as it was.
+    @progress.findings.is_hopeless = not @rebuild(edit stripe, station)
+    @save_progress()
+    if not @progress.findings.is_hopeless { @mend(edit stripe) }
   }
+
+  @finish(site)
+}
+
+// The blocks that were found missing or damaged, and that haven't been written since.
+fn Scrub.unmended(self, number: Size) -> Positions {
+  @progress.findings.faulty().intersection(@logbook.contents_of(number).faulty)
 }
 
 // Finds out what state a block is in.
@@ -64,6 +89,7 @@ fn Scrub.check(edit self, edit stripe: Stripe, position: Size, edit station: Sta
   if station.is_offline(stripe.site.home(position)) {
     @progress.findings.passed_over.add(position)
   } else if @survey.missing(number).has(position) {
+    @logbook.mark_faulty(number, position)
     @progress.findings.missing.add(position)
   } else if not padding(@volume, number).has(position) {
     while @progress.findings.unchecked.has(position) { @read(edit stripe, position, edit station) }
@@ -77,22 +103,25 @@ fn Scrub.read(edit self, edit stripe: Stripe, position: Size, edit station: Stat
   price = station.price(stripe.site.home(position))
   if price is not none { @logbook.count(:tally, price) }
 
+  number = stripe.site.slot.stripe
   edit findings = @progress.findings
   if stripe.site.fetch(position, edit station) is some(sealed) {
+    @logbook.save_sound(number, position, sealed)
     stripe.hold(position, sealed)
     findings.unchecked.remove(position)
   } else if findings.doubted.has(position) {
+    @logbook.mark_faulty(number, position)
     findings.damaged.add(position)
     findings.unchecked.remove(position)
   } else {
     findings.doubted.add(position)
   }
+
+  @save_progress()
 }
 
 // Puts the lost blocks in hand, with no read. Returns false if they can't all be determined.
 fn Scrub.rebuild(edit self, edit stripe: Stripe, station: Station) -> Bool {
-  if stripe.wanted().is_empty() { return true }
-
   // The planner is told that nothing can be read.
   pattern = Pattern { ..stripe.pattern(), lost: Positions.below(stripe.blocks.size) }
   found = @routes.find(stripe.site.first_home, pattern, station)
@@ -109,4 +138,16 @@ fn Scrub.mend(edit self, edit stripe: Stripe) fails Error {
     stations.put(site.home(position), site.slot, sealed)
     @logbook.remove_owed(site.slot.stripe, position)
   }
+}
+
+// The progress is saved last, so that a finished stripe has left nothing of the scrub's behind.
+fn Scrub.finish(edit self, site: Site) fails Error {
+  findings = @progress.findings
+  @logbook.release(site.slot.stripe)
+  @logbook.set_hopeless(site.slot.stripe, findings.is_hopeless)
+  @progress.finish_stripe(
+    site,
+    if findings.is_hopeless { Positions.empty() } else { findings.faulty() },
+  )
+  @save_progress()
 }

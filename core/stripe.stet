@@ -31,6 +31,10 @@ pub fn Stripe.recall(
     if logbook.block(site, :fetched(position)) is some(sealed) { stripe.hold(position, sealed) }
   }
 
+  for position in contents.sound.ascending() {
+    if logbook.block(site, :sound(position)) is some(sealed) { stripe.hold(position, sealed) }
+  }
+
   for position in contents.owed.ascending() {
     if not station.is_offline(site.home(position)) { stripe.lost.add(position) }
     sealed = logbook.block(site, :owed(position)) else continue

@@ -2,8 +2,8 @@
 
 import mooring { Layout, ScrubReport, Station, Traffic, Volume }
 import mooring/devices { Drives, Journal, Slot }
-import mooring/herd { Herd }
-import ./setup { herd_with, journaled_traffic, readings, scrub, ship }
+import mooring/herd { Cut, Herd }
+import ./setup { has_only_records, herd_with, journaled_traffic, readings, scrub, ship }
 
 const layout = Layout { moorings: 18, block_size: 16 }
 
@@ -42,7 +42,7 @@ test "a sound herd is read once, in order, and not written to" {
 
 test "a scrub's reads from its own drive aren't counted" {
   var (herd, volume) = three_stripes(), station = Station { mooring: 5 }
-  with Drives, Journal = edit herd { expect mooring.scrub(volume, edit station) == all_sound() }
+  with Drives, Journal = edit herd { expect mooring.scrub(volume, edit station, 1) == all_sound() }
   expect herd.fetches.size == 54 and station.traffic == Traffic { remote_reads: 51, battery: 51 }
   expect journaled_traffic(edit herd, volume) == station.traffic
 }
@@ -94,4 +94,55 @@ test "padding is never fetched, but is written again if it's missing" {
 test "a pass over an empty volume is finished at once" {
   var (herd, volume) = herd_with([], layout)
   expect scrub(edit herd, volume) == ScrubReport { is_finished: true }
+}
+
+test "a finished pass only gives its report again, and any other number starts a new one" {
+  var (herd, volume) = three_stripes()
+  for _ in 0..2 {
+    expect scrub(edit herd, volume) == all_sound() and herd.fetches.size == 54
+  }
+
+  expect scrub(edit herd, volume, pass: 2) == all_sound() and herd.fetches.size == 108
+  expect journaled_traffic(edit herd, volume).remote_reads == 108
+  expect scrub(edit herd, volume, pass: 1) == all_sound() and herd.fetches.size == 162
+
+  herd.drives[0].is_reachable = false
+  expect scrub(edit herd, volume) == all_sound()
+}
+
+test "a new pass doesn't report what the last one found" {
+  var (herd, volume) = three_stripes()
+  damage(edit herd, volume, 0, [0, 1, 2, 3])
+  damage(edit herd, volume, 2, [2, 3, 4, 5])
+  expect scrub(edit herd, volume).hopeless == [0, 2]
+
+  herd.drives = three_stripes().0.drives
+  for _ in 0..2 { expect scrub(edit herd, volume, pass: 2) == all_sound() }
+}
+
+// Returns the herd as a scrub left it, or none if the scrub was over before the cut.
+fn cut_off(start: Herd, volume: Volume, steps: Size, cut: Cut) -> Herd? {
+  var herd = copy start
+  herd.cut_power(steps, cut)
+  _ = scrub(edit herd, volume) catch _ {
+    expect herd.restore_power()
+    return herd
+  }
+
+  expect not herd.restore_power()
+  none
+}
+
+test "a scrub can be cut off at every step" {
+  (start, volume) = worn()
+  (whole, cut) = (three_stripes().0, each(Cut.all))
+  var steps: Size = 0
+  while cut_off(start, volume, steps, cut) is some(stopped) {
+    var herd = copy stopped
+    expect scrub(edit herd, volume) == worn_report()
+    expect herd.drives == whole.drives and herd.fetches.size <= 53 and has_only_records(herd)
+    steps += 1
+  }
+
+  expect steps > 52
 }

@@ -40,8 +40,13 @@ pub fn salvage(
 // Its number is outside any herd that the tests use.
 pub fn ship() -> Station { Station { mooring: 999 } }
 
-pub fn scrub(edit herd: Herd, volume: Volume, take station: Station = ship()) -> ScrubReport {
-  with Drives, Journal = edit herd { mooring.scrub(volume, edit station) }
+pub fn scrub(
+  edit herd: Herd,
+  volume: Volume,
+  take station: Station = ship(),
+  pass: Int = 1,
+) -> ScrubReport {
+  with Drives, Journal = edit herd { mooring.scrub(volume, edit station, pass) }
 }
 
 pub fn journaled_traffic(edit herd: Herd, volume: Volume) -> Traffic {
@@ -50,4 +55,9 @@ pub fn journaled_traffic(edit herd: Herd, volume: Volume) -> Traffic {
 
 pub fn has_only_tallies(herd: Herd) -> Bool {
   herd.journal.all((name, _) => name.contains("tally"))
+}
+
+// Says whether the journal has no more than the counts and a scrub's report.
+pub fn has_only_records(herd: Herd) -> Bool {
+  herd.journal.all((name, _) => ["tally", "pass", "hopeless"].any(word => name.contains(word)))
 }

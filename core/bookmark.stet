@@ -1,0 +1,68 @@
+// The entries that keep a scrub's place.
+//
+// Its progress is saved after every read, so the list of hopeless stripes isn't in there, which
+// could be as long as the volume. Each of those has an empty entry instead. One that the pass
+// hasn't reached yet is from an earlier pass.
+
+part of logbook
+
+// Returns the progress of the latest pass. If its last save was torn, this is the one before that.
+pub fn Logbook.latest_progress(self) -> Progress? fails Error {
+  var copies = List<Progress>()
+  for name in @progress_names {
+    entry = load_checked(name) else continue
+    saved = bytes.try_decode<Progress>(entry) else continue
+    if saved.fits(@volume) { copies.push(saved) }
+  }
+
+  copy copies.max_by(saved => saved.saves)
+}
+
+pub fn Logbook.save_progress(self, edit progress: Progress) fails Error {
+  progress.saves += 1
+  save(@progress_names[progress.saves % 2], checked(progress))
+}
+
+// Saves a block that the scrub has found sound on its drive.
+pub fn Logbook.save_sound(edit self, stripe: Size, position: Size, take sealed: List<u8>)
+    fails Error {
+  save(@name(stripe, :sound(position)), sealed)
+  @note(stripe, :sound(position))
+}
+
+// Whoever delivers the block removes this mark, which tells the scrub that it needn't. An owed
+// entry wouldn't do, since a repair would take that up, and could be stopped by damage that it
+// can't mend.
+pub fn Logbook.mark_faulty(edit self, stripe: Size, position: Size) fails Error {
+  save(@name(stripe, :faulty(position)), [])
+  @note(stripe, :faulty(position))
+}
+
+fn Logbook.unmark_faulty(edit self, stripe: Size, position: Size) fails Error {
+  remove(@name(stripe, :faulty(position)))
+  @notes_on(stripe).faulty.remove(position)
+}
+
+// Removes the scrub's blocks and marks of a stripe.
+pub fn Logbook.release(edit self, stripe: Size) fails Error {
+  contents = @contents_of(stripe)
+  for position in contents.sound.ascending() { remove(@name(stripe, :sound(position))) }
+  for position in contents.faulty.ascending() { @unmark_faulty(stripe, position) }
+  left = Contents { ..@contents_of(stripe), sound: Positions.empty() }
+  if left == Contents {} { _ = @contents.swap_remove(stripe) } else { @contents[stripe] = left }
+}
+
+// Records how a stripe has ended, in place of what an earlier pass said.
+pub fn Logbook.set_hopeless(edit self, stripe: Size, is_hopeless: Bool) fails Error {
+  if is_hopeless {
+    save(@name(stripe, :hopeless), [])
+    @hopeless.add(stripe)
+  } else if @hopeless.has(stripe) {
+    remove(@name(stripe, :hopeless))
+    @hopeless.swap_remove(stripe)
+  }
+}
+
+pub fn Logbook.hopeless_before(self, end: Size) -> List<Size> {
+  @hopeless.keys().filter(stripe => stripe < end).sorted()
+}
