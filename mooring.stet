@@ -82,9 +82,12 @@ pub fn salvage(volume: Volume, edit at: Station) -> Salvaged fails Error uses Dr
 //
 // If `pass` is the number of the journal's latest pass, this carries that on, as after a failure or
 // a loss of power, or just returns its report if it's finished. Any other number starts a new pass.
-pub fn scrub(volume: Volume, edit at: Station, pass: Int) -> ScrubReport fails Error
-    uses Drives, Journal {
-  scrubbing.scrub(volume, edit at, pass)
+//
+// `allowance` is the most battery that this call may spend. It returns just before the first read
+// that would take more, and the next call goes on from that read.
+pub fn scrub(volume: Volume, edit at: Station, pass: Int, allowance: Size? = none) -> ScrubReport
+    fails Error uses Drives, Journal {
+  scrubbing.scrub(volume, edit at, pass, allowance)
 }
 
 // The remote reads of all the repairs and scrubs of a volume that have used this journal. Each is

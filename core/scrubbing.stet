@@ -5,7 +5,7 @@
 //    and deliver them. So a write that's torn is made again, even if a repair comes next.
 // 3. Free its room in the journal, and add its findings to the report.
 
-import ../station as stations { Error, Station }
+import ../station as stations { Error, Price, Station }
 import ../volume { Seals, Volume }
 import ./logbook { Logbook }
 import ./positions { Positions }
@@ -22,9 +22,11 @@ type Scrub {
   logbook: Logbook,
   routes: Routes,
   progress: Progress,
+  allowance: Size?,  // The battery that this call has left.
 }
 
-pub fn scrub(volume: Volume, edit station: Station, pass: Int) -> ScrubReport fails Error {
+pub fn scrub(volume: Volume, edit station: Station, pass: Int, allowance: Size?) -> ScrubReport
+    fails Error {
   logbook = Logbook.open(volume)
   latest = logbook.latest_progress()
   progress = if latest is some(saved) and saved.pass == pass {
@@ -45,11 +47,18 @@ pub fn scrub(volume: Volume, edit station: Station, pass: Int) -> ScrubReport fa
     logbook,
     routes: Routes.new(volume.layout, station.effort),
     progress,
+    allowance,
   }
 
   if latest?.pass != pass { job.save_progress() }
   job.logbook.file_desk()
-  for number in job.progress.stripes..volume.stripes() { job.scrub_stripe(number, edit station) }
+  for number in job.progress.stripes..volume.stripes() {
+    if not job.scrub_stripe(number, edit station) {
+      job.save_progress()
+      break
+    }
+  }
+
   report(volume, job.progress, job.logbook)
 }
 
@@ -59,12 +68,13 @@ fn report(volume: Volume, progress: Progress, logbook: Logbook) -> ScrubReport {
 
 fn Scrub.save_progress(edit self) fails Error { @logbook.save_progress(edit @progress) }
 
-fn Scrub.scrub_stripe(edit self, number: Size, edit station: Station) fails Error {
+// Returns false if the allowance runs out first.
+fn Scrub.scrub_stripe(edit self, number: Size, edit station: Station) -> Bool fails Error {
   site = Site.new(@volume, @seals, number)
   var stripe =
     Stripe.recall(site, padding(@volume, number), @survey.missing(number), edit @logbook, station)
   for position in @progress.findings.unchecked.ascending() {
-    @check(edit stripe, position, edit station)
+    if not @check(edit stripe, position, edit station) { return false }
   }
 
   stripe.lost = @unmended(number)
@@ -76,6 +86,7 @@ fn Scrub.scrub_stripe(edit self, number: Size, edit station: Station) fails Erro
   }
 
   @finish(site)
+  true
 }
 
 // The blocks that were found missing or damaged, and that haven't been written since.
@@ -83,8 +94,9 @@ fn Scrub.unmended(self, number: Size) -> Positions {
   @progress.findings.faulty().intersection(@logbook.contents_of(number).faulty)
 }
 
-// Finds out what state a block is in.
-fn Scrub.check(edit self, edit stripe: Stripe, position: Size, edit station: Station) fails Error {
+// Finds out what state a block is in. Returns false if the allowance runs out first.
+fn Scrub.check(edit self, edit stripe: Stripe, position: Size, edit station: Station) -> Bool
+    fails Error {
   number = stripe.site.slot.stripe
   if station.is_offline(stripe.site.home(position)) {
     @progress.findings.passed_over.add(position)
@@ -92,10 +104,22 @@ fn Scrub.check(edit self, edit stripe: Stripe, position: Size, edit station: Sta
     @logbook.mark_faulty(number, position)
     @progress.findings.missing.add(position)
   } else if not padding(@volume, number).has(position) {
-    while @progress.findings.unchecked.has(position) { @read(edit stripe, position, edit station) }
+    while @progress.findings.unchecked.has(position) {
+      if not @spend(station.price(stripe.site.home(position))) { return false }
+      @read(edit stripe, position, edit station)
+    }
   }
 
   @progress.findings.unchecked.remove(position)
+  true
+}
+
+// Takes a read's price out of the allowance, or returns false if there isn't enough left.
+fn Scrub.spend(edit self, price: Price) -> Bool {
+  left = @allowance else return true
+  rest = Size.of(left - (price else 0)) else return false
+  @allowance = rest
+  true
 }
 
 // Makes one read. A block stays unchecked if it's to be asked for once more.

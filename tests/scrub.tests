@@ -146,3 +146,47 @@ test "a scrub can be cut off at every step" {
 
   expect steps > 52
 }
+
+test "each call stops at its allowance, and reports the stripes that are finished" {
+  var (herd, volume) = worn()
+  expect scrub(edit herd, volume, allowance: 20)
+    == ScrubReport { stripes: 1, mended: 1, missing: counts([(7, 1)]) }
+  expect herd.fetches.size == 20
+  expect scrub(edit herd, volume, allowance: 20)
+    == ScrubReport { stripes: 2, mended: 3, damaged: counts([(4, 1)]), missing: counts([(7, 2)]) }
+  expect herd.fetches.size == 40
+  expect scrub(edit herd, volume, allowance: 20) == worn_report()
+  expect herd.fetches.size == 52 and is_as_stored(herd)
+}
+
+test "a pass can be made one read at a time" {
+  var (herd, volume) = worn()
+  for call in 1..52 {
+    expect not scrub(edit herd, volume, allowance: 1).is_finished and herd.fetches.size == call
+  }
+
+  expect scrub(edit herd, volume, allowance: 1) == worn_report()
+  expect herd.fetches.size == 52 and is_as_stored(herd)
+}
+
+test "a read that the allowance can't pay for holds the pass up" {
+  var (herd, volume) = three_stripes()
+  var station = Station { ..ship(), link_costs: Map.of_pairs([(2, 5)]) }
+  for _ in 0..2 {
+    expect scrub(edit herd, volume, station, allowance: 4) == ScrubReport {}
+    expect herd.fetches == [0, 1]
+  }
+
+  with Drives, Journal = edit herd { expect mooring.scrub(volume, edit station, 1) == all_sound() }
+  expect station.traffic == Traffic { remote_reads: 52, battery: 64 }
+}
+
+test "an allowance is for one call, whatever the meter says, and free reads need none" {
+  var (herd, volume) = three_stripes()
+  traffic = Traffic { remote_reads: 70, battery: 70 }
+  station = Station { mooring: 0, link_costs: Map.of_pairs([(1, 0)]), traffic }
+  expect scrub(edit herd, volume, station, allowance: 0) == ScrubReport {}
+  expect herd.fetches == [0, 1]
+  expect scrub(edit herd, volume, station, allowance: 2) == ScrubReport {}
+  expect herd.fetches == [0, 1, 2, 3]
+}

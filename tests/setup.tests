@@ -45,8 +45,9 @@ pub fn scrub(
   volume: Volume,
   take station: Station = ship(),
   pass: Int = 1,
+  allowance: Size? = none,
 ) -> ScrubReport {
-  with Drives, Journal = edit herd { mooring.scrub(volume, edit station, pass) }
+  with Drives, Journal = edit herd { mooring.scrub(volume, edit station, pass, allowance) }
 }
 
 pub fn journaled_traffic(edit herd: Herd, volume: Volume) -> Traffic {
