@@ -43,10 +43,26 @@ fn Logbook.unmark_faulty(edit self, stripe: Size, position: Size) fails Error {
   @notes_on(stripe).faulty.remove(position)
 }
 
-// Removes the scrub's blocks and marks of a stripe.
-pub fn Logbook.release(edit self, stripe: Size) fails Error {
+// The stripes that have blocks or marks of a scrub's.
+pub fn Logbook.scrubbed_stripes(self) -> List<Size> {
+  @contents.filter_map((stripe, contents) => {
+    if contents.sound.union(contents.faulty).is_empty() { none } else { stripe }
+  })
+}
+
+// Removes the scrub's blocks and marks of a stripe. The blocks to be `kept` become a repair's
+// survivors.
+pub fn Logbook.release(edit self, site: Site, kept: Positions) fails Error {
+  stripe = site.slot.stripe
   contents = @contents_of(stripe)
-  for position in contents.sound.ascending() { remove(@name(stripe, :sound(position))) }
+  for position in contents.sound.ascending() {
+    if kept.has(position) and @block(site, :sound(position)) is some(sealed) {
+      @save_fetched(stripe, position, sealed)
+    }
+
+    remove(@name(stripe, :sound(position)))
+  }
+
   for position in contents.faulty.ascending() { @unmark_faulty(stripe, position) }
   left = Contents { ..@contents_of(stripe), sound: Positions.empty() }
   if left == Contents {} { _ = @contents.swap_remove(stripe) } else { @contents[stripe] = left }

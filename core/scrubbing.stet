@@ -4,6 +4,9 @@
 // 2. Rebuild the faulty ones from all that's in hand, stage them in the journal as a repair does,
 //    and deliver them. So a write that's torn is made again, even if a repair comes next.
 // 3. Free its room in the journal, and add its findings to the report.
+//
+// A repair may run between any two calls. Each takes the other's blocks in the journal as
+// survivors, but a repair leaves the scrub's where they are.
 
 import ../station as stations { Error, Price, Station }
 import ../volume { Seals, Volume }
@@ -51,6 +54,7 @@ pub fn scrub(volume: Volume, edit station: Station, pass: Int, allowance: Size?)
   }
 
   if latest?.pass != pass { job.save_progress() }
+  job.release_other_stripes(station)
   job.logbook.file_desk()
   for number in job.progress.stripes..volume.stripes() {
     if not job.scrub_stripe(number, edit station) {
@@ -67,6 +71,15 @@ fn report(volume: Volume, progress: Progress, logbook: Logbook) -> ScrubReport {
 }
 
 fn Scrub.save_progress(edit self) fails Error { @logbook.save_progress(edit @progress) }
+
+// Frees the room of a stripe that an earlier pass was left in the middle of.
+fn Scrub.release_other_stripes(edit self, station: Station) fails Error {
+  for number in @logbook.scrubbed_stripes() {
+    if number == @progress.stripes { continue }
+    site = Site.new(@volume, @seals, number)
+    @logbook.release(site, @survey.missing(number).union(site.offline(station)))
+  }
+}
 
 // Returns false if the allowance runs out first.
 fn Scrub.scrub_stripe(edit self, number: Size, edit station: Station) -> Bool fails Error {
@@ -85,7 +98,7 @@ fn Scrub.scrub_stripe(edit self, number: Size, edit station: Station) -> Bool fa
     if not @progress.findings.is_hopeless { @mend(edit stripe) }
   }
 
-  @finish(site)
+  @finish(site, station)
   true
 }
 
@@ -131,6 +144,7 @@ fn Scrub.read(edit self, edit stripe: Stripe, position: Size, edit station: Stat
   edit findings = @progress.findings
   if stripe.site.fetch(position, edit station) is some(sealed) {
     @logbook.save_sound(number, position, sealed)
+    if @logbook.contents_of(number).owed.has(position) { @logbook.remove_owed(number, position) }
     stripe.hold(position, sealed)
     findings.unchecked.remove(position)
   } else if findings.doubted.has(position) {
@@ -165,13 +179,20 @@ fn Scrub.mend(edit self, edit stripe: Stripe) fails Error {
 }
 
 // The progress is saved last, so that a finished stripe has left nothing of the scrub's behind.
-fn Scrub.finish(edit self, site: Site) fails Error {
-  findings = @progress.findings
-  @logbook.release(site.slot.stripe)
-  @logbook.set_hopeless(site.slot.stripe, findings.is_hopeless)
-  @progress.finish_stripe(
-    site,
-    if findings.is_hopeless { Positions.empty() } else { findings.faulty() },
-  )
+fn Scrub.finish(edit self, site: Site, station: Station) fails Error {
+  (number, findings) = (site.slot.stripe, @progress.findings)
+
+  // The journal's copy of a block may be the only one, unless its drive is known to have it sound.
+  var kept = site.offline(station).union(findings.passed_over), mended = Positions.empty()
+  if findings.is_hopeless {
+    kept = kept.union(findings.faulty()).union(@survey.missing(number))
+  } else {
+    mended = findings.faulty()
+  }
+
+  @logbook.tidy(number, kept)
+  @logbook.release(site, kept)
+  @logbook.set_hopeless(number, findings.is_hopeless)
+  @progress.finish_stripe(site, mended)
   @save_progress()
 }

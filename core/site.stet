@@ -31,6 +31,16 @@ pub inline fn Site.home(self, position: Size) -> Mooring {
   @layout.home_after(@first_home, position)
 }
 
+// The positions whose moorings are offline.
+pub fn Site.offline(self, station: Station) -> Positions {
+  var found = Positions.empty()
+  for position in 0..@layout.code.width() {
+    if station.is_offline(@home(position)) { found.add(position) }
+  }
+
+  found
+}
+
 // Reads a sealed block from its drive. Returns none if it's missing or damaged.
 pub inline fn Site.fetch(self, position: Size, edit station: Station) -> List<u8>? fails Error {
   claim before Drives.fetch(from, slot) {

@@ -3,7 +3,9 @@
 import mooring { Layout, ScrubReport, Station, Traffic, Volume }
 import mooring/devices { Drives, Journal, Slot }
 import mooring/herd { Cut, Herd }
-import ./setup { has_only_records, herd_with, journaled_traffic, readings, scrub, ship }
+import ./passes { scrub_until_cut }
+import ./trial { Call, attempt }
+import ./setup { has_only_records, herd_with, journaled_traffic, readings, repair, scrub, ship }
 
 const layout = Layout { moorings: 18, block_size: 16 }
 
@@ -124,13 +126,7 @@ test "a new pass doesn't report what the last one found" {
 fn cut_off(start: Herd, volume: Volume, steps: Size, cut: Cut) -> Herd? {
   var herd = copy start
   herd.cut_power(steps, cut)
-  _ = scrub(edit herd, volume) catch _ {
-    expect herd.restore_power()
-    return herd
-  }
-
-  expect not herd.restore_power()
-  none
+  if scrub_until_cut(edit herd, volume, ship()) is none { herd } else { none }
 }
 
 test "a scrub can be cut off at every step" {
@@ -189,4 +185,102 @@ test "an allowance is for one call, whatever the meter says, and free reads need
   expect herd.fetches == [0, 1]
   expect scrub(edit herd, volume, station, allowance: 2) == ScrubReport {}
   expect herd.fetches == [0, 1, 2, 3]
+}
+
+test "a repair can follow a scrub that was cut off at any step, and the pass keeps its place" {
+  (start, volume) = worn()
+  (whole, cut, call) = (three_stripes().0, each(Cut.all), each(Call.all))
+  var steps: Size = 0
+  while cut_off(start, volume, steps, cut) is some(stopped) {
+    var herd = copy stopped
+    expect attempt(edit herd, volume, ship(), call) is none and herd.drives[7] == whole.drives[7]
+
+    herd.fetches.clear()
+    report = scrub(edit herd, volume)
+    expect report.is_finished and report.damaged == counts([(4, 1)])
+    expect herd.drives == whole.drives and has_only_records(herd)
+
+    // The scrub now reads the blocks of drive 7 that it hadn't come to.
+    expect stopped.fetches.size + herd.fetches.count(from => from != 7) <= 53
+    steps += 1
+  }
+}
+
+test "a repair doesn't fetch what a scrub holds, and a scrub doesn't write what a repair has" {
+  var (herd, volume) = herd_with(readings(192), layout)
+  herd.lose_drive(0)
+  expect scrub(edit herd, volume, allowance: 3) == ScrubReport {}
+  expect repair(edit herd, volume) == 1 and herd.fetches == [1, 2, 3, 4]
+
+  expect scrub(edit herd, volume)
+    == ScrubReport { is_finished: true, stripes: 1, mended: 1, missing: counts([(0, 1)]) }
+  expect herd.fetches[4..] == List<Size>.filled_by(14, read => 4 + read) and herd.puts == [0]
+}
+
+test "damage that a scrub has found doesn't stop a repair that can do without those blocks" {
+  var (herd, volume) = three_stripes()
+  damage(edit herd, volume, 0, [0, 1, 2, 3])
+  _ = scrub(edit herd, volume, allowance: each(10, 30))
+  herd.lose_drive(9)
+  expect repair(edit herd, volume) == 3 and herd.drives[9] == three_stripes().0.drives[9]
+}
+
+// Drives 0, 1 and 2 are lost, and their repair is cut off just before its first write.
+fn staged_repair() -> (Herd, Volume) {
+  var (start, volume) = three_stripes()
+  for lost in 0..3 { start.lose_drive(lost) }
+  var latest = copy start, steps: Size = 0
+  loop {
+    var herd = copy start
+    herd.cut_power(steps, :before)
+    expect attempt(edit herd, volume, ship()) is not none and herd.restore_power()
+    if not herd.puts.is_empty() { return (latest, volume) }
+    latest = herd
+    steps += 1
+  }
+}
+
+test "the blocks that a repair has rebuilt in the journal count as survivors" {
+  var (herd, volume) = staged_repair()
+  herd.lose_drive(3)
+  missing = counts([(0, 3), (1, 3), (2, 3), (3, 3)])
+  expect scrub(edit herd, volume) == ScrubReport { ..all_sound(), mended: 12, missing }
+  expect is_as_stored(herd) and has_only_records(herd)
+}
+
+test "a scrub keeps the only copy of a block, even of a stripe that it can't mend" {
+  (whole, volume) = herd_with(readings(192), layout)
+  var herd = copy whole
+  herd.lose_drive(0)
+
+  // Block 1 is read into the journal, and then its drive loses it.
+  if each(true, false) {
+    herd.cut_power(24, :before)
+    expect attempt(edit herd, volume, ship()) is not none and herd.restore_power()
+  } else {
+    _ = scrub(edit herd, volume, allowance: 1)
+  }
+
+  expect herd.fetches == [1]
+  if each(true, false) { herd.lose_drive(1) } else { damage(edit herd, volume, 0, [1]) }
+  for lost in 2..4 { herd.lose_drive(lost) }
+
+  // The stripe needs both that block and the global parities.
+  offline = Set<Size>.of([15, 16, each(1, 17)])
+  expect scrub(edit herd, volume, Station { ..ship(), offline }, pass: 2).hopeless == [0]
+  expect herd.puts.is_empty()
+  expect scrub(edit herd, volume, pass: 3).hopeless.is_empty()
+  expect herd.drives == whole.drives and has_only_records(herd)
+}
+
+test "a new pass frees the stripe that the last one was in, apart from a block that's been lost" {
+  var (herd, volume) = three_stripes()
+  expect scrub(edit herd, volume, allowance: 22).stripes == 1
+  for lost in [0, 1, 16, 17] { herd.lose_drive(lost) }
+  _ = scrub(edit herd, volume, pass: 2, allowance: 0)
+  expect herd.journal.count((_, entry) => entry.size == 24) == 1
+
+  // Stripe 1 can't do without its block from drive 1.
+  damage(edit herd, volume, 1, [2])
+  expect scrub(edit herd, volume, pass: 2).hopeless.is_empty() and is_as_stored(herd)
 }
