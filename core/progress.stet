@@ -31,6 +31,13 @@ pub fn Findings.new(width: Size) -> Findings { Findings { unchecked: Positions.b
 
 pub fn Findings.faulty(self) -> Positions { @damaged.union(@missing) }
 
+// A block that was found missing or damaged is still counted, whatever state it's now in.
+pub fn Findings.check_again(edit self, positions: Positions) {
+  @unchecked = @unchecked.union(positions)
+  @doubted = @doubted.without(positions)
+  @passed_over = @passed_over.without(positions)
+}
+
 // A pass, as the journal keeps it. The counts are those of a report.
 pub data Progress {
   pass: Int,

@@ -86,19 +86,41 @@ fn Scrub.scrub_stripe(edit self, number: Size, edit station: Station) -> Bool fa
   site = Site.new(@volume, @seals, number)
   var stripe =
     Stripe.recall(site, padding(@volume, number), @survey.missing(number), edit @logbook, station)
-  for position in @progress.findings.unchecked.ascending() {
-    if not @check(edit stripe, position, edit station) { return false }
-  }
-
-  stripe.lost = @unmended(number)
-  if not @progress.findings.is_hopeless and not stripe.lost.is_empty() {
-    // Once blocks are written or released, the stripe can't be judged again as it was.
-    @progress.findings.is_hopeless = not @rebuild(edit stripe, station)
-    @save_progress()
-    if not @progress.findings.is_hopeless { @mend(edit stripe) }
-  }
-
+  if not @progress.findings.is_hopeless and not @settle(edit stripe, edit station) { return false }
   @finish(site, station)
+  true
+}
+
+// Checks a stripe, and then mends it or finds it hopeless. Returns false if the allowance runs out.
+fn Scrub.settle(edit self, edit stripe: Stripe, edit station: Station) -> Bool fails Error {
+  number = stripe.site.slot.stripe
+
+  // A drive may have been lost since an earlier call checked its block.
+  @progress.findings.check_again(@survey.missing(number).without(@unmended(number)))
+  loop {
+    for position in @progress.findings.unchecked.ascending() {
+      if not @check(edit stripe, position, edit station) { return false }
+    }
+
+    stripe.lost = @unmended(number)
+    if stripe.lost.is_empty() { return true }
+    if @rebuild(edit stripe, station) { break }
+
+    // There are only such blocks if something has changed since an earlier call: a repair has
+    // written them, their mooring is back, or the journal's copy has rotted.
+    unread = Positions.below(stripe.blocks.size)
+      .without(stripe.in_hand.union(stripe.lost).union(stripe.site.offline(station)))
+    if unread.is_empty() {
+      @progress.findings.is_hopeless = true
+      break
+    }
+
+    @progress.findings.check_again(unread)
+  }
+
+  // Once blocks are written or released, the stripe can't be judged again as it was.
+  @save_progress()
+  if not @progress.findings.is_hopeless { @mend(edit stripe, station) }
   true
 }
 
@@ -167,11 +189,13 @@ fn Scrub.rebuild(edit self, edit stripe: Stripe, station: Station) -> Bool {
   true
 }
 
-// Writes the lost blocks, which have to be in hand.
-fn Scrub.mend(edit self, edit stripe: Stripe) fails Error {
+// Writes the lost blocks, which have to be in hand. One whose mooring has gone offline stays
+// staged.
+fn Scrub.mend(edit self, edit stripe: Stripe, station: Station) fails Error {
   stripe.stage(edit @logbook)
   site = stripe.site
   for position in stripe.lost.ascending() {
+    if station.is_offline(site.home(position)) { continue }
     sealed = @logbook.block(site, :owed(position)) else fail :journal_failed
     stations.put(site.home(position), site.slot, sealed)
     @logbook.remove_owed(site.slot.stripe, position)
@@ -180,14 +204,14 @@ fn Scrub.mend(edit self, edit stripe: Stripe) fails Error {
 
 // The progress is saved last, so that a finished stripe has left nothing of the scrub's behind.
 fn Scrub.finish(edit self, site: Site, station: Station) fails Error {
-  (number, findings) = (site.slot.stripe, @progress.findings)
+  (number, findings, offline) = (site.slot.stripe, @progress.findings, site.offline(station))
 
   // The journal's copy of a block may be the only one, unless its drive is known to have it sound.
-  var kept = site.offline(station).union(findings.passed_over), mended = Positions.empty()
+  var kept = offline.union(findings.passed_over), mended = Positions.empty()
   if findings.is_hopeless {
     kept = kept.union(findings.faulty()).union(@survey.missing(number))
   } else {
-    mended = findings.faulty()
+    mended = findings.faulty().without(offline)
   }
 
   @logbook.tidy(number, kept)

@@ -284,3 +284,52 @@ test "a new pass frees the stripe that the last one was in, apart from a block t
   damage(edit herd, volume, 1, [2])
   expect scrub(edit herd, volume, pass: 2).hopeless.is_empty() and is_as_stored(herd)
 }
+
+test "a stripe isn't hopeless for want of blocks that a repair has since written" {
+  var (herd, volume) = staged_repair()
+  herd.lose_drive(3)
+  expect scrub(edit herd, volume, allowance: 0) == ScrubReport {}
+  _ = repair(edit herd, volume)
+  damage(edit herd, volume, 0, [4])
+
+  report = scrub(edit herd, volume)
+  expect report.is_finished and report.hopeless.is_empty() and is_as_stored(herd)
+  expect report.missing == counts([(0, 1), (1, 1), (2, 1), (3, 1)]) and report.mended == 5
+}
+
+test "a block that's lost after it was checked is mended with its stripe" {
+  var (herd, volume) = three_stripes()
+  _ = scrub(edit herd, volume, allowance: 10)
+  for lost in [0, 1, 2, 3] { herd.lose_drive(lost) }
+
+  report = scrub(edit herd, volume)
+  expect report.hopeless.is_empty() and report.mended == 12 and is_as_stored(herd)
+  expect herd.fetches.size == 18 + 2 * 14
+}
+
+test "a mooring can go offline after its block was found missing" {
+  var (herd, volume) = worn()
+  _ = scrub(edit herd, volume, allowance: 10)
+  expect scrub(edit herd, volume, Station { ..ship(), offline: Set.of([7]) })
+    == ScrubReport { ..worn_report(), mended: 1, missing: counts([(7, 1)]), passed_over: 2 }
+  expect herd.puts == [4]
+
+  // Stripe 0's block has waited in the journal.
+  herd.fetches.clear()
+  expect repair(edit herd, volume) == 3 and herd.fetches.size == 8 and is_as_stored(herd)
+}
+
+test "a stripe isn't hopeless for want of a mooring that's back, or of a copy that has rotted" {
+  var (herd, volume) = three_stripes()
+  damage(edit herd, volume, 0, [1, 2, 3])
+  if each(true, false) {
+    _ = scrub(edit herd, volume, Station { ..ship(), offline: Set.of([0]) }, allowance: 9)
+  } else {
+    _ = scrub(edit herd, volume, allowance: 9)
+    herd.journal["{volume.id.hex(16)}-0-sound-0"][0] ^= 1
+  }
+
+  expect scrub(edit herd, volume)
+    == ScrubReport { ..all_sound(), mended: 3, damaged: counts([(1, 1), (2, 1), (3, 1)]) }
+  expect is_as_stored(herd)
+}
