@@ -26,7 +26,7 @@ pub fn batter(edit herd: Herd, volume: Volume, edit rng: random.Rng) {
 }
 
 // Says whether a stripe's data follows from its padding and the blocks that are as in `whole`.
-fn survives(whole: Herd, herd: Herd, volume: Volume, stripe: Size) -> Bool {
+pub fn survives(whole: Herd, herd: Herd, volume: Volume, stripe: Size) -> Bool {
   (layout, code, slot) = (volume.layout, volume.layout.code, Slot { volume: volume.id, stripe })
   var known = 0
   for position in 0..code.width() {
