@@ -1,5 +1,6 @@
 import ../herd { Herd }
 import ../volume { Layout }
+import ./progress { Findings }
 import ./routes { Step }
 
 fn volume_of(data: [u8]) -> Volume { Volume.of(Layout { moorings: 18, block_size: 2 }, data) }
@@ -72,4 +73,15 @@ test "a sheet whose checksum passes is still ignored if it's out of range" {
   herd.journal["{volume.id.hex(16)}-sheet-0"] = entry
   logbook = with Journal = edit herd { Logbook.open(volume) }
   expect logbook.traffic == Traffic { remote_reads: counted, battery: counted }
+}
+
+test "a pass's progress whose checksum passes is still ignored if it's out of range" {
+  volume = volume_of("tide")
+  (stripes, width, is_in_range) = each((1, 18, true), (2, 18, false), (0, 19, false))
+  var progress = Progress { pass: 1, saves: 0, stripes, findings: Findings.new(width) }
+  with Journal = Herd.new(0) {
+    logbook = Logbook.open(volume)
+    logbook.save_progress(edit progress)
+    expect logbook.latest_progress() == if is_in_range { progress } else { none }
+  }
 }

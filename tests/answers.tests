@@ -5,7 +5,7 @@ import mooring { Code, Error, Layout, Station, Volume }
 import tasks
 import mooring/devices { Drives, Journal, Slot }
 import mooring/herd { Herd }
-import ./setup { herd_with, readings }
+import ./setup { herd_with, readings, scrub }
 import ./trial { Call, Trial }
 
 const small = Layout { code: Code { groups: 2, group_size: 2 }, moorings: 10, block_size: 4 }
@@ -159,6 +159,33 @@ test "a bad answer to any call stops a repair there, and the next one finishes i
     flaky.expect_stop(outcome)
     if outcome is none { break }
     stormy.resume(edit herd, station.traffic)
+    flaky = flaky.next()
+  }
+}
+
+fn try_to_scrub(volume: Volume, take station: Station) -> Error? {
+  _ = mooring.scrub(volume, edit station, 1) catch e { return e }
+  none
+}
+
+test "a bad answer to any call stops a scrub there, and the next one finishes it" {
+  set_time_limit(120s)
+  (start, volume) = after_a_storm()
+  var alone = copy start, flaky = any_flaky()
+  station = Station { mooring: 4 }
+  report = scrub(edit alone, volume, station)
+  loop {
+    var herd = copy start
+    outcome = tasks.cancel_on_wake(copy flaky.cancel, () => {
+      with Drives, Journal = edit herd {
+        with Drives, Journal = edit flaky { try_to_scrub(volume, station) }
+      }
+    })
+
+    flaky.expect_stop(outcome)
+    if outcome is none { break }
+    expect scrub(edit herd, volume, station) == report
+    expect herd.drives == alone.drives and herd.fetches.size <= alone.fetches.size + 1
     flaky = flaky.next()
   }
 }

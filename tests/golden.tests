@@ -10,7 +10,7 @@ import codec
 import mooring { Layout, Station, Traffic, Volume }
 import mooring/devices { Drives, Slot }
 import mooring/herd { Herd }
-import ./setup { has_only_tallies, herd_with, journaled_traffic, repair }
+import ./setup { has_only_records, has_only_tallies, herd_with, journaled_traffic, repair, scrub }
 
 const saved_volume = "83d85d3eb6fcfa1f1ae1fc8a0c831e54837a05c59592ab03837c230664ae96040302141888"
 const drives: [u8] = embed "golden/drives.txt"  // Each line is a mooring, a stripe and a block.
@@ -71,4 +71,15 @@ test "a repair is carried on from an old journal, with its count and all that it
   expect herd.fetches == [11, 12, 13, 16, 19, 3, 4, 7, 8, 9, 10, 11, 13, 18, 0]
   expect journaled_traffic(edit herd, volume) == Traffic { remote_reads: 38, battery: 350 }
   expect herd.drives == old_herd().drives and has_only_tallies(herd)
+}
+
+test "a scrub follows a repair from an old journal, and adds to its count" {
+  volume = old_volume()
+  var herd = old_herd(each(first_journal, tuned_journal))
+  for lost in [5, 6] { herd.lose_drive(lost) }
+  expect herd.damage(8, Slot { volume: volume.id, stripe: 0 })
+
+  expect scrub(edit herd, volume).mended == 9
+  expect journaled_traffic(edit herd, volume).remote_reads == 24 + herd.fetches.size
+  expect herd.drives == old_herd().drives and has_only_records(herd)
 }

@@ -1,10 +1,10 @@
 // A mooring's journal may have far less room than a drive.
 
-import mooring { Error, Layout, Station, Volume }
+import mooring { Error, Layout, ScrubReport, Station, Volume }
 import random
 import mooring/devices { Drives, Journal, Slot }
 import mooring/herd { Cut, Herd }
-import ./setup { has_only_tallies, herd_with, readings, salvage }
+import ./setup { has_only_tallies, herd_with, readings, salvage, scrub }
 import ./storms { any_herd, batter }
 import ./trial { Call, attempt }
 
@@ -27,8 +27,12 @@ Quota is Journal {
   }
 }
 
+fn Quota.new(room: Size, herd: Herd) -> Quota {
+  Quota { room, sizes: Map.of(herd.journal.entry_list(), it => (it.key, it.value.size)) }
+}
+
 fn attempt_within(room: Size, edit herd: Herd, volume: Volume, call: Call) -> Error? {
-  quota = Quota { room, sizes: Map.of(herd.journal.entry_list(), it => (it.key, it.value.size)) }
+  quota = Quota.new(room, herd)
   var station = Station { mooring: 0 }
   with Drives, Journal = edit herd {
     with Journal = take quota { call.run(volume, edit station) }
@@ -135,4 +139,52 @@ test "room for the lost blocks and one stripe is enough for any repair" (seed: I
 
   room = one_stripe(volume.layout) + unlimited.puts.size * (roomy.block_size + 8)
   expect attempt_within(room, edit herd, volume, :repair) is none
+}
+
+fn scrub_within(
+  room: Size,
+  edit herd: Herd,
+  volume: Volume,
+  pass: Int,
+  allowance: Size?,
+) -> ScrubReport {
+  quota = Quota.new(room, herd)
+  var station = Station { mooring: 0 }
+  with Drives, Journal = edit herd {
+    with Journal = take quota { mooring.scrub(volume, edit station, pass, allowance) }
+  }
+}
+
+test "room for one stripe is enough for any pass, after others that were left unfinished" (
+  seed: Int,
+) {
+  var rng = random.new(seed)
+  var (herd, volume) = any_herd(edit rng, roomy.block_size)
+  batter(edit herd, volume, edit rng)
+  room = one_stripe(volume.layout)
+  for pass in reverse 1..6 {
+    _ = scrub_within(room, edit herd, volume, pass, rng.below(20 * pass))
+  }
+
+  for _ in 0..rng.below(8) {
+    herd.cut_power(rng.below(300), Cut.all[rng.below(3)])
+    _ = scrub_within(room, edit herd, volume, 0, none) catch _ { ScrubReport {} }
+    herd.restore_power()
+  }
+
+  var unlimited = copy herd
+  expect scrub_within(room, edit herd, volume, 0, none) == scrub(edit unlimited, volume, pass: 0)
+  expect herd.drives == unlimited.drives
+}
+
+test "a scrub that finds the journal full can go on after a salvage" {
+  (whole, volume) = herd_with(readings(40 * roomy.stripe_size()), roomy)
+  var herd = copy whole
+  room = 2 * one_stripe(roomy)
+  herd.lose_drive(0)
+  expect attempt_within(room, edit herd, volume, :repair) is some(:journal_failed)
+  expect scrub_within(room, edit herd, volume, 1, none) fails :journal_failed
+  expect attempt_within(room, edit herd, volume, :salvage) is none
+  expect scrub_within(room, edit herd, volume, 1, none).is_finished
+  expect herd.drives == whole.drives
 }

@@ -50,6 +50,25 @@ test "two stations repair the same drives while a third reads" with Drives = sto
   expect Drives.herd.drives == whole.drives
 }
 
+test "two stations scrub the same drives while a third repairs them" with Drives = stormy_sea() {
+  (whole, volume) = herd_with(readings(32), small)
+  simulate(only: [], () => {
+    _ = tasks.map_index(3, index => {
+      var station = Station { mooring: index }
+      with Journal = Herd.new(0) {
+        if index == 0 {
+          _ = mooring.repair(volume, edit station)
+        } else {
+          report = mooring.scrub(volume, edit station, 1)
+          expect report.is_finished and report.damaged.is_empty() and report.hopeless.is_empty()
+        }
+      }
+    })
+  })
+
+  expect Drives.herd.drives == whole.drives
+}
+
 test "lost calls and replies stop a repair, and the next one finishes it"
     with Drives = stormy_sea() {
   (whole, volume) = herd_with(readings(32), small)
