@@ -60,7 +60,13 @@ fn season(layout: Layout, readings: [u8]) -> Duration {
   if loaded != readings { panic("the readings differ") }
   Console.print("  loaded: {ship.traffic}")
 
-  Log.line("  store, 1, 2, 3, load: {times.map(time => time.ms())} ms")
+  start = Clock.monotonic()
+  scrubbed = with Drives, Journal = edit herd { mooring.scrub(volume, edit ship, 1) }
+  times.push(Clock.monotonic() - start)
+  if scrubbed.mended != herd.drives[20].blocks.size { panic("a block wasn't counted") }
+  Console.print("  scrubbed: {scrubbed.mended} mended")
+
+  Log.line("  store, 1, 2, 3, load, scrub: {times.map(time => time.ms())} ms")
   times.sum()
 }
 

@@ -1,7 +1,8 @@
-// A season at sea: a drive fails, a storm takes two more, and then the herd's luck runs out.
+// A season at sea: a drive fails, a storm takes two more, a scrub finds a failing one, and then the
+// herd's luck runs out.
 
 import mooring { Layout, Station, Volume }
-import mooring/devices { Drives, Journal }
+import mooring/devices { Drives, Journal, Slot }
 import mooring/herd { Herd }
 
 const moorings = 20
@@ -26,6 +27,10 @@ fn main() {
   herd.restore_power()
   Console.print("The power is back, and the repair carries on.")
   repair(edit herd, volume, 7)
+
+  Console.print("\nDrive 15 starts to fail quietly. Mooring 9 scrubs, with 1500 units a night.")
+  for stripe in 0..volume.stripes() by 7 { _ = herd.damage(15, Slot { volume: volume.id, stripe }) }
+  scrub(edit herd, volume, 9, 1500)
 
   var ship = Station { mooring: moorings }
   loaded = with Drives = edit herd { mooring.load(volume, edit ship) }
@@ -55,6 +60,28 @@ fn repair(edit herd: Herd, volume: Volume, at: Size) {
   Console.print(
     "  {outcome}: {traffic.remote_reads} remote reads, {traffic.battery} units of battery."
   )
+}
+
+fn scrub(edit herd: Herd, volume: Volume, at: Size, allowance: Size) {
+  var night = 1
+  loop {
+    var station = station_at(at)
+    report = with Drives, Journal = edit herd { mooring.scrub(volume, edit station, 1, allowance) }
+    Console.print(
+      "  Night {night}: {station.traffic.battery} units of battery. So far, {report.stripes} stripes"
+        + " are done, and {report.mended.with_noun("block is", "blocks are")} mended."
+    )
+
+    if report.is_finished {
+      for drive, count in report.damaged {
+        Console.print("  Drive {drive} had {count} damaged blocks.")
+      }
+
+      return
+    }
+
+    night += 1
+  }
 }
 
 // The moorings lie in a line, and a link costs more the further it reaches.

@@ -1,9 +1,9 @@
-// Stores 300 MB, loses drives, and times each repair. It panics if any byte or count is wrong.
-// With any argument, it gives the widest code the whole 300 MB too.
+// Stores 300 MB, loses drives, and times each repair and a scrub. It panics if any byte or count is
+// wrong. With any argument, it gives the widest code the whole 300 MB too.
 
-import mooring { Code, Layout, Station }
+import mooring { Code, Layout, Station, Volume }
 import random
-import mooring/devices { Drives, Journal }
+import mooring/devices { Drives, Journal, Slot }
 import mooring/herd { Herd }
 
 fn main() {
@@ -39,12 +39,35 @@ fn exercise(layout: Layout, data: [u8]) {
     if station.traffic.remote_reads != herd.fetches.size { panic("a read wasn't counted") }
   }
 
+  scrub(edit herd, volume)
   for lost in 3..6 { herd.lose_drive(lost) }
   var station = Station { mooring: 0 }
   start = Clock.monotonic()
   loaded = with Drives = edit herd { mooring.load(volume, edit station) }
   report("load without 3 drives", start, station)
   if loaded != data { panic("the data differs") }
+}
+
+// Mends a lost drive and a block in every tenth stripe, over five nights.
+fn scrub(edit herd: Herd, volume: Volume) {
+  originals = copy herd.drives[..2]
+  herd.lose_drive(0)
+  var faults = originals[0].blocks.size
+  for stripe in 0..volume.stripes() by 10 {
+    if herd.damage(1, Slot { volume: volume.id, stripe }) { faults += 1 }
+  }
+
+  var station = Station { mooring: 0 }, mended: Size = 0
+  allowance = (volume.stripes() * volume.layout.code.width()).ceil_div(5)
+  start = Clock.monotonic()
+  with Drives, Journal = edit herd {
+    for _ in 0..5 {
+      mended = mooring.scrub(volume, edit station, 1, allowance).mended
+    }
+  }
+
+  report("scrub in 5 nights", start, station)
+  if mended != faults or herd.drives[..2] != originals { panic("a block wasn't mended") }
 }
 
 fn report(job: Str, start: MonotonicTime, station: Station) {
