@@ -38,7 +38,7 @@
 - A scrub's reads from its own mooring, or over a link that costs 0, need no allowance. A link that costs more than the allowance holds the pass up until a call has enough.
 - Each call of an unfinished pass asks every mooring for its inventory. A finished pass's report comes from the journal alone.
 - Only the latest pass is remembered, so going back to an earlier number starts a new pass.
-- A scrub counts a block as damaged if its drive lists it and then twice says that it's missing. Padding counts as missing, mended or passed over like any other block.
+- A scrub counts a block as damaged if its drive lists it and then twice says that it's missing. Padding counts as missing, mended or passed over like any other block. It's also missing if the journal shows that its last write was never confirmed.
 - A scrub's hopeless stripes are about the moorings that aren't `offline`. It leaves no note of their damage for a repair, which goes by what it finds itself.
 - A scrub fetches a block even if a repair holds it in the journal, since it's the drive that's being checked. A repair doesn't fetch one that a scrub holds.
 - If a repair writes a block that the scrub has already found missing or damaged, the report counts it as found and as mended, and the scrub doesn't write it again.

@@ -133,12 +133,17 @@ fn Scrub.unmended(self, number: Size) -> Positions {
 fn Scrub.check(edit self, edit stripe: Stripe, position: Size, edit station: Station) -> Bool
     fails Error {
   number = stripe.site.slot.stripe
+  is_padding = padding(@volume, number).has(position)
+
+  // Padding that's still owed may have been torn, and no read would show that.
+  is_missing = @survey.missing(number).has(position)
+    or (is_padding and @logbook.contents_of(number).owed.has(position))
   if station.is_offline(stripe.site.home(position)) {
     @progress.findings.passed_over.add(position)
-  } else if @survey.missing(number).has(position) {
+  } else if is_missing {
     @logbook.mark_faulty(number, position)
     @progress.findings.missing.add(position)
-  } else if not padding(@volume, number).has(position) {
+  } else if not is_padding {
     while @progress.findings.unchecked.has(position) {
       if not @spend(station.price(stripe.site.home(position))) { return false }
       @read(edit stripe, position, edit station)

@@ -133,3 +133,36 @@ test "a journal that rots between calls costs reads, and not data" (seed: Int) {
   expect scrub(edit herd, volume).hopeless == expected.report().hopeless
   expect herd.drives == expected.herd.drives and has_only_records(herd)
 }
+
+test "whatever earlier calls left in the journal, a pass that's cut off ends like one left alone" (
+  seed: Int,
+) {
+  set_time_limit(120s)
+  var rng = random.new(seed)
+  var (herd, volume) = any_herd(edit rng)
+  station = any_station(herd.drives.size, edit rng)
+  batter(edit herd, volume, edit rng)
+  for _ in 0..3 {
+    maybe_cut(edit herd, edit rng)
+    if rng.chance(0.6) {
+      _ = attempt(edit herd, volume, station, Call.all[rng.below(2)])
+      herd.restore_power()
+    } else {
+      _ = scrub_until_cut(edit herd, volume, station, 0, rng.below(30))
+    }
+
+    herd.lose_drive(rng.below(herd.drives.size))
+  }
+
+  var alone = copy herd, cuts: Size = 0
+  ending = scrub(edit alone, volume, station)
+  loop {
+    herd.cut_power(herd.drives.size + rng.below(40 + cuts), Cut.all[rng.below(3)])
+    report = scrub_until_cut(edit herd, volume, station, 1, rng.below(30))
+    if report == ending { break }
+    if report is some(unfinished) { expect not unfinished.is_finished } else { cuts += 1 }
+  }
+
+  expect herd.drives == alone.drives
+  expect alone.fetches.size <= herd.fetches.size <= alone.fetches.size + cuts
+}

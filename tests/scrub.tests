@@ -333,3 +333,19 @@ test "a stripe isn't hopeless for want of a mooring that's back, or of a copy th
     == ScrubReport { ..all_sound(), mended: 3, damaged: counts([(1, 1), (2, 1), (3, 1)]) }
   expect is_as_stored(herd)
 }
+
+test "a scrub can follow a repair that was cut off at any step, even in a write of padding" {
+  (whole, volume) = herd_with(readings(17), layout)
+  var start = copy whole, steps: Size = 0
+  for lost in [1, 2] { start.lose_drive(lost) }
+  cut = each(Cut.all)
+  loop {
+    var herd = copy start
+    herd.cut_power(steps, cut)
+    if attempt(edit herd, volume, ship()) is none { break }
+    herd.restore_power()
+    expect scrub(edit herd, volume).hopeless.is_empty()
+    expect herd.drives == whole.drives and has_only_records(herd)
+    steps += 1
+  }
+}
