@@ -133,6 +133,36 @@ pub fn Logbook.file_desk(edit self) fails Error {
   @clear_desk()
 }
 
+// The same, but this also files the blocks that are left from earlier sheets. A repair has finished
+// with those, but a drive may have lost one since, and a scrub never discards an only copy.
+pub fn Logbook.file_whole_desk(edit self) fails Error {
+  claim @traffic == old @traffic
+
+  @save_tally()
+  end = @latest_sheet().map(sheet => sheet.stripe + 1) else @volume.stripes()
+  for index in @desk.held.ascending() {
+    sealed = load(@desk.held_names[index]) else continue
+    (stripe, position) = @place_of(sealed, end) else continue
+    @save_fetched(stripe, position, sealed)
+    @drop_held(index)
+  }
+
+  @file_desk()
+}
+
+// Finds where a block belongs by its seal. A held one is seldom from long before the stripe `end`.
+fn Logbook.place_of(self, sealed: [u8], end: Size) -> (Size, Size)? {
+  all_seals = @volume.seals()
+  for stripe in reverse 0..end {
+    seals = all_seals.of(stripe)
+    for position in 0..@volume.layout.code.width() {
+      if seals.is_sound(position, sealed) { return (stripe, position) }
+    }
+  }
+
+  none
+}
+
 // Call this once the latest sheet's stripe is staged.
 pub fn Logbook.clear_desk(edit self) fails Error {
   claim @traffic == old @traffic

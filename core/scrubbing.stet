@@ -55,7 +55,7 @@ pub fn scrub(volume: Volume, edit station: Station, pass: Int, allowance: Size?)
 
   if latest?.pass != pass { job.save_progress() }
   job.release_other_stripes(station)
-  job.logbook.file_desk()
+  job.logbook.file_whole_desk()
   for number in job.progress.stripes..volume.stripes() {
     if not job.scrub_stripe(number, edit station) {
       job.save_progress()

@@ -85,6 +85,13 @@ test "whatever happens between calls, a scrub loses no block and only gives up o
   seed: Int,
 ) {
   set_time_limit(120s)
+  expect_no_block_is_lost(seed)
+}
+
+// Here a repair's desk still has a block of the stripe before, whose drive is then lost.
+test "a scrub keeps a block that's left on a repair's desk" { expect_no_block_is_lost(20544506) }
+
+fn expect_no_block_is_lost(seed: Int) {
   var rng = random.new(seed)
   (whole, volume) = any_herd(edit rng)
   var herd = copy whole, pass = 1
