@@ -87,6 +87,15 @@ pub fn salvage(volume: Volume, edit at: Station) -> Salvaged fails Error uses Dr
 // that would take more, and the next call goes on from that read.
 pub fn scrub(volume: Volume, edit at: Station, pass: Int, allowance: Size? = none) -> ScrubReport
     fails Error uses Drives, Journal {
+  claim at.has_metered(old at, Drives.fetch.calls)
+  claim if allowance is some(most) { at.traffic.battery <= old at.traffic.battery + most }
+  claim before Drives.fetch(from, _) { not (old at).offline.has(from) }
+  claim before Drives.put(to, slot, block) { volume.is_at_home(to, slot, block) }
+  claim before Drives.put(to, _, _) { not (old at).offline.has(to) }
+  claim if succeeds {
+    every Drives.put(_, slot, _) returned _ { not result.hopeless.has(slot.stripe) }
+  }
+
   scrubbing.scrub(volume, edit at, pass, allowance)
 }
 

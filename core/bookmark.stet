@@ -80,5 +80,7 @@ pub fn Logbook.set_hopeless(edit self, stripe: Size, is_hopeless: Bool) fails Er
 }
 
 pub fn Logbook.hopeless_before(self, end: Size) -> List<Size> {
+  claim result.all(stripe => stripe < end)
+
   @hopeless.keys().filter(stripe => stripe < end).sorted()
 }

@@ -8,8 +8,9 @@
 // A repair may run between any two calls. Each takes the other's blocks in the journal as
 // survivors, but a repair leaves the scrub's where they are.
 
-import ../station as stations { Error, Price, Station }
-import ../volume { Seals, Volume }
+import ../devices { Drives, Journal }
+import ../station as stations { Error, Station }
+import ../volume { Mooring, Seals, Volume }
 import ./logbook { Logbook }
 import ./positions { Positions }
 import ./progress { Findings, Progress, ScrubReport }
@@ -25,15 +26,31 @@ type Scrub {
   logbook: Logbook,
   routes: Routes,
   progress: Progress,
-  allowance: Size?,  // The battery that this call has left.
+  hopeless: List<Size>,
+  limit: Int?,  // The most battery that the station's meter may show after this call.
 }
+  claim @seals == @volume.seals()
 
 pub fn scrub(volume: Volume, edit station: Station, pass: Int, allowance: Size?) -> ScrubReport
     fails Error {
+  claim station.has_metered(old station, Drives.fetch.calls)
+  claim if allowance is some(most) {
+    station.traffic.battery <= old station.traffic.battery + most
+  }
+
+  claim never uses Drives.fetch except [Scrub.read]
+  claim before Drives.put(to, slot, block) {
+    volume.is_at_home(to, slot, block) and not (old station).offline.has(to)
+  }
+
+  claim if succeeds {
+    every Drives.put(_, slot, _) returned _ { not result.hopeless.has(slot.stripe) }
+  }
+
   logbook = Logbook.open(volume)
   latest = logbook.latest_progress()
-  progress = if latest is some(saved) and saved.pass == pass {
-    if saved.stripes == volume.stripes() { return report(volume, saved, logbook) }
+  is_new = latest?.pass != pass
+  progress = if latest is some(saved) and not is_new {
     saved
   } else {
     Progress {
@@ -43,6 +60,11 @@ pub fn scrub(volume: Volume, edit station: Station, pass: Int, allowance: Size?)
     }
   }
 
+  hopeless = logbook.hopeless_before(progress.stripes)
+  if not is_new and progress.stripes == volume.stripes() {
+    return progress.report(volume.stripes(), hopeless)
+  }
+
   var job = Scrub {
     volume,
     seals: volume.seals(),
@@ -50,24 +72,27 @@ pub fn scrub(volume: Volume, edit station: Station, pass: Int, allowance: Size?)
     logbook,
     routes: Routes.new(volume.layout, station.effort),
     progress,
-    allowance,
+    hopeless,
+    limit: allowance.map(battery => station.traffic.battery + battery),
   }
 
-  if latest?.pass != pass { job.save_progress() }
+  if is_new { job.save_progress() }
   job.release_other_stripes(station)
   job.logbook.file_whole_desk()
   for number in job.progress.stripes..volume.stripes() {
+    invariant has_paid(old station, station, job.limit)
+    invariant job.hopeless.all(stripe => stripe < number)
+    invariant every Drives.put(_, slot, _) returned _ {
+      slot.stripe < number and not job.hopeless.has(slot.stripe)
+    }
+
     if not job.scrub_stripe(number, edit station) {
       job.save_progress()
       break
     }
   }
 
-  report(volume, job.progress, job.logbook)
-}
-
-fn report(volume: Volume, progress: Progress, logbook: Logbook) -> ScrubReport {
-  progress.report(volume.stripes(), logbook.hopeless_before(progress.stripes))
+  job.progress.report(volume.stripes(), job.hopeless)
 }
 
 fn Scrub.save_progress(edit self) fails Error { @logbook.save_progress(edit @progress) }
@@ -83,22 +108,47 @@ fn Scrub.release_other_stripes(edit self, station: Station) fails Error {
 
 // Returns false if the allowance runs out first.
 fn Scrub.scrub_stripe(edit self, number: Size, edit station: Station) -> Bool fails Error {
+  proved require number < @volume.stripes()
+  claim has_paid(old station, station, @limit)
+  claim before Drives.put(to, slot, block) {
+    (old @volume).is_at_home(to, slot, block) and not (old station).offline.has(to)
+  }
+
+  // Either this stripe is listed as hopeless, or it's written to, and never both.
+  claim @hopeless == old @hopeless or @hopeless == old @hopeless + [number]
+  claim every Drives.put(_, slot, _) returned _ {
+    slot.stripe == number and @hopeless == old @hopeless
+  }
+
   site = Site.new(@volume, @seals, number)
   var stripe =
     Stripe.recall(site, padding(@volume, number), @survey.missing(number), edit @logbook, station)
   if not @progress.findings.is_hopeless and not @settle(edit stripe, edit station) { return false }
+  if @progress.findings.is_hopeless {
+    @hopeless.push(number)
+  } else {
+    @mend(number, edit stripe, station)
+  }
+
   @finish(site, station)
   true
 }
 
-// Checks a stripe, and then mends it or finds it hopeless. Returns false if the allowance runs out.
+// Checks a stripe, and then rebuilds its lost blocks in memory or finds it hopeless. Returns false
+// if the allowance runs out first.
 fn Scrub.settle(edit self, edit stripe: Stripe, edit station: Station) -> Bool fails Error {
+  claim has_paid(old station, station, @limit)
+
   number = stripe.site.slot.stripe
 
   // A drive may have been lost since an earlier call checked its block.
   @progress.findings.check_again(@survey.missing(number).without(@unmended(number)))
   loop {
+    invariant has_paid(old station, station, @limit)
+
     for position in @progress.findings.unchecked.ascending() {
+      invariant has_paid(old station, station, @limit)
+
       if not @check(edit stripe, position, edit station) { return false }
     }
 
@@ -120,7 +170,6 @@ fn Scrub.settle(edit self, edit stripe: Stripe, edit station: Station) -> Bool f
 
   // Once blocks are written or released, the stripe can't be judged again as it was.
   @save_progress()
-  if not @progress.findings.is_hopeless { @mend(edit stripe, station) }
   true
 }
 
@@ -132,6 +181,8 @@ fn Scrub.unmended(self, number: Size) -> Positions {
 // Finds out what state a block is in. Returns false if the allowance runs out first.
 fn Scrub.check(edit self, edit stripe: Stripe, position: Size, edit station: Station) -> Bool
     fails Error {
+  claim has_paid(old station, station, @limit)
+
   number = stripe.site.slot.stripe
   is_padding = padding(@volume, number).has(position)
 
@@ -145,7 +196,9 @@ fn Scrub.check(edit self, edit stripe: Stripe, position: Size, edit station: Sta
     @progress.findings.missing.add(position)
   } else if not is_padding {
     while @progress.findings.unchecked.has(position) {
-      if not @spend(station.price(stripe.site.home(position))) { return false }
+      invariant has_paid(old station, station, @limit)
+
+      if not @can_afford(stripe.site.home(position), station) { return false }
       @read(edit stripe, position, edit station)
     }
   }
@@ -154,16 +207,27 @@ fn Scrub.check(edit self, edit stripe: Stripe, position: Size, edit station: Sta
   true
 }
 
-// Takes a read's price out of the allowance, or returns false if there isn't enough left.
-fn Scrub.spend(edit self, price: Price) -> Bool {
-  left = @allowance else return true
-  rest = Size.of(left - (price else 0)) else return false
-  @allowance = rest
-  true
+fn Scrub.can_afford(self, from: Mooring, station: Station) -> Bool {
+  limit = @limit else return true
+  station.traffic.plus(station.price(from)).battery <= limit
+}
+
+// The meter has counted every fetch so far, and they haven't taken it past the limit.
+spec fn has_paid(before: Station, now: Station, limit: Int?) -> Bool {
+  now.has_metered(before, Drives.fetch.calls)
+    and if limit is some(most) { now.traffic.battery <= max(most, before.traffic.battery) }
 }
 
 // Makes one read. A block stays unchecked if it's to be asked for once more.
 fn Scrub.read(edit self, edit stripe: Stripe, position: Size, edit station: Station) fails Error {
+  // The count is saved first, so that a loss of power can't hide a read.
+  claim before Drives.fetch(from, _) { from == old station.mooring or Journal.save returned :saved }
+  claim Drives.fetch.calls.size <= 1
+  claim station.traffic.battery
+    <= old station.traffic.battery + ((old station).price((old stripe).site.home(position)) else 0)
+  claim station.has_metered(old station, Drives.fetch.calls)
+  claim never uses Drives.fetch except [Site.fetch]
+
   price = station.price(stripe.site.home(position))
   if price is not none { @logbook.count(:tally, price) }
 
@@ -196,14 +260,20 @@ fn Scrub.rebuild(edit self, edit stripe: Stripe, station: Station) -> Bool {
 
 // Writes the lost blocks, which have to be in hand. One whose mooring has gone offline stays
 // staged.
-fn Scrub.mend(edit self, edit stripe: Stripe, station: Station) fails Error {
+fn Scrub.mend(edit self, number: Size, edit stripe: Stripe, station: Station) fails Error {
+  proved require number < @volume.stripes()
+  claim every Drives.put(_, slot, _) returned _ { slot.stripe == number }
+  claim before Drives.put(to, slot, block) {
+    (old @volume).is_at_home(to, slot, block) and not station.offline.has(to)
+  }
+
   stripe.stage(edit @logbook)
-  site = stripe.site
+  site = Site.new(@volume, @seals, number)
   for position in stripe.lost.ascending() {
     if station.is_offline(site.home(position)) { continue }
     sealed = @logbook.block(site, :owed(position)) else fail :journal_failed
     stations.put(site.home(position), site.slot, sealed)
-    @logbook.remove_owed(site.slot.stripe, position)
+    @logbook.remove_owed(number, position)
   }
 }
 
