@@ -37,7 +37,8 @@
 - A damaged journal never puts wrong bytes on a drive. It can cost repeated reads and part of the count. If its entries vanish just after a torn write to a drive, that block stays damaged until a plan or a scrub reads it. A pass whose record is lost starts again.
 - A scrub's reads from its own mooring, or over a link that costs 0, need no allowance. A link that costs more than the allowance holds the pass up until a call has enough.
 - Each call of an unfinished pass asks every mooring for its inventory. A finished pass's report comes from the journal alone.
-- Only the latest pass is remembered, so going back to an earlier number starts a new pass.
+- Only the latest pass is remembered, so going back to an earlier number starts a new pass. A new pass only takes the old one's place once every mooring has given its inventory.
+- A scrub drops the journal's copy of a block once it has found that block sound on its drive or written it there, unless the drive has since lost it or gone offline.
 - A scrub counts a block as damaged if its drive lists it and then twice says that it's missing. Padding counts as missing, mended or passed over like any other block. It's also missing if the journal shows that its last write was never confirmed.
 - A scrub's hopeless stripes are about the moorings that aren't `offline`. It leaves no note of their damage for a repair, which goes by what it finds itself.
 - A scrub fetches a block even if a repair holds it in the journal, since it's the drive that's being checked. A repair doesn't fetch one that a scrub holds.

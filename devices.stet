@@ -24,8 +24,8 @@ pub port Drives {
     -> stored | unreachable
 }
 
-// Named entries on the storage of the mooring that runs a repair. Only one repair of a volume may
-// use a journal at a time. A name has only lower-case letters, digits and dashes.
+// Named entries on the storage of the mooring that runs a repair or a scrub. Only one of those may
+// use a journal for a volume at a time. A name has only lower-case letters, digits and dashes.
 pub port Journal {
   names() within forever -> names(List<Text>) | failed
   load(name: Str) within forever -> entry(List<u8>) | missing | failed
