@@ -349,3 +349,16 @@ test "a scrub can follow a repair that was cut off at any step, even in a write 
     steps += 1
   }
 }
+
+test "a mended block that comes back from the journal damaged isn't written" {
+  var (herd, volume) = worn()
+
+  // The first four loads are of the tallies and the pass's progress.
+  for _ in 0..4 { Journal.load.answer_next(:missing) }
+  Journal.load.answer_next(:entry(readings(24)))
+  expect scrub(edit herd, volume) fails :journal_failed
+  expect herd.fetches.size == 17 and herd.puts.is_empty()
+
+  expect scrub(edit herd, volume) == worn_report()
+  expect herd.fetches.size == 52 and is_as_stored(herd)
+}
