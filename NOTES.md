@@ -1,8 +1,7 @@
 # Notes
 
 ## Open questions about the spec
-- **Should a scrub take over from a repair that has filled the journal?** We assume not. Its stripe of room is on top of what a repair holds, so it fails with `:journal_failed` until a `salvage` has emptied the journal. It could deliver the staged blocks first, as `salvage` does, but that would write out of order, and keep those losses out of the report.
-- **May a scrub go back within a stripe?** The ticket has it check blocks by position, and mend with no further read. We make one exception, so that a stripe isn't called hopeless on old news. If it would be, the scrub first fetches the blocks that a repair has written since it passed them, those whose mooring is no longer offline, and those whose copy in the journal has rotted. This only happens if something changed between two calls.
+- **Should a range ask again before it gives up?** We assume not, since the ticket says that no block is asked for twice in a call. But a read that the link garbles looks just like a damaged block. So where a stripe has nothing to spare, `load_range` can fail as `:undetermined` though the drives have enough, and `load`, which asks once more, would succeed. Calling it again then gets the bytes.
 
 ## Rules that must always hold
 1. What I read back, and every block that's rebuilt, is byte for byte what was written.
@@ -17,6 +16,8 @@
 10. However a pass is split by allowances or cut off by power, it ends with the same drives and report as one left alone. Each cut repeats one read at most.
 11. A repair or a salvage between two calls of a scrub still rebuilds all that was missing, and the pass keeps its place.
 12. A scrub never discards a block in the journal that may be the only copy.
+13. A range's bytes are exactly those that were stored there.
+14. Loading a range writes nothing, and reads nothing from a stripe outside the range or from an offline mooring.
 
 ## Other rules that a user would notice
 - One hopeless stripe stops a whole `repair`, which writes to no drive. Only `salvage` and `scrub` go on with the others.
@@ -25,17 +26,22 @@
 - A repair finds missing blocks by asking each drive for its inventory. It only finds a damaged block if a plan happens to read it, and then it mends that too. Only a scrub looks for damage.
 - Only fetches of blocks count as remote reads, including those that fail. Inventories and writes don't.
 - A large `store` writes a batch of stripes to one drive after another, so one that fails may have written no stripe in full.
-- A mooring that doesn't answer stops a `store`, a `repair`, a `salvage` or a `scrub`. The last three go on without it once it's in the station's `offline`. `load` works around it unasked, and leaves it alone until a stripe can't do without it.
-- Before a load, a repair or a salvage gives up on a stripe, it asks once more for each block that was asked for and came damaged, or didn't come. `load` then says `:unreachable` only if the blocks of the moorings that didn't answer might be enough.
+- A mooring that doesn't answer stops a `store`, a `repair`, a `salvage` or a `scrub`. The last three go on without it once it's in the station's `offline`. `load` and `load_range` work around it unasked, and leave it alone until a stripe can't do without it.
+- Before a whole load, a repair or a salvage gives up on a stripe, it asks once more for each block that was asked for and came damaged, or didn't come. `load_range` never asks for a block twice. Either load says `:unreachable` only if the blocks of the moorings that didn't answer might be enough.
 - A timeout or a malformed answer counts as `:unreachable` from a drive, and as `:journal_failed` from the journal. A call whose task is canceled fails with `:canceled` at its next use of a port, and can be made again.
-- `:undetermined` is about the moorings that aren't `offline`. It lists every stripe that the inventories and the journal show to be hopeless, or else the first that turns out to be. For `load` it's always the first.
+- `:undetermined` is about the moorings that aren't `offline`. It lists every stripe that the inventories and the journal show to be hopeless, or else the first that turns out to be. For `load` and `load_range` it's always the first.
+- A range only needs its own blocks, so it can be had from a hopeless stripe if those are sound or can be rebuilt.
+- In each stripe, a range's own blocks are fetched first, in order. If several of them are lost, or a group can't rebuild its one, the planner picks the fewest further reads from the whole stripe.
+- A range's start and count can be any Int from 0 up. A negative one is the caller's mistake, and panics.
 - The zeros that pad the last stripe count as survivors, and are never fetched.
 - A repair that's refused keeps its work in the journal for the next try. One that succeeds leaves only its count of reads, anything that's about an offline mooring, and what belongs to a scrub.
 - For a stripe that it abandons, `salvage` only keeps a note of which blocks are damaged, and any block in the journal that may be the only copy. So if that stripe can be rebuilt later, its other blocks are fetched again.
 - Drives and journals that an earlier version wrote still open.
-- The journal's count covers all repairs and scrubs of a volume, and is never reset. The reads of a `load` are only on the station's meter.
+- The journal's count covers all repairs and scrubs of a volume, and is never reset. The reads of a `load` or a `load_range` are only on the station's meter.
 - A damaged journal never puts wrong bytes on a drive. It can cost repeated reads and part of the count. If its entries vanish just after a torn write to a drive, that block stays damaged until a plan or a scrub reads it. A pass whose record is lost starts again.
 - A scrub's reads from its own mooring, or over a link that costs 0, need no allowance. A link that costs more than the allowance holds the pass up until a call has enough.
+- A scrub doesn't take over from a repair that has filled the journal. It fails with `:journal_failed` until a `salvage` has made room.
+- Before a scrub calls a stripe hopeless, it goes back for the blocks that a repair has written since it passed them, those whose mooring is no longer offline, and those whose copy in the journal has rotted.
 - Each call of an unfinished pass asks every mooring for its inventory. A finished pass's report comes from the journal alone.
 - Only the latest pass is remembered, so going back to an earlier number starts a new pass. A new pass only takes the old one's place once every mooring has given its inventory.
 - A scrub drops the journal's copy of a block once it has found that block sound on its drive or written it there, unless the drive has since lost it or gone offline.
