@@ -1,36 +1,44 @@
-// Reads a volume back, rebuilding in memory whatever its drives can't supply.
+// Reads a volume or a range of it back, rebuilding in memory whatever its drives can't supply.
 
 import ../devices { Drives }
 import ../station { Error, Station }
 import ../volume { Mooring, Volume }
 import ./positions { Positions }
 import ./routes { Pattern, Route, Routes }
-import ./site { Site }
+import ./site { Site, padding }
 import ./vectors
 
+// Loads the bytes of a volume from `start` up to `end`.
 type Loader {
   volume: Volume,
+  start: Size,
+  end: Size,
   data_positions: List<Size>,
-  all_data: Positions,
-  data: List<u8> = [],           // Each block of data goes straight to its place in here.
+  data: List<u8> = [],           // Each block of the range goes straight to its place in here.
   silent: Set<Mooring> = Set(),  // These didn't answer, and are only asked as a last resort.
 
   // These are about the current stripe.
+  needed: Positions = Positions.empty(),  // The blocks that hold some of the range.
   lost: Positions = Positions.empty(),
   in_hand: Positions = Positions.empty(),
-  parities: List<(Size, List<u8>)> = [],  // Sealed, with their positions.
+  aside: List<(Size, List<u8>)> = [],  // Fetched blocks that aren't whole in `data`, by position.
   sums: List<List<u8>> = [],
 }
 
-pub fn load(volume: Volume, edit station: Station) -> List<u8> fails Error {
+// A range that runs past the end of the volume is cut short there.
+pub fn load(volume: Volume, edit station: Station, start: Int, count: Int) -> List<u8> fails Error {
+  require start >= 0, count >= 0
   claim station.has_metered(old station, Drives.fetch.calls)
   claim never uses Drives.fetch except [Site.fetch]
 
-  (code, seals) = (volume.layout.code, volume.seals())
+  if count == 0 or start >= volume.size { return [] }
+  end = start + min(count, volume.size - start)
+
+  (code, seals, stripe_size) = (volume.layout.code, volume.seals(), volume.layout.stripe_size())
   data_positions = List.filled_by(code.data_blocks(), index => code.data_position(index))
-  var loader = Loader { volume, all_data: Positions.of(data_positions), data_positions }
+  var loader = Loader { volume, start, end, data_positions }
   var routes = Routes.new(volume.layout, station.effort)
-  for stripe in 0..volume.stripes() {
+  for stripe in start / stripe_size..end.ceil_div(stripe_size) {
     loader.gather(Site.new(volume, seals, stripe), edit routes, edit station)
   }
 
@@ -40,18 +48,20 @@ pub fn load(volume: Volume, edit station: Station) -> List<u8> fails Error {
 fn Loader.gather(edit self, site: Site, edit routes: Routes, edit station: Station) fails Error {
   claim station.has_metered(old station, Drives.fetch.calls)
 
-  (start, block_size) = (offset(site, 0), @volume.layout.block_size)
-  @lost = Positions.empty()
+  (first, block_size) = (offset(site, 0), @volume.layout.block_size)
+  (@needed, @lost) = (Positions.empty(), Positions.empty())
+  @aside.clear()
   for index in 0..@data_positions.size {
-    at = start + index * block_size
-    if at >= @volume.size { break }
-    sealed = @fetch(site, @data_positions[index], edit station) else continue
-    place(edit @data, at, sealed[..block_size])
+    (position, at) = (@data_positions[index], first + index * block_size)
+    if at + block_size <= @start { continue }
+    if at >= @end { break }
+    @needed.add(position)
+    sealed = @fetch(site, position, edit station) else continue
+    @keep(position, at, sealed)
   }
 
   if @lost.is_empty() { return }
-  @in_hand = @all_data.without(@lost)
-  @parities.clear()
+  @in_hand = @needed.without(@lost).union(padding(@volume, site.slot.stripe))
   loop {
     invariant station.has_metered(old station, Drives.fetch.calls)
 
@@ -72,7 +82,7 @@ fn Loader.gather(edit self, site: Site, edit routes: Routes, edit station: Stati
 }
 
 fn Loader.pattern(self, in_hand: Positions) -> Pattern {
-  Pattern { in_hand, lost: @lost, wanted: @all_data.without(in_hand) }
+  Pattern { in_hand, lost: @lost, wanted: @needed.without(in_hand) }
 }
 
 // Before giving up on a stripe, this asks again for the blocks that didn't come, since the link may
@@ -101,10 +111,10 @@ fn Loader.fetch_all(edit self, site: Site, reads: [Size], edit station: Station)
     sealed = @fetch(site, position, edit station) else return false
     @lost.remove(position)
     @in_hand.add(position)
-    if @all_data.has(position) {
-      place(edit @data, offset(site, position), sealed[..@volume.layout.block_size])
+    if @needed.has(position) {
+      @keep(position, offset(site, position), sealed)
     } else {
-      @parities.push((position, sealed))
+      @aside.push((position, sealed))
     }
   }
 
@@ -125,7 +135,7 @@ inline fn Loader.fetch(edit self, site: Site, position: Size, edit station: Stat
 
     if found is not none {
       // By now a block's seal has vouched for the size.
-      if @data.is_empty() { @data = room_for(@volume.size) }
+      if @data.is_empty() { @data = room_for(@end - @start) }
       return found
     }
   }
@@ -134,22 +144,32 @@ inline fn Loader.fetch(edit self, site: Site, position: Size, edit station: Stat
   none
 }
 
-// Rebuilds a stripe's lost data.
+// Keeps a block of the range. A rebuild may also need the part of it that's outside.
+inline fn Loader.keep(edit self, position: Size, at: Size, take sealed: List<u8>) {
+  place(edit @data, at - @start, sealed[..@volume.layout.block_size])
+  if not @covers(at) { @aside.push((position, sealed)) }
+}
+
+// Says whether the range has all of the block that begins here in the volume.
+inline fn Loader.covers(self, at: Int) -> Bool {
+  @start <= at and at + @volume.layout.block_size <= @end
+}
+
+// Rebuilds the blocks of the range that a stripe has lost.
 fn Loader.rebuild(edit self, site: Site, route: Route) {
-  (start, block_size) = (offset(site, 0), @volume.layout.block_size)
+  (first, block_size) = (offset(site, 0), @volume.layout.block_size)
   while @sums.size < route.wanted.size { @sums.push(List.filled(block_size, u8(0))) }
-  edit sums = @sums[..route.wanted.size]
-  for (position, sealed) in @parities { route.add(edit sums, position, sealed[..block_size]) }
+  for (position, sealed) in @aside { route.add(edit @sums, position, sealed[..block_size]) }
   for index, position in @data_positions {
-    if not route.used.has(position) { continue }
-    at = min(start + index * block_size, @data.size)
-    route.add(edit sums, position, @data[at..].first_items(block_size))
+    at = first + index * block_size
+    if not route.used.has(position) or not @covers(at) { continue }
+    route.add(edit @sums, position, @data[at - @start..][..block_size])
   }
 
-  route.finish(edit sums)
+  route.finish(edit @sums)
   for index, position in route.wanted {
-    place(edit @data, offset(site, position), sums[index])
-    sums[index].fill(0)
+    place(edit @data, offset(site, position) - @start, @sums[index])
+    @sums[index].fill(0)
   }
 }
 
@@ -170,10 +190,10 @@ fn offset(site: Site, position: Size) -> Size {
   site.slot.stripe * site.layout.stripe_size() + index * site.layout.block_size
 }
 
-// Copies a block, or as much of the last one as is data.
-inline fn place(edit data: [u8], at: Size, block: [u8]) {
-  size = min(block.size, data.size - at)
-  vectors.copy_to_cold(edit data[at..], block[..size])
+// Copies the part of a block that falls inside `data`. It begins before that if `at` is negative.
+inline fn place(edit data: [u8], at: Int, block: [u8]) {
+  (from, to) = (max(at, 0), min(at + block.size, data.size))
+  vectors.copy_to_cold(edit data[from..], block[from - at..to - at])
 }
 
 const page_size = 4096

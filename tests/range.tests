@@ -1,0 +1,127 @@
+// The cases that the owner gave for loading a range, and others that are worth spelling out.
+
+import mooring { Layout, Station, Traffic, Volume }
+import mooring/devices { Drives, Slot }
+import mooring/herd { Herd }
+import ./setup { herd_with, journaled_traffic, ship }
+
+const layout = Layout { moorings: 18, block_size: 16 }
+
+// The bytes that are stored from `first` to `last`.
+fn stored(first: Size, last: Size) -> List<u8> {
+  List.filled_by(last - first + 1, i => u8((first + i) % 251))
+}
+
+fn three_stripes() -> (Herd, Volume) { herd_with(stored(0, 575), layout) }
+
+fn damage(edit herd: Herd, volume: Volume, stripe: Size, moorings: [Size]) {
+  for mooring in moorings {
+    expect herd.damage(mooring, Slot { volume: volume.id, stripe })
+  }
+}
+
+fn ship_without(offline: [Size]) -> Station { Station { ..ship(), offline: Set.of(offline) } }
+
+// Leaves just this call's reads in `herd.fetches`.
+fn load_range(
+  edit herd: Herd,
+  volume: Volume,
+  start: Int,
+  count: Int,
+  take station: Station = ship(),
+) -> List<u8> {
+  herd.fetches.clear()
+  with Drives = edit herd { mooring.load_range(volume, edit station, start, count) }
+}
+
+test "only the blocks that hold a range are fetched" {
+  var (herd, volume) = three_stripes()
+  expect load_range(edit herd, volume, 20, 8) == stored(20, 27) and herd.fetches == [1]
+  expect load_range(edit herd, volume, 16, 16) == stored(16, 31) and herd.fetches == [1]
+  expect load_range(edit herd, volume, 15, 2) == stored(15, 16) and herd.fetches == [0, 1]
+  expect load_range(edit herd, volume, 0, 576) == stored(0, 575) and herd.fetches.size == 36
+}
+
+test "a range on the station's own drive takes no remote read" {
+  var (herd, volume) = three_stripes(), station = Station { mooring: 1 }
+  with Drives = edit herd {
+    expect mooring.load_range(volume, edit station, 20, 8) == stored(20, 27)
+    expect mooring.load_range(volume, edit station, 16, 16) == stored(16, 31)
+  }
+
+  expect station.traffic == Traffic {}
+}
+
+test "a range's reads are on the station's meter, and not in the journal" {
+  var (herd, volume) = three_stripes()
+  var station = Station { ..ship(), link_costs: Map.of_pairs([(2, 5)]) }
+  loaded = with Drives = edit herd { mooring.load_range(volume, edit station, 180, 30) }
+  expect loaded == stored(180, 209) and herd.fetches == [13, 1, 2]
+  expect station.traffic == Traffic { remote_reads: 3, battery: 7 }
+  expect herd.journal.is_empty() and journaled_traffic(edit herd, volume) == Traffic {}
+}
+
+test "a range is cut short at the end, however large its count" {
+  var (herd, volume) = three_stripes()
+  expect load_range(edit herd, volume, 570, each(6, 7, 100, Int.max_value())) == stored(570, 575)
+  expect herd.fetches == [15]
+}
+
+test "a range with no bytes makes no read" {
+  var (herd, volume) = three_stripes()
+  (start, count) = each((20, 0), (576, 5), (1000, 5), (Int.max_value(), Int.max_value()))
+  expect load_range(edit herd, volume, start, count).is_empty() and herd.fetches.is_empty()
+}
+
+test "a range on an offline mooring is rebuilt from its group" {
+  var (herd, volume) = three_stripes()
+  expect load_range(edit herd, volume, 20, 8, ship_without([1])) == stored(20, 27)
+  expect herd.fetches == [0, 2, 3, 4] and herd.puts.is_empty()
+}
+
+test "a range on a lost drive or a silent mooring takes one read more" {
+  var (herd, volume) = three_stripes()
+  if each(true, false) { herd.lose_drive(1) } else { herd.drives[1].is_reachable = false }
+  expect load_range(edit herd, volume, 20, 8) == stored(20, 27)
+  expect herd.fetches == [1, 0, 2, 3, 4] and herd.puts.is_empty()
+}
+
+test "a rebuild uses the blocks that are already fetched, even those that the range cuts" {
+  var (herd, volume) = three_stripes()
+  damage(edit herd, volume, 0, [1])
+  (first, last) = each((0, 63), (15, 48))
+  expect load_range(edit herd, volume, first, last - first + 1) == stored(first, last)
+  expect herd.fetches == [0, 1, 2, 3, 4]
+}
+
+test "a hopeless stripe only stops a range that needs what it has lost" {
+  var (herd, volume) = three_stripes(), station = ship()
+  damage(edit herd, volume, 0, [0, 1, 2, 3])
+  with Drives = edit herd {
+    expect mooring.load(volume, edit station) fails :undetermined([0])
+  }
+
+  expect load_range(edit herd, volume, 192, 384) == stored(192, 575) and herd.fetches.size == 24
+  expect load_range(edit herd, volume, 0, 200) fails :undetermined([0])
+
+  // Its second group can still be read, and can still rebuild a block.
+  expect load_range(edit herd, volume, 64, 16) == stored(64, 79) and herd.fetches == [5]
+  herd.lose_drive(5)
+  expect load_range(edit herd, volume, 64, 16) == stored(64, 79) and herd.fetches == [5, 6, 7, 8, 9]
+}
+
+test "a range fails for the first stripe that stops it, and says if that's only out of reach" {
+  var (herd, volume) = three_stripes()
+  damage(edit herd, volume, 1, [1, 2, 3])
+  damage(edit herd, volume, 2, [7, 8, 9, 10])
+  expect load_range(edit herd, volume, 100, 400) fails :undetermined([2])
+  expect load_range(edit herd, volume, 100, 400, ship_without([4])) fails :undetermined([1])
+  herd.drives[4].is_reachable = false
+  expect load_range(edit herd, volume, 100, 400) fails :unreachable(4)
+}
+
+test "a range's rebuild doesn't fetch padding" {
+  var (herd, volume) = herd_with(stored(0, 199), layout)
+  expect load_range(edit herd, volume, 192, 8, ship_without([1])) == stored(192, 199)
+  expect herd.fetches == [5]
+}
