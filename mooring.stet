@@ -43,16 +43,17 @@ pub fn load(volume: Volume, edit at: Station) -> List<u8> fails Error uses Drive
   claim never uses Drives.fetch except [Station.fetch]
   claim before Drives.fetch(from, _) { not (old at).offline.has(from) }
 
-  loading.load(volume, edit at, 0, volume.size)
+  loading.load(volume, edit at, 0, volume.size, may_ask_twice: true)
 }
 
 // Returns `count` bytes of a volume's data from `start`, or as many as there are before its end. It
-// fetches the blocks that hold them, and others only to rebuild one of those in memory.
+// fetches the blocks that hold them, and others only to rebuild one of those in memory. It fails as
+// `load` does, but never asks for a block twice, so over a poor link another call may succeed.
 pub fn load_range(volume: Volume, edit at: Station, start: Int, count: Int) -> List<u8> fails Error
     uses Drives {
   require start >= 0, count >= 0
 
-  loading.load(volume, edit at, start, count)
+  loading.load(volume, edit at, start, count, may_ask_twice: false)
 }
 
 // Rebuilds every block that a drive lacks, and any that turn out to be damaged on the way. Returns

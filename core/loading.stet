@@ -13,20 +13,29 @@ type Loader {
   volume: Volume,
   start: Size,
   end: Size,
+  may_ask_twice: Bool,
   data_positions: List<Size>,
   data: List<u8> = [],           // Each block of the range goes straight to its place in here.
   silent: Set<Mooring> = Set(),  // These didn't answer, and are only asked as a last resort.
 
   // These are about the current stripe.
   needed: Positions = Positions.empty(),  // The blocks that hold some of the range.
+  asked: Positions = Positions.empty(),
   lost: Positions = Positions.empty(),
   in_hand: Positions = Positions.empty(),
   aside: List<(Size, List<u8>)> = [],  // Fetched blocks that aren't whole in `data`, by position.
   sums: List<List<u8>> = [],
 }
 
-// A range that runs past the end of the volume is cut short there.
-pub fn load(volume: Volume, edit station: Station, start: Int, count: Int) -> List<u8> fails Error {
+// A range that runs past the end of the volume is cut short there. `may_ask_twice` says whether a
+// block that was asked for and didn't come gets another chance before its stripe is given up.
+pub fn load(
+  volume: Volume,
+  edit station: Station,
+  start: Int,
+  count: Int,
+  may_ask_twice: Bool,
+) -> List<u8> fails Error {
   require start >= 0, count >= 0
   claim station.has_metered(old station, Drives.fetch.calls)
   claim never uses Drives.fetch except [Site.fetch]
@@ -36,7 +45,7 @@ pub fn load(volume: Volume, edit station: Station, start: Int, count: Int) -> Li
 
   (code, seals, stripe_size) = (volume.layout.code, volume.seals(), volume.layout.stripe_size())
   data_positions = List.filled_by(code.data_blocks(), index => code.data_position(index))
-  var loader = Loader { volume, start, end, data_positions }
+  var loader = Loader { volume, start, end, may_ask_twice, data_positions }
   var routes = Routes.new(volume.layout, station.effort)
   for stripe in start / stripe_size..end.ceil_div(stripe_size) {
     loader.gather(Site.new(volume, seals, stripe), edit routes, edit station)
@@ -49,7 +58,7 @@ fn Loader.gather(edit self, site: Site, edit routes: Routes, edit station: Stati
   claim station.has_metered(old station, Drives.fetch.calls)
 
   (first, block_size) = (offset(site, 0), @volume.layout.block_size)
-  (@needed, @lost) = (Positions.empty(), Positions.empty())
+  (@needed, @asked, @lost) = (Positions.empty(), Positions.empty(), Positions.empty())
   @aside.clear()
   for index in 0..@data_positions.size {
     (position, at) = (@data_positions[index], first + index * block_size)
@@ -85,13 +94,15 @@ fn Loader.pattern(self, in_hand: Positions) -> Pattern {
   Pattern { in_hand, lost: @lost, wanted: @needed.without(in_hand) }
 }
 
-// Before giving up on a stripe, this asks again for the blocks that didn't come, since the link may
-// have dropped or garbled them. Returns true as soon as there's a plan.
+// Before giving up on a stripe, this asks for the blocks that were passed over on silent moorings.
+// If it may, it also asks again for those that didn't come, since the link may have dropped or
+// garbled them. Returns true as soon as there's a plan.
 fn Loader.try_again(edit self, site: Site, edit routes: Routes, edit station: Station) -> Bool
     fails Error {
   claim station.has_metered(old station, Drives.fetch.calls)
 
   for position in @lost.list() {
+    if @asked.has(position) and not @may_ask_twice { continue }
     _ = @silent.swap_remove(site.home(position))
     if @fetch_all(site, [position], edit station)
         and routes.has_plan(site.first_home, @pattern(@in_hand), station) {
@@ -128,6 +139,7 @@ inline fn Loader.fetch(edit self, site: Site, position: Size, edit station: Stat
 
   home = site.home(position)
   if not station.is_offline(home) and (@silent.is_empty() or not @silent.has(home)) {
+    @asked.add(position)
     found = site.fetch(position, edit station) catch :unreachable(_) {
       @silent.add(home)
       none

@@ -125,3 +125,38 @@ test "a range's rebuild doesn't fetch padding" {
   expect load_range(edit herd, volume, 192, 8, ship_without([1])) == stored(192, 199)
   expect herd.fetches == [5]
 }
+
+test "a range gives up on a stripe without asking for a block again" {
+  var (herd, volume) = three_stripes()
+  damage(edit herd, volume, 0, [0, 1, 2, 3])
+  expect load_range(edit herd, volume, 0, 200) fails :undetermined([0])
+  expect herd.fetches == [0, 1, 2, 3, 5, 6, 7, 8, 10, 11, 12, 13]
+}
+
+test "if the link spoils a read that a range can't do without, it takes another call" {
+  var (herd, volume) = three_stripes()
+  damage(edit herd, volume, 0, [1, 2, 3])
+  Drives.fetch.answer_next(:unreachable)
+  expect load_range(edit herd, volume, 0, 64) fails :unreachable(0)
+  Drives.fetch.answer_next(:block(stored(0, 23)))
+  expect load_range(edit herd, volume, 0, 64) fails :undetermined([0])
+  expect load_range(edit herd, volume, 0, 64) == stored(0, 63)
+}
+
+test "a silent mooring is only asked for a later block if the range can't do without it" {
+  // The range begins on mooring 13 in stripe 0, and ends on it in stripe 1.
+  var (herd, volume) = three_stripes()
+  Drives.fetch.answer_next(:unreachable)
+  expect load_range(edit herd, volume, 180, 180) == stored(180, 359) and not herd.fetches.has(13)
+
+  damage(edit herd, volume, 1, [15, 16, 17, 0])
+  Drives.fetch.answer_next(:unreachable)
+  expect load_range(edit herd, volume, 180, 180) == stored(180, 359) and herd.fetches.last() == 13
+}
+
+test "a cancel stops a range, and isn't taken for a lost block" {
+  var (herd, volume) = three_stripes()
+  Drives.fetch.answer_next(:canceled)
+  expect load_range(edit herd, volume, 20, 8) fails :canceled
+  expect Drives.fetch.calls.size == 1
+}
