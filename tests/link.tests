@@ -3,6 +3,8 @@
 import mooring { Error, Station, Volume }
 import random
 import mooring/devices { Drives, Journal, Slot }
+import ./any_range { Tap }
+import ./setup { readings }
 import ./storms { any_herd, batter, expect_fair_ending }
 import ./trial { Call }
 
@@ -44,6 +46,28 @@ test "a load over a poor link ends as it does over a perfect one" (seed: Int, ca
     is_in_doubt = can_drop and perfect is :failed(_) and poor is :failed(:unreachable(_))
     expect poor == perfect or is_in_doubt
   }
+}
+
+test "a poor link may stop a range, but doesn't change its bytes or get a block asked for twice" (
+  seed: Int,
+) {
+  var rng = random.new(seed)
+  var (herd, volume) = any_herd(edit rng), ship = Station { mooring: 99 }, tap = Tap {}
+  start = rng.below(volume.size)
+  count = 1 + rng.below(volume.size - start)
+  loaded = with Drives = edit herd {
+    with Drives = PoorLink { faults: [:drop, :garble], rng } {
+      with Drives = edit tap {
+        some(mooring.load_range(volume, edit ship, start, count)) catch e {
+          expect e is :undetermined(_) | :unreachable(_)
+          none
+        }
+      }
+    }
+  }
+
+  if loaded is some(bytes) { expect bytes == readings(volume.size)[start..start + count] }
+  expect Set.of(tap.asked).size == tap.asked.size
 }
 
 test "a repair over a link that garbles only refuses data that's gone" (seed: Int, call: Call) {

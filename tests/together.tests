@@ -41,6 +41,7 @@ test "two stations repair the same drives while a third reads" with Drives = sto
       var station = Station { mooring: index }
       if index == 0 {
         expect mooring.load(volume, edit station) == readings(32)
+        expect mooring.load_range(volume, edit station, 5, 14) == readings(32)[5..19]
       } else {
         with Journal = Herd.new(0) { _ = mooring.repair(volume, edit station) }
       }
