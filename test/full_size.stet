@@ -1,5 +1,5 @@
-// Stores 300 MB, loses drives, and times each repair and a scrub. It panics if any byte or count is
-// wrong. With any argument, it gives the widest code the whole 300 MB too.
+// Stores 300 MB, loses drives, and times each repair, a scrub and some loads. It panics if any byte
+// or count is wrong. With any argument, it gives the widest code the whole 300 MB too.
 
 import mooring { Code, Layout, Station, Volume }
 import random
@@ -46,6 +46,22 @@ fn exercise(layout: Layout, data: [u8]) {
   loaded = with Drives = edit herd { mooring.load(volume, edit station) }
   report("load without 3 drives", start, station)
   if loaded != data { panic("the data differs") }
+
+  load_ranges(edit herd, volume, data, 1000, 100)
+  load_ranges(edit herd, volume, data, 1, Int.max_value())
+}
+
+// Loads ranges of `count` bytes, whose starts are spread evenly over the data.
+fn load_ranges(edit herd: Herd, volume: Volume, data: [u8], ranges: Size, count: Int) {
+  var station = Station { mooring: 0 }
+  start = Clock.monotonic()
+  for index in 0..ranges {
+    at = 1 + index * (data.size / ranges)
+    loaded = with Drives = edit herd { mooring.load_range(volume, edit station, at, count) }
+    if loaded != data[at..].first_items(count) { panic("a range differs") }
+  }
+
+  report("load {ranges.with_noun("range", "ranges")}", start, station)
 }
 
 // Mends a lost drive and a block in every tenth stripe, over five nights.
