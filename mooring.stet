@@ -52,6 +52,18 @@ pub fn load(volume: Volume, edit at: Station) -> List<u8> fails Error uses Drive
 pub fn load_range(volume: Volume, edit at: Station, start: Int, count: Int) -> List<u8> fails Error
     uses Drives {
   require start >= 0, count >= 0
+  claim at.has_metered(old at, Drives.fetch.calls)
+  claim Drives.put never called
+  claim never uses Drives.fetch except [Station.fetch]
+  claim before Drives.fetch(from, _) { not (old at).offline.has(from) }
+
+  // A stripe is only read if one of its bytes is in both the range and the volume.
+  claim before Drives.fetch(_, slot) {
+    size = volume.layout.stripe_size()
+    slot.volume == volume.id
+      and max(start, slot.stripe * size)
+        < min(min(start + count, volume.size), (slot.stripe + 1) * size)
+  }
 
   loading.load(volume, edit at, start, count, may_ask_twice: false)
 }
