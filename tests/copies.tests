@@ -1,0 +1,42 @@
+// The owner's cases of blocks whose only copy is in the journal, and others like them.
+
+import mooring { Layout, Station, Volume }
+import mooring/devices { Drives }
+import mooring/herd { Herd }
+import ./setup { has_only_records, herd_with, repair, salvage, ship }
+import ./trial { Call, attempt }
+
+const layout = Layout { moorings: 18, block_size: 16 }
+
+fn stored(size: Size) -> List<u8> { List.filled_by(size, i => u8(i % 251)) }
+
+// Drive 1 is lost, and its repair is cut off.
+fn cut_repair(size: Size, steps: Size) -> (Herd, Volume) {
+  var (herd, volume) = herd_with(stored(size), layout)
+  herd.lose_drive(1)
+  herd.cut_power(steps, :before)
+  expect attempt(edit herd, volume, ship()) is not none and herd.restore_power()
+  (herd, volume)
+}
+
+// Returns how many blocks a call wrote, which mustn't give up on any stripe.
+fn rebuild(edit herd: Herd, volume: Volume, call: Call, station: Station = ship()) -> Size {
+  if call is :repair { return repair(edit herd, volume, station) }
+  salvaged = salvage(edit herd, volume, station)
+  expect salvaged.abandoned.is_empty()
+  salvaged.blocks_written
+}
+
+fn expect_whole(edit herd: Herd, volume: Volume) {
+  data = stored(volume.size)
+  expect herd.drives == herd_with(data, layout).0.drives and has_only_records(herd)
+  var station = ship()
+  with Drives = edit herd { expect mooring.load(volume, edit station) == data }
+}
+
+test "the survivors that a cut-off repair had finished with can save their stripe" {
+  var (herd, volume) = cut_repair(384, 34)
+  for lost in [0, 2, 3, 4] { herd.lose_drive(lost) }
+  expect rebuild(edit herd, volume, each(Call.all)) == 10
+  expect_whole(edit herd, volume)
+}
