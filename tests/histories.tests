@@ -1,0 +1,124 @@
+// Judges each call in a random history by the blocks that really exist, wherever they are. It knows
+// nothing of the journal's names, so it doesn't matter which entry has a block.
+
+import mooring { Code, Layout, Station, Volume }
+import random
+import mooring/devices { Slot }
+import mooring/herd { Cut, Herd }
+import ../model { Model }
+import ./passes { scrub_until_cut }
+import ./setup { herd_with, readings, ship }
+import ./trial { Call, attempt }
+
+// A volume as it was stored. Its methods return positions in a stripe, with a bit for each.
+pub data Truth { whole: Herd, volume: Volume, model: Model }
+
+pub fn Truth.new(whole: Herd, volume: Volume) -> Truth {
+  Truth { whole, volume, model: Model.new(volume.layout.code) }
+}
+
+// The test is given each block's home, slot and sealed bytes.
+pub fn Truth.blocks_where(self, stripe: Size, test: fn(Size, Slot, List<u8>) -> Bool) -> Int {
+  slot = Slot { volume: @volume.id, stripe }
+  var set = 0
+  for position in 0..@volume.layout.code.width() {
+    home = @volume.layout.home(stripe, position)
+    if test(home, slot, @whole.drives[home].blocks[slot]) { set |= 1 << position }
+  }
+
+  set
+}
+
+pub fn Truth.journaled(self, herd: Herd, stripe: Size) -> Int {
+  @blocks_where(stripe, (_, _, block) => herd.journal.any((_, entry) => entry == block))
+}
+
+// The blocks that the drives in reach list.
+pub fn Truth.listed(self, herd: Herd, stripe: Size, station: Station) -> Int {
+  @blocks_where(stripe, (home, slot, _) => {
+    not station.offline.has(home) and herd.drives[home].blocks.has(slot)
+  })
+}
+
+pub fn Truth.sound(self, herd: Herd, stripe: Size, station: Station) -> Int {
+  @blocks_where(stripe, (home, slot, block) => {
+    not station.offline.has(home) and herd.drives[home].blocks.get(slot) == block
+  })
+}
+
+pub fn Truth.padding(self, stripe: Size) -> Int {
+  (code, block_size) = (@volume.layout.code, @volume.layout.block_size)
+  var set = 0
+  for index in @volume.size_of(stripe).ceil_div(block_size)..code.data_blocks() {
+    set |= 1 << code.data_position(index)
+  }
+
+  set
+}
+
+// A block only leaves the journal if a drive in reach lists it.
+fn Truth.expect_copies_kept(self, before: Herd, after: Herd, station: Station) {
+  for stripe in 0..@volume.stripes() {
+    dropped = @journaled(before, stripe) & ~@journaled(after, stripe)
+    expect (dropped & ~@listed(after, stripe, station)) == 0
+  }
+}
+
+fn Truth.expect_hopeless(self, herd: Herd, stripe: Size, station: Station) {
+  known = @sound(herd, stripe, station) | @journaled(herd, stripe) | @padding(stripe)
+  in_reach = @listed(@whole, stripe, station)
+  expect not @model.determines(known, in_reach)
+}
+
+// A few stripes in a code that's narrow enough for a history to come near to losing them.
+fn any_truth(edit rng: random.Rng) -> Truth {
+  code = Code {
+    groups: 1 + rng.below(2),
+    group_size: 2 + rng.below(3),
+    global_parities: 1 + rng.below(2),
+  }
+
+  layout = Layout { code, moorings: code.width() + rng.below(3), block_size: 3 }
+  (whole, volume) = herd_with(readings(1 + rng.below(5 * layout.stripe_size())), layout)
+  Truth.new(whole, volume)
+}
+
+fn Truth.weather(self, edit herd: Herd, edit rng: random.Rng) {
+  moorings = herd.drives.size
+  if rng.chance(0.4) { herd.drives = @whole.drives }
+  while rng.chance(0.6) { herd.lose_drive(rng.below(moorings)) }
+  while rng.chance(0.4) {
+    slot = Slot { volume: @volume.id, stripe: rng.below(@volume.stripes()) }
+    _ = herd.damage(rng.below(moorings), slot)
+  }
+}
+
+test "no call discards an only copy, and no repair gives up on what can be had" (seed: Int) {
+  set_time_limit(120s)
+  var rng = random.new(seed)
+  truth = any_truth(edit rng)
+  var herd = copy truth.whole, pass = 1
+  for _ in 0..30 {
+    truth.weather(edit herd, edit rng)
+    station = ship()
+    before = copy herd
+    if rng.chance(0.6) {
+      herd.cut_power(herd.drives.size + rng.below(60), Cut.all[rng.below(3)])
+    }
+
+    if rng.chance(0.3) {
+      if rng.chance(0.3) { pass += 1 }
+      _ = scrub_until_cut(edit herd, truth.volume, station, pass, rng.below(20))
+    } else {
+      outcome = attempt(edit herd, truth.volume, station, Call.all[rng.below(2)])
+      was_cut = herd.restore_power()
+      if outcome is some(:undetermined(stripes)) {
+        for stripe in stripes { truth.expect_hopeless(before, stripe, station) }
+      } else {
+        expect was_cut or outcome is none
+      }
+    }
+
+    truth.expect_copies_kept(before, herd, station)
+  }
+}
