@@ -15,9 +15,10 @@
 9. If the drives don't otherwise change, a finished pass leaves every block as it was stored, apart from hopeless stripes, offline moorings and damaged padding.
 10. However a pass is split by allowances or cut off by power, it ends with the same drives and report as one left alone. Each cut repeats one read at most.
 11. A repair or a salvage between two calls of a scrub still rebuilds all that was missing, and the pass keeps its place.
-12. A scrub never discards a block in the journal that may be the only copy.
+12. No repair, salvage or scrub discards a block in the journal that may be the only copy.
 13. A range's bytes are exactly those that were stored there.
 14. Loading a range writes nothing, and reads nothing from a stripe outside the range or from an offline mooring.
+15. If the drives in reach and the journal's sound blocks together determine a stripe, no repair or salvage calls it hopeless.
 
 ## Other rules that a user would notice
 - One hopeless stripe stops a whole `repair`, which writes to no drive. Only `salvage` and `scrub` go on with the others.

@@ -115,7 +115,8 @@ fn Logbook.traffic_on_desk(self) -> Traffic fails Error {
   traffic
 }
 
-// Moves the latest sheet's plan and blocks to its stripe's own entries, and clears the desk.
+// Moves the latest sheet's plan and blocks to its stripe's own entries, and clears the desk. This
+// drops any other block, so it's only for a desk whose blocks this run has read from their drives.
 pub fn Logbook.file_desk(edit self) fails Error {
   claim @traffic == old @traffic
 
@@ -133,8 +134,8 @@ pub fn Logbook.file_desk(edit self) fails Error {
   @clear_desk()
 }
 
-// The same, but this also files the blocks that are left from earlier sheets. A repair has finished
-// with those, but a drive may have lost one since, and a scrub never discards an only copy.
+// The same, for the desk that an earlier run left. This also files the blocks of earlier sheets.
+// That run had finished with those, but a drive may have lost one since.
 pub fn Logbook.file_whole_desk(edit self) fails Error {
   claim @traffic == old @traffic
 

@@ -44,7 +44,7 @@ pub fn repair(volume: Volume, edit station: Station) -> Size fails Error {
 
   var job = Repair.start(volume, station), routes = Routes.new(volume.layout, station.effort)
   spec at_start = lead(job.logbook.traffic, station)
-  job.logbook.file_desk()
+  job.logbook.file_whole_desk()
   hopeless = job.hopeless_stripes(edit routes, edit station)
   if not hopeless.is_empty() { fail :undetermined(hopeless) }
 
@@ -92,7 +92,7 @@ pub fn salvage(volume: Volume, edit station: Station) -> Salvaged fails Error {
     delivered.add(number)
   }
 
-  job.logbook.file_desk()
+  job.logbook.file_whole_desk()
   for number in delivered { job.logbook.tidy(number) }
 
   job.ask_for_fresh_routes(edit routes, station)
