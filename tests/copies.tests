@@ -3,7 +3,7 @@
 import mooring { Layout, Station, Volume }
 import mooring/devices { Drives }
 import mooring/herd { Herd }
-import ./setup { has_only_records, herd_with, repair, salvage, ship }
+import ./setup { has_only_records, herd_with, repair, salvage, scrub, ship }
 import ./trial { Call, attempt }
 
 const layout = Layout { moorings: 18, block_size: 16 }
@@ -38,5 +38,19 @@ test "the survivors that a cut-off repair had finished with can save their strip
   var (herd, volume) = cut_repair(384, 34)
   for lost in [0, 2, 3, 4] { herd.lose_drive(lost) }
   expect rebuild(edit herd, volume, each(Call.all)) == 10
+  expect_whole(edit herd, volume)
+}
+
+test "damage to an entry that holds no block doesn't cost the blocks in others" {
+  var (herd, volume) = cut_repair(384, each(37, 40))
+  herd.journal["{volume.id.hex(16)}-sheet-1"][5] ^= 1
+  for lost in 2..=5 { herd.lose_drive(lost) }
+  if each(true, false) {
+    report = scrub(edit herd, volume)
+    expect report.mended == 10 and report.hopeless.is_empty()
+  } else {
+    expect rebuild(edit herd, volume, each(Call.all)) == 10
+  }
+
   expect_whole(edit herd, volume)
 }
