@@ -91,6 +91,35 @@ fn Truth.weather(self, edit herd: Herd, edit rng: random.Rng) {
     slot = Slot { volume: @volume.id, stripe: rng.below(@volume.stripes()) }
     _ = herd.damage(rng.below(moorings), slot)
   }
+
+  rot = [0.0, 0.0, 0.2][rng.below(3)]
+  for name in herd.journal.keys() {
+    edit entry = herd.journal[name]
+    if not entry.is_empty() and rng.chance(rot) { entry[rng.below(entry.size)] ^= 1 }
+  }
+}
+
+fn cut_soon(edit herd: Herd, edit rng: random.Rng) {
+  herd.cut_power(herd.drives.size + rng.below(60), Cut.all[rng.below(3)])
+}
+
+// Makes a repair, a salvage or a scrub, and restores the power.
+fn Truth.expect_fair_call(self, edit herd: Herd, pass: Int, edit rng: random.Rng) {
+  station = ship()
+  before = copy herd
+  if rng.chance(0.3) {
+    _ = scrub_until_cut(edit herd, @volume, station, pass, rng.below(20))
+  } else {
+    outcome = attempt(edit herd, @volume, station, Call.all[rng.below(2)])
+    was_cut = herd.restore_power()
+    if outcome is some(:undetermined(stripes)) {
+      for stripe in stripes { @expect_hopeless(before, stripe, station) }
+    } else {
+      expect was_cut or outcome is none
+    }
+  }
+
+  @expect_copies_kept(before, herd, station)
 }
 
 test "no call discards an only copy, and no repair gives up on what can be had" (seed: Int) {
@@ -100,25 +129,25 @@ test "no call discards an only copy, and no repair gives up on what can be had" 
   var herd = copy truth.whole, pass = 1
   for _ in 0..30 {
     truth.weather(edit herd, edit rng)
-    station = ship()
-    before = copy herd
-    if rng.chance(0.6) {
-      herd.cut_power(herd.drives.size + rng.below(60), Cut.all[rng.below(3)])
-    }
+    if rng.chance(0.6) { cut_soon(edit herd, edit rng) }
+    if rng.chance(0.1) { pass += 1 }
+    truth.expect_fair_call(edit herd, pass, edit rng)
+  }
+}
 
-    if rng.chance(0.3) {
-      if rng.chance(0.3) { pass += 1 }
-      _ = scrub_until_cut(edit herd, truth.volume, station, pass, rng.below(20))
-    } else {
-      outcome = attempt(edit herd, truth.volume, station, Call.all[rng.below(2)])
-      was_cut = herd.restore_power()
-      if outcome is some(:undetermined(stripes)) {
-        for stripe in stripes { truth.expect_hopeless(before, stripe, station) }
-      } else {
-        expect was_cut or outcome is none
-      }
-    }
-
-    truth.expect_copies_kept(before, herd, station)
+test "whichever entry is damaged, the blocks in the others are kept and used" (seed: Int) {
+  set_time_limit(120s)
+  var rng = random.new(seed)
+  truth = any_truth(edit rng)
+  var start = copy truth.whole
+  start.lose_drive(rng.below(start.drives.size))
+  cut_soon(edit start, edit rng)
+  truth.expect_fair_call(edit start, 1, edit rng)
+  for name, entry in start.journal {
+    if entry.is_empty() { continue }
+    var herd = copy start
+    herd.journal[name][rng.below(entry.size)] ^= 1
+    for _ in 0..5 { herd.lose_drive(rng.below(herd.drives.size)) }
+    truth.expect_fair_call(edit herd, 1, edit rng)
   }
 }
