@@ -39,7 +39,7 @@
 - For a stripe that it abandons, `salvage` only keeps a note of which blocks are damaged, and any block in the journal that may be the only copy. So if that stripe can be rebuilt later, its other blocks are fetched again.
 - Drives and journals that an earlier version wrote still open.
 - The journal's count covers all repairs and scrubs of a volume, and is never reset. The reads of a `load` or a `load_range` are only on the station's meter.
-- A damaged journal never puts wrong bytes on a drive. It can cost repeated reads and part of the count. If its entries vanish just after a torn write to a drive, that block stays damaged until a plan or a scrub reads it. A pass whose record is lost starts again.
+- A damaged journal never puts wrong bytes on a drive, and damage to one entry doesn't cost the sound blocks in others. It can cost repeated reads and part of the count. If its entries vanish just after a torn write to a drive, that block stays damaged until a plan or a scrub reads it. A pass whose record is lost starts again.
 - A scrub's reads from its own mooring, or over a link that costs 0, need no allowance. A link that costs more than the allowance holds the pass up until a call has enough.
 - A scrub doesn't take over from a repair that has filled the journal. It fails with `:journal_failed` until a `salvage` has made room.
 - Before a scrub calls a stripe hopeless, it goes back for the blocks that a repair has written since it passed them, those whose mooring is no longer offline, and those whose copy in the journal has rotted.

@@ -140,10 +140,11 @@ pub fn Logbook.file_whole_desk(edit self) fails Error {
   claim @traffic == old @traffic
 
   @save_tally()
-  end = @latest_sheet().map(sheet => sheet.stripe + 1) else @volume.stripes()
+  var near: Size = @latest_sheet()?.stripe else 0
   for index in @desk.held.ascending() {
     sealed = load(@desk.held_names[index]) else continue
-    (stripe, position) = @place_of(sealed, end) else continue
+    (stripe, position) = @place_of(sealed, near) else continue
+    near = stripe
     @save_fetched(stripe, position, sealed)
     @drop_held(index)
   }
@@ -151,10 +152,14 @@ pub fn Logbook.file_whole_desk(edit self) fails Error {
   @file_desk()
 }
 
-// Finds where a block belongs by its seal. A held one is seldom from long before the stripe `end`.
-fn Logbook.place_of(self, sealed: [u8], end: Size) -> (Size, Size)? {
-  all_seals = @volume.seals()
-  for stripe in reverse 0..end {
+// Finds where a block belongs by its seal alone, since its sheet may be damaged or written over.
+// The search works outward from a stripe that it's likely to be `near`.
+fn Logbook.place_of(self, sealed: [u8], near: Size) -> (Size, Size)? {
+  if sealed.size != @volume.layout.block_size + seal_size { return none }
+  (all_seals, stripes) = (@volume.seals(), @volume.stripes())
+  for tries in 0..stripes {
+    step = if tries % 2 == 0 { tries / 2 } else { -(tries + 1) / 2 }
+    stripe: Size = (near + step).floor_mod(stripes)
     seals = all_seals.of(stripe)
     for position in 0..@volume.layout.code.width() {
       if seals.is_sound(position, sealed) { return (stripe, position) }

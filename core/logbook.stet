@@ -19,7 +19,7 @@ import bytes { Bytes }
 import crc
 import ../devices { Journal }
 import ../station { Error, Price, Traffic }
-import ../volume { Volume }
+import ../volume { Volume, seal_size }
 import ./positions { Positions }
 import ./progress { Progress }
 import ./routes { Itinerary, Route }
