@@ -3,7 +3,7 @@
 import mooring { Layout, Station, Volume }
 import mooring/devices { Drives }
 import mooring/herd { Herd }
-import ./setup { has_only_records, herd_with, repair, salvage, scrub, ship }
+import ./setup { has_only_records, herd_with, repair, salvage, scrub, ship, ship_without }
 import ./trial { Call, attempt }
 
 const layout = Layout { moorings: 18, block_size: 16 }
@@ -52,5 +52,32 @@ test "damage to an entry that holds no block doesn't cost the blocks in others" 
     expect rebuild(edit herd, volume, each(Call.all)) == 10
   }
 
+  expect_whole(edit herd, volume)
+}
+
+test "the copies of offline moorings' blocks outlast a call that has nothing to write" {
+  var (herd, volume) = herd_with(stored(576), layout)
+  away = ship_without([0, 1, 2, 3])
+  _ = scrub(edit herd, volume, allowance: 4)
+  expect scrub(edit herd, volume, away).is_finished
+  expect rebuild(edit herd, volume, each(Call.all), away) == 0
+
+  // The copies go once they're written to their drives, or found there.
+  are_empty = each(true, false)
+  if are_empty {
+    for lost in away.offline { herd.lose_drive(lost) }
+  }
+
+  expect rebuild(edit herd, volume, each(Call.all)) == if are_empty { 12 } else { 0 }
+  expect_whole(edit herd, volume)
+}
+
+test "the survivors of offline moorings outlast the repair that they were fetched for" {
+  // The second cut comes after the rebuilt block is staged.
+  var (herd, volume) = cut_repair(192, each(30, 31))
+  away = ship_without([0, 2, 3, 4])
+  expect rebuild(edit herd, volume, each(Call.all), away) == 1
+  for lost in away.offline { herd.lose_drive(lost) }
+  expect repair(edit herd, volume, ship()) == 4
   expect_whole(edit herd, volume)
 }

@@ -3,7 +3,7 @@
 import mooring { Layout, Station, Traffic, Volume }
 import mooring/devices { Drives, Slot }
 import mooring/herd { Herd }
-import ./setup { herd_with, journaled_traffic, ship }
+import ./setup { herd_with, journaled_traffic, ship, ship_without }
 
 const layout = Layout { moorings: 18, block_size: 16 }
 
@@ -19,8 +19,6 @@ fn damage(edit herd: Herd, volume: Volume, stripe: Size, moorings: [Size]) {
     expect herd.damage(mooring, Slot { volume: volume.id, stripe })
   }
 }
-
-fn ship_without(offline: [Size]) -> Station { Station { ..ship(), offline: Set.of(offline) } }
 
 // Leaves just this call's reads in `herd.fetches`.
 fn load_range(

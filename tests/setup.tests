@@ -40,6 +40,8 @@ pub fn salvage(
 // Its number is outside any herd that the tests use.
 pub fn ship() -> Station { Station { mooring: 999 } }
 
+pub fn ship_without(offline: [Size]) -> Station { Station { ..ship(), offline: Set.of(offline) } }
+
 pub fn scrub(
   edit herd: Herd,
   volume: Volume,
