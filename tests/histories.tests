@@ -6,8 +6,8 @@ import random
 import mooring/devices { Slot }
 import mooring/herd { Cut, Herd }
 import ../model { Model }
-import ./passes { scrub_until_cut }
-import ./setup { herd_with, readings, ship }
+import ./passes { any_station, scrub_until_cut }
+import ./setup { herd_with, readings }
 import ./trial { Call, attempt }
 
 // A volume as it was stored. Its methods return positions in a stripe, with a bit for each.
@@ -105,7 +105,7 @@ fn cut_soon(edit herd: Herd, edit rng: random.Rng) {
 
 // Makes a repair, a salvage or a scrub, and restores the power.
 fn Truth.expect_fair_call(self, edit herd: Herd, pass: Int, edit rng: random.Rng) {
-  station = ship()
+  station = any_station(herd.drives.size, edit rng)
   before = copy herd
   if rng.chance(0.3) {
     _ = scrub_until_cut(edit herd, @volume, station, pass, rng.below(20))
