@@ -36,6 +36,7 @@
 - A range's start and count can be any Int from 0 up. A negative one is the caller's mistake, and panics.
 - The zeros that pad the last stripe count as survivors, and are never fetched.
 - A repair that's refused keeps its work in the journal for the next try. One that succeeds leaves only its count of reads, anything that's about an offline mooring, and what belongs to a scrub.
+- The journal's copy of an offline mooring's block stays until a later call finds the block on its drive or writes it there. For a repair or a salvage, it's enough that the drive lists it.
 - For a stripe that it abandons, `salvage` only keeps a note of which blocks are damaged, and any block in the journal that may be the only copy. So if that stripe can be rebuilt later, its other blocks are fetched again.
 - Drives and journals that an earlier version wrote still open.
 - The journal's count covers all repairs and scrubs of a volume, and is never reset. The reads of a `load` or a `load_range` are only on the station's meter.

@@ -181,7 +181,7 @@ pub fn Logbook.mark_owed(edit self, stripe: Size, position: Size) fails Error {
 
 // Removes a stripe's plan, and the survivors that were fetched for it apart from those to be
 // `kept`.
-pub fn Logbook.tidy(edit self, stripe: Size, kept: Positions = Positions.empty()) fails Error {
+pub fn Logbook.tidy(edit self, stripe: Size, kept: Positions) fails Error {
   contents = @contents_of(stripe)
   dropped = contents.fetched.without(kept)
   if contents.has_plan { remove(@name(stripe, :plan)) }

@@ -93,7 +93,7 @@ pub fn salvage(volume: Volume, edit station: Station) -> Salvaged fails Error {
   }
 
   job.logbook.file_whole_desk()
-  for number in delivered { job.logbook.tidy(number) }
+  for number in delivered { job.tidy(number, station) }
 
   job.ask_for_fresh_routes(edit routes, station)
   var abandoned = List<Size>()
@@ -266,7 +266,7 @@ fn Repair.stage(edit self, number: Size, edit routes: Routes, edit station: Stat
     return false
   }
 
-  @logbook.tidy(number)
+  @tidy(number, station)
   true
 }
 
@@ -374,6 +374,11 @@ fn Repair.fetch(
   found = site.fetch(step.position, edit station)
   if found is none { @logbook.mark_owed(site.slot.stripe, step.position) }
   found
+}
+
+// Frees the room of a staged stripe's survivors, apart from those whose moorings are offline.
+fn Repair.tidy(edit self, number: Size, station: Station) fails Error {
+  @logbook.tidy(number, Site.new(@volume, @seals, number).offline(station))
 }
 
 // Frees the room that a hopeless stripe takes in the journal. A fetched block stays if its drive is

@@ -163,6 +163,7 @@ fn Repair.stage(edit self, number: Size, edit station: Station) -> Bool fails Er
   }
 
   for entry in @logbook.entries_of(number) {
+    if entry is :fetched(at) and @is_offline(number, at, station) { continue }
     if entry is not :owed(_) { @logbook.remove(number, entry) }
   }
 
