@@ -1,7 +1,7 @@
 // The owner's cases of blocks whose only copy is in the journal, and others like them.
 
 import mooring { Layout, Station, Volume }
-import mooring/devices { Drives }
+import mooring/devices { Drives, Slot }
 import mooring/herd { Herd }
 import ./setup { has_only_records, herd_with, repair, salvage, scrub, ship, ship_without }
 import ./trial { Call, attempt }
@@ -79,5 +79,18 @@ test "the survivors of offline moorings outlast the repair that they were fetche
   expect rebuild(edit herd, volume, each(Call.all), away) == 1
   for lost in away.offline { herd.lose_drive(lost) }
   expect repair(edit herd, volume, ship()) == 4
+  expect_whole(edit herd, volume)
+}
+
+test "a salvage keeps the copy of a block that a scrub has found damaged on its drive" {
+  var (herd, volume) = cut_repair(192, 24)
+  expect herd.fetches == [0] and herd.damage(0, Slot { volume: volume.id, stripe: 0 })
+  for lost in [2, 3] { herd.lose_drive(lost) }
+
+  // The stripe needs both that block and the global parities.
+  away = ship_without([15, 16, 17])
+  _ = scrub(edit herd, volume, away, allowance: each(2, 99))
+  expect salvage(edit herd, volume, away).abandoned == [0]
+  expect scrub(edit herd, volume, pass: 2).mended == 4
   expect_whole(edit herd, volume)
 }
