@@ -3,11 +3,11 @@
 
 import mooring { Code, Layout, Station, Volume }
 import random
-import mooring/devices { Slot }
+import mooring/devices { Drives, Slot }
 import mooring/herd { Cut, Herd }
 import ../model { Model }
 import ./passes { any_station, scrub_until_cut }
-import ./setup { herd_with, readings }
+import ./setup { herd_with, readings, scrub, ship }
 import ./trial { Call, attempt }
 
 // A volume as it was stored. Its methods return positions in a stripe, with a bit for each.
@@ -31,6 +31,10 @@ pub fn Truth.blocks_where(self, stripe: Size, test: fn(Size, Slot, List<u8>) -> 
 
 pub fn Truth.journaled(self, herd: Herd, stripe: Size) -> Int {
   @blocks_where(stripe, (_, _, block) => herd.journal.any((_, entry) => entry == block))
+}
+
+pub fn Truth.dropped(self, before: Herd, after: Herd, stripe: Size) -> Int {
+  @journaled(before, stripe) & ~@journaled(after, stripe)
 }
 
 // The blocks that the drives in reach list.
@@ -59,8 +63,7 @@ pub fn Truth.padding(self, stripe: Size) -> Int {
 // A block only leaves the journal if a drive in reach lists it.
 fn Truth.expect_copies_kept(self, before: Herd, after: Herd, station: Station) {
   for stripe in 0..@volume.stripes() {
-    dropped = @journaled(before, stripe) & ~@journaled(after, stripe)
-    expect (dropped & ~@listed(after, stripe, station)) == 0
+    expect (@dropped(before, after, stripe) & ~@listed(after, stripe, station)) == 0
   }
 }
 
@@ -135,19 +138,54 @@ test "no call discards an only copy, and no repair gives up on what can be had" 
   }
 }
 
+// A drive is lost, and a call is cut off.
+fn Truth.after_a_cut(self, edit rng: random.Rng) -> Herd {
+  var herd = copy @whole
+  herd.lose_drive(rng.below(herd.drives.size))
+  cut_soon(edit herd, edit rng)
+  @expect_fair_call(edit herd, 1, edit rng)
+  herd
+}
+
 test "whichever entry is damaged, the blocks in the others are kept and used" (seed: Int) {
   set_time_limit(120s)
   var rng = random.new(seed)
   truth = any_truth(edit rng)
-  var start = copy truth.whole
-  start.lose_drive(rng.below(start.drives.size))
-  cut_soon(edit start, edit rng)
-  truth.expect_fair_call(edit start, 1, edit rng)
+  start = truth.after_a_cut(edit rng)
   for name, entry in start.journal {
     if entry.is_empty() { continue }
     var herd = copy start
     herd.journal[name][rng.below(entry.size)] ^= 1
     for _ in 0..5 { herd.lose_drive(rng.below(herd.drives.size)) }
     truth.expect_fair_call(edit herd, 1, edit rng)
+  }
+}
+
+test "once a scrub has found a block damaged, its copy stays until the drive's is sound" (
+  seed: Int,
+) {
+  set_time_limit(120s)
+  var rng = random.new(seed)
+  truth = any_truth(edit rng)
+  var herd = truth.after_a_cut(edit rng)
+  for at, drive in truth.whole.drives {
+    for slot, _ in drive.blocks {
+      if rng.chance(0.4) { _ = herd.damage(at, slot) }
+    }
+  }
+
+  // It takes two reads to find a block damaged.
+  first = Drives.fetch.calls.size
+  _ = scrub(edit herd, truth.volume, pass: 2, allowance: rng.below(80))
+  reads = Drives.fetch.calls[first..].map(call => (call.args.mooring, call.args.slot))
+  for _ in 0..4 {
+    before = copy herd
+    if rng.chance(0.5) { cut_soon(edit herd, edit rng) }
+    truth.expect_fair_call(edit herd, 2 + rng.below(2), edit rng)
+    for stripe in 0..truth.volume.stripes() {
+      found =
+        truth.blocks_where(stripe, (home, slot, _) => reads.count(it => it == (home, slot)) > 1)
+      expect (truth.dropped(before, herd, stripe) & found & ~truth.sound(herd, stripe, ship())) == 0
+    }
   }
 }
