@@ -35,8 +35,8 @@
 - In each stripe, a range's own blocks are fetched first, in order. If several of them are lost, or a group can't rebuild its one, the planner picks the fewest further reads from the whole stripe.
 - A range's start and count can be any Int from 0 up. A negative one is the caller's mistake, and panics.
 - The zeros that pad the last stripe count as survivors, and are never fetched.
-- A repair that's refused keeps its work in the journal for the next try. One that succeeds leaves only its count of reads, anything that's about an offline mooring, and what belongs to a scrub.
-- The journal's copy of an offline mooring's block stays until a later call finds the block on its drive or writes it there. For a repair or a salvage, it's enough that the drive lists it.
+- A repair that's refused keeps its work in the journal for the next try. One that succeeds leaves only its count of reads, anything that's about an offline mooring or may be an only copy, and what belongs to a scrub.
+- The journal's copy of an offline mooring's block stays until a later call finds the block on its drive or writes it there. For a repair or a salvage, it's enough that the drive lists it, unless it's known to be damaged there.
 - For a stripe that it abandons, `salvage` only keeps a note of which blocks are damaged, and any block in the journal that may be the only copy. So if that stripe can be rebuilt later, its other blocks are fetched again.
 - Drives and journals that an earlier version wrote still open.
 - The journal's count covers all repairs and scrubs of a volume, and is never reset. The reads of a `load` or a `load_range` are only on the station's meter.
@@ -48,7 +48,7 @@
 - Only the latest pass is remembered, so going back to an earlier number starts a new pass. A new pass only takes the old one's place once every mooring has given its inventory.
 - A scrub drops the journal's copy of a block once it has found that block sound on its drive or written it there, unless the drive has since lost it or gone offline.
 - A scrub counts a block as damaged if its drive lists it and then twice says that it's missing. Padding counts as missing, mended or passed over like any other block. It's also missing if the journal shows that its last write was never confirmed.
-- A scrub's hopeless stripes are about the moorings that aren't `offline`. It leaves no note of their damage for a repair, which goes by what it finds itself.
+- A scrub's hopeless stripes are about the moorings that aren't `offline`. A repair only mends the damage that it finds itself, but keeps the journal's copy of a block that a scrub has found damaged.
 - A scrub fetches a block even if a repair holds it in the journal, since it's the drive that's being checked. A repair doesn't fetch one that a scrub holds.
 - If a repair writes a block that the scrub has already found missing or damaged, the report counts it as found and as mended, and the scrub doesn't write it again.
 - A block that goes missing while its stripe is being checked is counted and mended too. One whose mooring goes offline after it was found missing or damaged isn't counted as mended, and waits in the journal for a repair or the next pass.

@@ -38,7 +38,8 @@ pub fn Logbook.mark_faulty(edit self, stripe: Size, position: Size) fails Error 
   @note(stripe, :faulty(position))
 }
 
-fn Logbook.unmark_faulty(edit self, stripe: Size, position: Size) fails Error {
+pub fn Logbook.unmark_faulty(edit self, stripe: Size, position: Size) fails Error {
+  if not @contents_of(stripe).faulty.has(position) { return }
   remove(@name(stripe, :faulty(position)))
   @notes_on(stripe).faulty.remove(position)
 }
@@ -51,8 +52,9 @@ pub fn Logbook.scrubbed_stripes(self) -> List<Size> {
 }
 
 // Removes the scrub's blocks and marks of a stripe. The blocks to be `kept` become a repair's
-// survivors.
-pub fn Logbook.release(edit self, site: Site, kept: Positions) fails Error {
+// survivors. While a repair has any of the stripe, only the marks of `missing` blocks go, since no
+// inventory would tell it of the damage.
+pub fn Logbook.release(edit self, site: Site, kept: Positions, missing: Positions) fails Error {
   stripe = site.slot.stripe
   contents = @contents_of(stripe)
   for position in contents.sound.ascending() {
@@ -63,8 +65,12 @@ pub fn Logbook.release(edit self, site: Site, kept: Positions) fails Error {
     remove(@name(stripe, :sound(position)))
   }
 
-  for position in contents.faulty.ascending() { @unmark_faulty(stripe, position) }
-  left = Contents { ..@contents_of(stripe), sound: Positions.empty() }
+  is_clear = @contents_of(stripe).fetched.union(contents.owed).is_empty()
+  for position in contents.faulty.ascending() {
+    if is_clear or missing.has(position) { @unmark_faulty(stripe, position) }
+  }
+
+  left = Contents { ..@contents_of(stripe), sound: Positions.empty(), confirmed: Positions.empty() }
   if left == Contents {} { _ = @contents.swap_remove(stripe) } else { @contents[stripe] = left }
 }
 

@@ -8,7 +8,7 @@
 //     -STRIPE-owed-N       a block that its drive needs, which is empty until it's rebuilt
 //     -pass-0, -pass-1     the progress of the latest scrub, written to each in turn (bookmark.stet)
 //     -STRIPE-sound-N      a block that the scrub has read, kept until it finishes the stripe
-//     -STRIPE-faulty-N     an empty entry, from when the scrub finds a block bad until it's written
+//     -STRIPE-faulty-N     an empty entry, for a block that the scrub has found bad on its drive
 //     -STRIPE-hopeless     an empty entry, for a stripe that the scrub couldn't mend
 //
 // Every entry has a checksum, and one that fails it is treated as empty.
@@ -40,6 +40,8 @@ pub data Contents {
   owed: Positions = Positions.empty(),
   sound: Positions = Positions.empty(),
   faulty: Positions = Positions.empty(),
+  // This has no entry. It's the blocks that this run has seen sound on their drives, or put there.
+  confirmed: Positions = Positions.empty(),
 }
 
 pub type Logbook {
@@ -47,7 +49,7 @@ pub type Logbook {
   prefix: Text,
   tally_names: [Text; 2],
   progress_names: [Text; 2],
-  // By stripe. This leaves out the blocks that this run has staged, which its caller knows about.
+  // By stripe. This leaves out a fresh stripe that this run has staged, as its caller knows.
   contents: Map<Size, Contents> = Map(),
   hopeless: Set<Size> = Set(),
   last_name: Text,  // Names are written in here, after the prefix.
@@ -147,6 +149,17 @@ pub fn Logbook.contents_of(self, stripe: Size) -> Contents {
   if @contents.is_empty() { Contents {} } else { @contents.get(stripe) else Contents {} }
 }
 
+// The blocks that their drives can't be trusted for, so that the journal's copy may be the only
+// one. These are the `unlisted` ones, which no drive in reach lists, and any known damage.
+pub fn Logbook.at_risk(self, stripe: Size, unlisted: Positions) -> Positions {
+  contents = @contents_of(stripe)
+  unlisted.union(contents.owed).union(contents.faulty).without(contents.confirmed)
+}
+
+pub fn Logbook.confirm(edit self, stripe: Size, position: Size) {
+  @notes_on(stripe).confirmed.add(position)
+}
+
 pub fn Logbook.plan(edit self, stripe: Size) -> Plan? fails Error {
   if not @contents_of(stripe).has_plan { return none }
   bytes.try_decode<Plan>(try load_checked(@name(stripe, :plan)))
@@ -169,8 +182,22 @@ pub fn Logbook.save_fetched(edit self, stripe: Size, position: Size, take sealed
   @note(stripe, :fetched(position))
 }
 
-pub fn Logbook.stage(edit self, stripe: Size, position: Size, take sealed: List<u8>) fails Error {
+fn Logbook.drop_fetched(edit self, stripe: Size, position: Size) fails Error {
+  if not @contents_of(stripe).fetched.has(position) { return }
+  remove(@name(stripe, :fetched(position)))
+  @notes_on(stripe).fetched.remove(position)
+}
+
+pub fn Logbook.stage_fresh(edit self, stripe: Size, position: Size, take sealed: List<u8>)
+    fails Error {
   save(@name(stripe, :owed(position)), sealed)
+}
+
+// The block may have been fetched before its drive lost it, and needn't take room twice.
+pub fn Logbook.stage(edit self, stripe: Size, position: Size, take sealed: List<u8>) fails Error {
+  @stage_fresh(stripe, position, sealed)
+  @note(stripe, :owed(position))
+  @drop_fetched(stripe, position)
 }
 
 // Records that a drive's copy of a block is bad, which its inventory doesn't show.
@@ -183,18 +210,22 @@ pub fn Logbook.mark_owed(edit self, stripe: Size, position: Size) fails Error {
 // `kept`.
 pub fn Logbook.tidy(edit self, stripe: Size, kept: Positions) fails Error {
   contents = @contents_of(stripe)
-  dropped = contents.fetched.without(kept)
-  if contents.has_plan { remove(@name(stripe, :plan)) }
-  for position in dropped.ascending() { remove(@name(stripe, :fetched(position))) }
-  if edit @contents.get(stripe) is some(left) {
-    left = Contents { ..contents, has_plan: false, fetched: contents.fetched.without(dropped) }
+  if contents.has_plan {
+    remove(@name(stripe, :plan))
+    @notes_on(stripe).has_plan = false
   }
+
+  for position in contents.fetched.without(kept).ascending() { @drop_fetched(stripe, position) }
 }
 
-// Removes a block that has been delivered, which is the last that a run does with it.
+// Removes an owed block, once it's sound on its drive.
 pub fn Logbook.remove_owed(edit self, stripe: Size, position: Size) fails Error {
   remove(@name(stripe, :owed(position)))
-  if @contents_of(stripe).faulty.has(position) { @unmark_faulty(stripe, position) }
+  if not @has_entries(stripe) { return }
+  @notes_on(stripe).owed.remove(position)
+  @confirm(stripe, position)
+  @unmark_faulty(stripe, position)
+  @drop_fetched(stripe, position)
 }
 
 fn Logbook.note(edit self, stripe: Size, entry: Entry) {

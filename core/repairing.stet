@@ -109,7 +109,7 @@ pub fn salvage(volume: Volume, edit station: Station) -> Salvaged fails Error {
     if job.stage(number, edit routes, edit station) {
       blocks_written += job.deliver(number, station)
     } else {
-      job.abandon(number, station)
+      job.tidy(number, station)
       abandoned.push(number)
     }
   }
@@ -290,7 +290,7 @@ fn Repair.stage_fresh(edit self, site: Site, route: Route, edit station: Station
   route.finish(edit sums)
   for index, position in route.wanted {
     site.seals.seal(position, edit sums[index])
-    @logbook.stage(number, position, sums[index].take())
+    @logbook.stage_fresh(number, position, sums[index].take())
   }
 
   true
@@ -347,6 +347,7 @@ fn Repair.fetch_into(edit self, edit stripe: Stripe, position: Size, edit statio
   }
 
   @logbook.save_fetched(stripe.site.slot.stripe, position, sealed)
+  @logbook.confirm(stripe.site.slot.stripe, position)
   stripe.hold(position, sealed)
   true
 }
@@ -376,20 +377,10 @@ fn Repair.fetch(
   found
 }
 
-// Frees the room of a staged stripe's survivors, apart from those whose moorings are offline.
+// Frees the room of a stripe that's staged or abandoned, apart from what may be an only copy.
 fn Repair.tidy(edit self, number: Size, station: Station) fails Error {
-  @logbook.tidy(number, Site.new(@volume, @seals, number).offline(station))
-}
-
-// Frees the room that a hopeless stripe takes in the journal. A fetched block stays if its drive is
-// offline or has lost it since, because that may be the only copy.
-fn Repair.abandon(edit self, number: Size, station: Station) fails Error {
-  var kept = @survey.missing(number)
-  for position in @logbook.contents_of(number).fetched.ascending() {
-    if station.is_offline(@volume.layout.home(number, position)) { kept.add(position) }
-  }
-
-  @logbook.tidy(number, kept)
+  unlisted = @survey.unlisted(Site.new(@volume, @seals, number), station)
+  @logbook.tidy(number, @logbook.at_risk(number, unlisted))
 }
 
 // Writes a stripe's staged blocks to their drives, and returns how many it wrote. An entry stays

@@ -102,7 +102,8 @@ fn Scrub.release_other_stripes(edit self, station: Station) fails Error {
   for number in @logbook.scrubbed_stripes() {
     if number == @progress.stripes { continue }
     site = Site.new(@volume, @seals, number)
-    @logbook.release(site, @survey.missing(number).union(site.offline(station)))
+    kept = @logbook.at_risk(number, @survey.unlisted(site, station))
+    @logbook.release(site, kept, @survey.missing(number))
   }
 }
 
@@ -236,6 +237,7 @@ fn Scrub.read(edit self, edit stripe: Stripe, position: Size, edit station: Stat
   if stripe.site.fetch(position, edit station) is some(sealed) {
     @logbook.save_sound(number, position, sealed)
     if @logbook.contents_of(number).owed.has(position) { @logbook.remove_owed(number, position) }
+    @logbook.unmark_faulty(number, position)
     stripe.hold(position, sealed)
     findings.unchecked.remove(position)
   } else if findings.doubted.has(position) {
@@ -279,18 +281,19 @@ fn Scrub.mend(edit self, number: Size, edit stripe: Stripe, station: Station) fa
 
 // The progress is saved last, so that a finished stripe has left nothing of the scrub's behind.
 fn Scrub.finish(edit self, site: Site, station: Station) fails Error {
-  (number, findings, offline) = (site.slot.stripe, @progress.findings, site.offline(station))
+  (number, findings) = (site.slot.stripe, @progress.findings)
 
   // The journal's copy of a block may be the only one, unless its drive is known to have it sound.
-  var kept = offline.union(findings.passed_over), mended = Positions.empty()
+  var kept = @logbook.at_risk(number, @survey.unlisted(site, station)).union(findings.passed_over)
+  var mended = Positions.empty()
   if findings.is_hopeless {
-    kept = kept.union(findings.faulty()).union(@survey.missing(number))
+    kept = kept.union(findings.faulty())
   } else {
-    mended = findings.faulty().without(offline)
+    mended = findings.faulty().without(site.offline(station))
   }
 
   @logbook.tidy(number, kept)
-  @logbook.release(site, kept)
+  @logbook.release(site, kept, findings.missing.without(findings.damaged))
   @logbook.set_hopeless(number, findings.is_hopeless)
   @progress.finish_stripe(site, mended)
   @save_progress()

@@ -5,6 +5,7 @@ import ../devices { Drives }
 import ../station as stations { Error, Station }
 import ../volume as volumes { Layout, Mooring, Volume }
 import ./positions { Positions }
+import ./site { Site }
 
 // For each stripe in turn, `words` words with a bit for each position.
 pub type Survey { words: Size, bits: List<u64> }
@@ -166,6 +167,11 @@ pub inline fn Survey.missing(self, stripe: Size) -> Positions {
   }
 
   found
+}
+
+// The blocks of a stripe that no drive in reach lists.
+pub fn Survey.unlisted(self, site: Site, station: Station) -> Positions {
+  @missing(site.slot.stripe).union(site.offline(station))
 }
 
 proof fn each_copy_is_whole(part: [u64], copies: Int) {

@@ -94,3 +94,16 @@ test "a salvage keeps the copy of a block that a scrub has found damaged on its 
   expect scrub(edit herd, volume, pass: 2).mended == 4
   expect_whole(edit herd, volume)
 }
+
+test "a block that came garbled and then sound isn't kept for a stripe that's abandoned" {
+  var (herd, volume) = herd_with(stored(192), layout)
+  for lost in [0, 1] { herd.lose_drive(lost) }
+  for at in [3, 4] {
+    expect herd.damage(at, Slot { volume: volume.id, stripe: 0 })
+  }
+
+  Drives.fetch.answer_next(:block(stored(24)))
+  expect salvage(edit herd, volume, ship()).abandoned == [0]
+  expect Drives.fetch.calls.count(call => call.args.mooring == 2) == 2
+  expect not herd.journal.any((name, _) => name.contains("fetched"))
+}

@@ -5,7 +5,9 @@ import mooring/devices { Drives, Journal, Slot }
 import mooring/herd { Cut, Herd }
 import ./passes { scrub_until_cut }
 import ./trial { Call, attempt }
-import ./setup { has_only_records, herd_with, journaled_traffic, readings, repair, scrub, ship }
+import ./setup {
+  has_only_records, herd_with, journaled_traffic, readings, repair, scrub, ship, ship_without,
+}
 
 const layout = Layout { moorings: 18, block_size: 16 }
 
@@ -361,4 +363,19 @@ test "a mended block that comes back from the journal damaged isn't written" {
 
   expect scrub(edit herd, volume) == worn_report()
   expect herd.fetches.size == 52 and is_as_stored(herd)
+}
+
+test "a block that was waiting for its mooring is only reported as mended if it's written" {
+  (whole, volume) = herd_with(readings(192), layout)
+  var start = copy whole, steps: Size = 0
+  damage(edit start, volume, 0, [0])
+  _ = scrub(edit start, volume, allowance: 2)
+  loop {
+    var herd = copy start
+    herd.cut_power(steps, :before)
+    if scrub_until_cut(edit herd, volume, ship_without([0])) is not none { break }
+    expect scrub(edit herd, volume).mended == 1
+    expect herd.drives == whole.drives and has_only_records(herd)
+    steps += 1
+  }
 }
