@@ -4,7 +4,7 @@ import mooring { Error, Layout, ScrubReport, Station, Volume }
 import random
 import mooring/devices { Drives, Journal, Slot }
 import mooring/herd { Cut, Herd }
-import ./setup { has_only_tallies, herd_with, readings, salvage, scrub }
+import ./setup { has_only_tallies, herd_with, readings, salvage, scrub, ship, ship_without }
 import ./storms { any_herd, batter }
 import ./trial { Call, attempt }
 
@@ -31,9 +31,14 @@ fn Quota.new(room: Size, herd: Herd) -> Quota {
   Quota { room, sizes: Map.of(herd.journal.entry_list(), it => (it.key, it.value.size)) }
 }
 
-fn attempt_within(room: Size, edit herd: Herd, volume: Volume, call: Call) -> Error? {
+fn attempt_within(
+  room: Size,
+  edit herd: Herd,
+  volume: Volume,
+  call: Call,
+  take station: Station = Station { mooring: 0 },
+) -> Error? {
   quota = Quota.new(room, herd)
-  var station = Station { mooring: 0 }
   with Drives, Journal = edit herd {
     with Journal = take quota { call.run(volume, edit station) }
   }
@@ -109,6 +114,30 @@ test "a salvage finishes a repair that ran out of room" {
   expect attempt_within(one_stripe(roomy), edit herd, volume, :repair) is some(:journal_failed)
   expect attempt_within(one_stripe(roomy), edit herd, volume, :salvage) is none
   expect herd.drives == whole.drives
+}
+
+// Drive 0 is lost, and its repair has run out of room. The first herd is as it was stored.
+fn full_journal() -> (Herd, Herd, Volume) {
+  (whole, volume) = herd_with(List.filled_by(245_760, i => u8(i % 251)), roomy)
+  var herd = copy whole
+  herd.lose_drive(0)
+  expect attempt_within(10_400, edit herd, volume, :repair, ship()) is some(:journal_failed)
+  (whole, herd, volume)
+}
+
+test "a salvage takes over a full journal after a second drive is lost" {
+  var (whole, herd, volume) = full_journal()
+  herd.lose_drive(each(1..18))
+  expect attempt_within(10_400, edit herd, volume, :salvage, ship()) is none
+  expect herd.puts.size == 80 and herd.drives == whole.drives and has_only_tallies(herd)
+}
+
+test "a salvage takes over a journal that's full of an offline mooring's blocks" {
+  var (whole, herd, volume) = full_journal()
+  expect attempt_within(10_400, edit herd, volume, :salvage, ship_without([0])) is none
+  expect herd.puts.is_empty()
+  expect attempt_within(10_400, edit herd, volume, :salvage, ship()) is none
+  expect herd.puts.size == 40 and herd.drives == whole.drives and has_only_tallies(herd)
 }
 
 test "wherever a repair runs out of room, a salvage finishes the job" (seed: Int) {
