@@ -67,7 +67,7 @@ fn Truth.expect_copies_kept(self, before: Herd, after: Herd, station: Station) {
   }
 }
 
-fn Truth.expect_hopeless(self, herd: Herd, stripe: Size, station: Station) {
+pub fn Truth.expect_hopeless(self, herd: Herd, stripe: Size, station: Station) {
   known = @sound(herd, stripe, station) | @journaled(herd, stripe) | @padding(stripe)
   in_reach = @listed(@whole, stripe, station)
   expect not @model.determines(known, in_reach)

@@ -4,7 +4,12 @@ import mooring { Error, Layout, ScrubReport, Station, Volume }
 import random
 import mooring/devices { Drives, Journal, Slot }
 import mooring/herd { Cut, Herd }
-import ./setup { has_only_tallies, herd_with, readings, salvage, scrub, ship, ship_without }
+import ../model { positions }
+import ./histories { Truth }
+import ./passes { any_station }
+import ./setup {
+  journaled_traffic, has_only_tallies, herd_with, readings, salvage, scrub, ship, ship_without,
+}
 import ./storms { any_herd, batter }
 import ./trial { Call, attempt }
 
@@ -157,6 +162,75 @@ test "wherever a repair runs out of room, a salvage finishes the job" (seed: Int
   expect attempt_within(room, edit herd, volume, :salvage) == expected
   expect herd.drives == unlimited.drives
   if expected is none { expect has_only_tallies(herd) }
+}
+
+// Those of a stripe's `blocks` that the drives in reach don't list enough to rebuild, leaving out
+// the damage that the first `reads` came upon.
+fn Truth.irreplaceable(
+  self,
+  herd: Herd,
+  stripe: Size,
+  blocks: Int,
+  station: Station,
+  reads: Size,
+) -> List<Size> {
+  asked = Drives.fetch.calls[..reads].filter_map(call => {
+    if call.args.slot.stripe == stripe { call.args.mooring } else { none }
+  })
+
+  damage = @blocks_where(stripe, (home, _, _) => asked.has(home)) & ~@sound(herd, stripe, station)
+  known = (@listed(herd, stripe, station) & ~damage) | @padding(stripe)
+  positions(blocks).filter(position => not @model.determines(known, 1 << position))
+}
+
+// The damage that the first `reads` came upon has to be in the journal.
+fn Truth.expect_fair_salvage(self, room: Size, edit herd: Herd, station: Station, reads: Size) {
+  before = copy herd
+  outcome = attempt_within(room, edit herd, @volume, :salvage, station)
+  was_cut = herd.restore_power()
+  var kept: Size = 0
+  for stripe in 0..@volume.stripes() {
+    expect @irreplaceable(herd, stripe, @dropped(before, herd, stripe), station, reads).is_empty()
+    kept += @irreplaceable(
+      herd,
+      stripe,
+      @journaled(herd, stripe),
+      station,
+      Drives.fetch.calls.size,
+    ).size
+    if outcome is some(:undetermined(abandoned)) and abandoned.has(stripe) {
+      @expect_hopeless(herd, stripe, station)
+      expect @sound(herd, stripe, station) == @sound(before, stripe, station)
+    } else if outcome is none | some(:undetermined(_)) {
+      expect @listed(herd, stripe, station) == @listed(@whole, stripe, station)
+    }
+  }
+
+  made = herd.fetches.size
+  expect made <= journaled_traffic(edit herd, @volume).remote_reads <= made + 1
+  if outcome is some(:journal_failed) and not was_cut {
+    expect kept * (roomy.block_size + 8) + one_stripe(@volume.layout) > room
+  }
+}
+
+test "whatever follows a full journal, a salvage keeps what it must, and only that stops it" (
+  seed: Int,
+) {
+  set_time_limit(120s)
+  var rng = random.new(seed)
+  (whole, volume) = any_herd(edit rng, roomy.block_size)
+  truth = Truth.new(whole, volume)
+  var herd = copy whole
+  herd.lose_drive(rng.below(herd.drives.size))
+  if rng.chance(0.5) { batter(edit herd, volume, edit rng) }
+  room = one_stripe(volume.layout) + rng.below(4 * roomy.block_size)
+  _ = attempt_within(room, edit herd, volume, :repair, ship())
+
+  reads = Drives.fetch.calls.size
+  for _ in 0..rng.below(3) { herd.lose_drive(rng.below(herd.drives.size)) }
+  station = Station { ..any_station(herd.drives.size, edit rng), mooring: ship().mooring }
+  herd.cut_power(herd.drives.size + rng.below(100), Cut.all[rng.below(3)])
+  for _ in 0..2 { truth.expect_fair_salvage(room, edit herd, station, reads) }
 }
 
 test "room for the lost blocks and one stripe is enough for any repair" (seed: Int) {
