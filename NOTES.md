@@ -15,7 +15,7 @@
 9. If the drives don't otherwise change, a finished pass leaves every block as it was stored, apart from hopeless stripes, offline moorings and damaged padding.
 10. However a pass is split by allowances or cut off by power, it ends with the same drives and report as one left alone. Each cut repeats one read at most.
 11. A repair or a salvage between two calls of a scrub still rebuilds all that was missing, and the pass keeps its place.
-12. No repair, salvage or scrub discards a block in the journal that may be the only copy.
+12. No repair, salvage or scrub discards a block in the journal that may be the only copy, except that a salvage that's short of room may give up one that the drives in reach list enough to rebuild, leaving out known damage.
 13. A range's bytes are exactly those that were stored there.
 14. Loading a range writes nothing, and reads nothing from a stripe outside the range or from an offline mooring.
 15. If the drives in reach and the journal's sound blocks together determine a stripe, no repair or salvage calls it hopeless.
@@ -42,6 +42,7 @@
 - The journal's count covers all repairs and scrubs of a volume, and is never reset. The reads of a `load` or a `load_range` are only on the station's meter.
 - A damaged journal never puts wrong bytes on a drive, and damage to one entry doesn't cost the sound blocks in others. It can cost repeated reads and part of the count. If its entries vanish just after a torn write to a drive, that block stays damaged until a plan or a scrub reads it. A pass whose record is lost starts again.
 - A scrub's reads from its own mooring, or over a link that costs 0, need no allowance. A link that costs more than the allowance holds the pass up until a call has enough.
+- A journal doesn't say why a save `:failed`, so a salvage takes any such refusal for a lack of room.
 - A scrub doesn't take over from a repair that has filled the journal. It fails with `:journal_failed` until a `salvage` has made room.
 - Before a scrub calls a stripe hopeless, it goes back for the blocks that a repair has written since it passed them, those whose mooring is no longer offline, and those whose copy in the journal has rotted.
 - Each call of an unfinished pass asks every mooring for its inventory. A finished pass's report comes from the journal alone.

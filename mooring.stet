@@ -87,7 +87,8 @@ pub fn repair(volume: Volume, edit at: Station) -> ignorable Size fails Error us
 
 // Repairs the stripes that can be repaired, and lists the others, which it doesn't write to. It can
 // be restarted like `repair`, and its journal only has to hold about one stripe at a time. So it
-// can also take over from a `repair` that has filled the journal.
+// can also take over from a `repair` that has filled the journal. To make room, it may give up
+// blocks that the drives in reach list enough to rebuild.
 pub fn salvage(volume: Volume, edit at: Station) -> Salvaged fails Error uses Drives, Journal {
   claim at.has_metered(old at, Drives.fetch.calls)
   claim before Drives.put(to, slot, block) { volume.is_at_home(to, slot, block) }

@@ -30,6 +30,11 @@ pub fn Logbook.save_sound(edit self, stripe: Size, position: Size, take sealed: 
   @note(stripe, :sound(position))
 }
 
+fn Logbook.drop_sound(edit self, stripe: Size, position: Size) fails Error {
+  remove(@name(stripe, :sound(position)))
+  @notes_on(stripe).sound.remove(position)
+}
+
 // Whoever delivers the block removes this mark, which tells the scrub that it needn't. An owed
 // entry wouldn't do, since a repair would take that up, and could be stopped by damage that it
 // can't mend.
@@ -62,7 +67,7 @@ pub fn Logbook.release(edit self, site: Site, kept: Positions, missing: Position
       @save_fetched(stripe, position, sealed)
     }
 
-    remove(@name(stripe, :sound(position)))
+    @drop_sound(stripe, position)
   }
 
   is_clear = @contents_of(stripe).fetched.union(contents.owed).is_empty()
@@ -70,7 +75,7 @@ pub fn Logbook.release(edit self, site: Site, kept: Positions, missing: Position
     if is_clear or missing.has(position) { @unmark_faulty(stripe, position) }
   }
 
-  left = Contents { ..@contents_of(stripe), sound: Positions.empty(), confirmed: Positions.empty() }
+  left = Contents { ..@contents_of(stripe), confirmed: Positions.empty() }
   if left == Contents {} { _ = @contents.swap_remove(stripe) } else { @contents[stripe] = left }
 }
 

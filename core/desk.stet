@@ -17,7 +17,10 @@ type Desk {
   sheet_names: [Text; 2],
   held_names: List<Text>,
   turn: Size = 0,
+  last_voucher: Size? = none,  // The held block that counts an earlier run's last read.
 }
+
+pub type Held { index: Size, stripe: Size, position: Size, sealed: List<u8> }
 
 type Sheet { stripe: Size, before: Traffic, itinerary: Itinerary }
 
@@ -55,14 +58,14 @@ pub fn Logbook.sheet(self, stripe: Size, route: Route) -> List<u8> {
 }
 
 fn Logbook.save_sheet(edit self, take entry: List<u8>) fails Error {
-  save(@desk.sheet_names[@desk.turn], entry)
+  @save(@desk.sheet_names[@desk.turn], entry)
   @desk.sheets.add(@desk.turn)
   @desk.turn = 1 - @desk.turn
 }
 
 // Saves the block from read number `index` of the latest sheet.
 pub fn Logbook.hold(edit self, index: Size, take sealed: List<u8>) fails Error {
-  save(@desk.held_names[index], sealed)
+  @save(@desk.held_names[index], sealed)
   @desk.held.add(index)
 }
 
@@ -101,10 +104,11 @@ fn Logbook.held_block(self, sheet: Sheet, index: Size) -> List<u8>? fails Error 
 }
 
 // The count of reads that's on the desk. It includes the one after the last block that's held.
-fn Logbook.traffic_on_desk(self) -> Traffic fails Error {
+fn Logbook.traffic_on_desk(edit self) -> Traffic fails Error {
   sheet = @latest_sheet() else return Traffic {}
   var counted: Size = sheet.itinerary.reads.size
   while counted > 1 and @held_block(sheet, counted - 2) is none { counted -= 1 }
+  @desk.last_voucher = Size.of(counted - 2)
 
   var traffic = sheet.before
   for step in sheet.itinerary.reads[..counted] {
@@ -136,20 +140,30 @@ pub fn Logbook.file_desk(edit self) fails Error {
 
 // The same, for the desk that an earlier run left. This also files the blocks of earlier sheets.
 // That run had finished with those, but a drive may have lost one since.
-pub fn Logbook.file_whole_desk(edit self) fails Error {
+pub fn Logbook.file_whole_desk(edit self, take on_desk: List<Held>) fails Error {
   claim @traffic == old @traffic
 
   @save_tally()
-  var near: Size = @latest_sheet()?.stripe else 0
-  for index in @desk.held.ascending() {
-    sealed = load(@desk.held_names[index]) else continue
-    (stripe, position) = @place_of(sealed, near) else continue
-    near = stripe
-    @save_fetched(stripe, position, sealed)
-    @drop_held(index)
+  for held in take on_desk {
+    if not @desk.held.has(held.index) { continue }  // It was given up, to make room.
+    @save_fetched(held.stripe, held.position, held.sealed)
+    @drop_held(held.index)
   }
 
   @file_desk()
+}
+
+// Returns the sound blocks that are on the desk.
+pub fn Logbook.read_desk(self) -> List<Held> fails Error {
+  var found = List<Held>(), near: Size = @latest_sheet()?.stripe else 0
+  for index in @desk.held.ascending() {
+    sealed = load(@desk.held_names[index]) else continue
+    (stripe, position) = @place_of(sealed, near) else continue
+    found.push(Held { index, stripe, position, sealed })
+    near = stripe
+  }
+
+  found
 }
 
 // Finds where a block belongs by its seal alone, since its sheet may be damaged or written over.

@@ -13,17 +13,18 @@
 //
 // Every entry has a checksum, and one that fails it is treated as empty.
 
-part bookmark, desk
+part bookmark, desk, room
 
 import bytes { Bytes }
 import crc
 import ../devices { Journal }
-import ../station { Error, Price, Traffic }
+import ../station { Error, Price, Station, Traffic }
 import ../volume { Volume, seal_size }
 import ./positions { Positions }
 import ./progress { Progress }
 import ./routes { Itinerary, Route }
-import ./site { Site }
+import ./site { Site, padding }
+import ./survey { Survey }
 
 pub type Entry = plan | fetched(Size) | owed(Size) | sound(Size) | faulty(Size) | hopeless
 
@@ -54,6 +55,7 @@ pub type Logbook {
   hopeless: Set<Size> = Set(),
   last_name: Text,  // Names are written in here, after the prefix.
   desk: Desk,
+  room: Room = Room {},
   pub readonly traffic: Traffic = Traffic {},
   pub readonly tallied: Traffic = Traffic {},  // Any more is only counted on the desk.
 }
@@ -137,7 +139,7 @@ fn Logbook.write_tally(edit self, traffic: Traffic) fails Error {
     @tallied == old @tallied
   }
 
-  save(@tally_names[traffic.remote_reads % 2], checked(Tally { traffic }))
+  @save(@tally_names[traffic.remote_reads % 2], checked(Tally { traffic }))
   (@tallied, @traffic) = (traffic, traffic)
 }
 
@@ -166,7 +168,7 @@ pub fn Logbook.plan(edit self, stripe: Size) -> Plan? fails Error {
 }
 
 pub fn Logbook.save_plan(edit self, stripe: Size, plan: Plan) fails Error {
-  save(@name(stripe, :plan), checked(plan))
+  @save(@name(stripe, :plan), checked(plan))
   @note(stripe, :plan)
 }
 
@@ -178,7 +180,7 @@ pub fn Logbook.block(edit self, site: Site, entry: Entry) -> List<u8>? fails Err
 
 pub fn Logbook.save_fetched(edit self, stripe: Size, position: Size, take sealed: List<u8>)
     fails Error {
-  save(@name(stripe, :fetched(position)), sealed)
+  @save(@name(stripe, :fetched(position)), sealed)
   @note(stripe, :fetched(position))
 }
 
@@ -190,7 +192,7 @@ fn Logbook.drop_fetched(edit self, stripe: Size, position: Size) fails Error {
 
 pub fn Logbook.stage_fresh(edit self, stripe: Size, position: Size, take sealed: List<u8>)
     fails Error {
-  save(@name(stripe, :owed(position)), sealed)
+  @save(@name(stripe, :owed(position)), sealed)
 }
 
 // The block may have been fetched before its drive lost it, and needn't take room twice.
@@ -202,7 +204,7 @@ pub fn Logbook.stage(edit self, stripe: Size, position: Size, take sealed: List<
 
 // Records that a drive's copy of a block is bad, which its inventory doesn't show.
 pub fn Logbook.mark_owed(edit self, stripe: Size, position: Size) fails Error {
-  save(@name(stripe, :owed(position)), [])
+  @save(@name(stripe, :owed(position)), [])
   @note(stripe, :owed(position))
 }
 
@@ -310,10 +312,21 @@ fn load(name: Str) -> List<u8>? fails Error {
   }
 }
 
+// A save that a salvage may have to make room for (room.stet).
+inline fn Logbook.save(edit self, name: Str, take entry: List<u8>) fails Error {
+  if @room.spares.is_empty() { save(name, entry) } else { @save_making_room(name, entry) }
+}
+
 fn save(name: Str, take entry: List<u8>) fails Error {
+  if not try_save(name, entry) { fail :journal_failed }
+}
+
+// Returns false if the journal refuses, as a full one does.
+fn try_save(name: Str, take entry: List<u8>) -> Bool fails Error {
   match Journal.save(name, entry) {
-    :saved => {}
-    :failed | :timed_out | :malformed => fail :journal_failed
+    :saved => true
+    :failed => false
+    :timed_out | :malformed => fail :journal_failed
     :canceled => fail :canceled
   }
 }

@@ -7,7 +7,7 @@
 //
 // Damage only shows when a block is fetched, so `repair` delivers nothing until every stripe is
 // staged. `salvage` skips the second pass, and delivers or abandons each stripe as it goes, so that
-// the journal needs little room.
+// the journal needs little room. If that's still too much, it makes more (room.stet).
 //
 // Each run starts from the first pass, and finds in the journal what earlier runs did. A stripe
 // with nothing there is staged by `stage_fresh`, which is built for speed. `stage_from_journal`
@@ -44,7 +44,7 @@ pub fn repair(volume: Volume, edit station: Station) -> Size fails Error {
 
   var job = Repair.start(volume, station), routes = Routes.new(volume.layout, station.effort)
   spec at_start = lead(job.logbook.traffic, station)
-  job.logbook.file_whole_desk()
+  job.logbook.file_whole_desk(job.logbook.read_desk())
   hopeless = job.hopeless_stripes(edit routes, edit station)
   if not hopeless.is_empty() { fail :undetermined(hopeless) }
 
@@ -92,7 +92,9 @@ pub fn salvage(volume: Volume, edit station: Station) -> Salvaged fails Error {
     delivered.add(number)
   }
 
-  job.logbook.file_whole_desk()
+  on_desk = job.logbook.read_desk()
+  job.logbook.offer_room(on_desk, job.survey, station)
+  job.logbook.file_whole_desk(on_desk)
   for number in delivered { job.tidy(number, station) }
 
   job.ask_for_fresh_routes(edit routes, station)
@@ -106,6 +108,7 @@ pub fn salvage(volume: Volume, edit station: Station) -> Salvaged fails Error {
     }
 
     if delivered.has(number) { continue }
+    job.logbook.turn_to(number)
     if job.stage(number, edit routes, edit station) {
       blocks_written += job.deliver(number, station)
     } else {

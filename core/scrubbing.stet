@@ -6,7 +6,7 @@
 // 3. Free its room in the journal, and add its findings to the report.
 //
 // A repair may run between any two calls. Each takes the other's blocks in the journal as
-// survivors, but a repair leaves the scrub's where they are.
+// survivors, but a repair leaves the scrub's where they are, as does a salvage that has room.
 
 import ../devices { Drives, Journal }
 import ../station as stations { Error, Station }
@@ -78,7 +78,7 @@ pub fn scrub(volume: Volume, edit station: Station, pass: Int, allowance: Size?)
 
   if is_new { job.save_progress() }
   job.release_other_stripes(station)
-  job.logbook.file_whole_desk()
+  job.logbook.file_whole_desk(job.logbook.read_desk())
   for number in job.progress.stripes..volume.stripes() {
     invariant has_paid(old station, station, job.limit)
     invariant job.hopeless.all(stripe => stripe < number)
