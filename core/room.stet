@@ -16,7 +16,7 @@ type Spare {
   stripe: Size,
   position: Size,
   kind: Kind,
-  is_missing: Bool,     // Its drive is in reach, and doesn't list it.
+  is_offline: Bool,
   unlisted: Positions,  // The blocks of its stripe that no drive in reach lists.
 }
 
@@ -49,8 +49,9 @@ pub fn Logbook.offer_room(edit self, on_desk: [Held], survey: Survey, station: S
 
   seals = @volume.seals()
   spares = blocks.map(((stripe, position, kind)) => {
-    unlisted = survey.unlisted(Site.new(@volume, seals, stripe), station)
-    Spare { stripe, position, kind, is_missing: survey.missing(stripe).has(position), unlisted }
+    site = Site.new(@volume, seals, stripe)
+    is_offline = station.is_offline(site.home(position))
+    Spare { stripe, position, kind, is_offline, unlisted: survey.unlisted(site, station) }
   })
 
   // The salvage comes to the earlier stripes first, which frees their room anyway.
@@ -101,7 +102,7 @@ fn Logbook.holds(self, spare: Spare) -> Bool {
 fn Logbook.can_give_up(self, spare: Spare) -> Bool {
   is_in_use = match spare.kind {
     :held(index) => @desk.last_voucher == index and @tallied != @traffic
-    :owed => @room.current == spare.stripe
+    :owed => @room.current == spare.stripe and not spare.is_offline
     :fetched | :sound => false
   }
 
@@ -120,7 +121,7 @@ fn Logbook.give_up(edit self, spare: Spare) fails Error {
     :held(index) => @drop_held(index)
     :fetched => @drop_fetched(stripe, position)
     :sound => @drop_sound(stripe, position)
-    :owed if spare.is_missing => {
+    :owed if spare.unlisted.has(position) and not spare.is_offline => {
       remove(@name(stripe, :owed(position)))
       @notes_on(stripe).owed.remove(position)
     }

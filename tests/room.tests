@@ -145,6 +145,76 @@ test "a salvage takes over a journal that's full of an offline mooring's blocks"
   expect herd.puts.size == 40 and herd.drives == whole.drives and has_only_tallies(herd)
 }
 
+test "a salvage fails if what it must keep leaves it no room, and keeps that" {
+  var (whole, herd, volume) = full_journal()
+  before = copy herd.journal
+  away = ship_without(List<Size>.filled_by(18, at => at))
+  for _ in 0..2 {
+    expect attempt_within(10_400, edit herd, volume, :salvage, away) is some(:journal_failed)
+  }
+
+  expect before.all((name, entry) => herd.journal.get(name) == entry) and herd.puts.is_empty()
+  expect attempt_within(10_400, edit herd, volume, :salvage, ship()) is none
+  expect herd.drives == whole.drives
+}
+
+test "a salvage doesn't count on blocks that are known to be damaged to replace one" {
+  (whole, volume) = herd_with(readings(40 * roomy.stripe_size()), roomy)
+  var herd = copy whole
+  herd.lose_drive(0)
+  slot = Slot { volume: volume.id, stripe: 8 }
+  expect herd.damage(1, slot)
+  room = 30 * (roomy.block_size + 8)
+  expect attempt_within(room, edit herd, volume, :repair, ship()) is some(:journal_failed)
+
+  // Stripe 8 now needs the journal, though its drives list enough. Every spare block is given up.
+  for lost in [2, 3] { herd.lose_drive(lost) }
+  for _ in 0..40 { Journal.save.answer_next(:failed) }
+  while attempt(edit herd, volume, ship(), :salvage) is some(error) {
+    expect error is :journal_failed
+  }
+
+  expect herd.drives == whole.drives
+}
+
+test "a torn block is still written again after its copy was given up" {
+  (whole, volume) = herd_with(readings(roomy.stripe_size()), roomy)
+  var herd = copy whole
+  herd.lose_drive(0)
+  Drives.put.answer_next(:unreachable)
+  expect attempt(edit herd, volume, ship()) is some(:unreachable(0))
+  herd.drives[0].blocks[Slot { volume: volume.id, stripe: 0 }] = readings(260)
+
+  herd.lose_drive(9)
+  Journal.save.answer_next(:failed)
+  expect salvage(edit herd, volume, ship_without([0])).blocks_written == 1
+  expect Truth.new(whole, volume).journaled(herd, 0) == 0
+  expect salvage(edit herd, volume, ship()).blocks_written == 1 and herd.drives == whole.drives
+}
+
+test "a salvage that's making room can be cut off at any step, and loses no count" {
+  set_time_limit(120s)
+  (whole, volume) = herd_with(readings(6 * roomy.stripe_size()), roomy)
+  var start = copy whole
+  start.lose_drive(0)
+  start.cut_power(each(52, 54, 56), :before)
+  expect attempt(edit start, volume, ship()) is not none and start.restore_power()
+  start.lose_drive(9)
+
+  // There's no room even for a count.
+  room = start.journal.values().sum(entry => entry.size)
+  cut = each(Cut.all)
+  for steps in 20..80 {
+    var herd = copy start
+    herd.cut_power(steps, cut)
+    _ = attempt_within(room, edit herd, volume, :salvage, ship_without([0]))
+    herd.restore_power()
+    expect journaled_traffic(edit herd, volume).remote_reads >= herd.fetches.size + 1
+    expect attempt_within(room, edit herd, volume, :salvage, ship_without([0])) is none
+    expect herd.drives[9] == whole.drives[9]
+  }
+}
+
 test "wherever a repair runs out of room, a salvage finishes the job" (seed: Int) {
   var rng = random.new(seed)
   var (herd, volume) = any_herd(edit rng, roomy.block_size)
@@ -290,4 +360,19 @@ test "a scrub that finds the journal full can go on after a salvage" {
   expect attempt_within(room, edit herd, volume, :salvage) is none
   expect scrub_within(room, edit herd, volume, 1, none).is_finished
   expect herd.drives == whole.drives
+}
+
+test "a salvage can take a paused scrub's room, and the pass keeps its place" {
+  (whole, volume) = herd_with(readings(3 * roomy.stripe_size()), roomy)
+  var herd = copy whole
+  room = one_stripe(roomy)
+  expect scrub_within(room, edit herd, volume, 1, 16).stripes == 0
+  herd.lose_drive(9)
+  expect attempt_within(room, edit herd, volume, :repair) is some(:journal_failed)
+  expect attempt_within(room, edit herd, volume, :salvage) is none and herd.drives == whole.drives
+
+  herd.fetches.clear()
+  expect scrub_within(room, edit herd, volume, 1, none)
+    == ScrubReport { is_finished: true, stripes: 3 }
+  expect herd.fetches.size == 1 + 2 * 18
 }
