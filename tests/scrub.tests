@@ -379,3 +379,37 @@ test "a block that was waiting for its mooring is only reported as mended if it'
     steps += 1
   }
 }
+
+test "a stripe isn't hopeless for want of blocks that another station has since rebuilt" {
+  var (herd, volume) = three_stripes()
+  for lost in [0, 1] { herd.lose_drive(lost) }
+  _ = scrub(edit herd, volume, allowance: 1)
+  ours = replace(edit herd.journal, Map())
+  expect repair(edit herd, volume) == 6
+  herd.journal = ours
+
+  for lost in [3, 4] { herd.lose_drive(lost) }
+  herd.puts.clear()
+  missing = counts([(0, 1), (1, 1), (3, 3), (4, 3)])
+  expect scrub(edit herd, volume) == ScrubReport { ..all_sound(), mended: 8, missing }
+  expect herd.puts.size == 6 and is_as_stored(herd) and has_only_records(herd)
+}
+
+// A scrub has found the first few drives empty, and then they've been put back.
+fn put_back(count: Size) -> (Herd, Volume) {
+  var (herd, volume) = three_stripes()
+  for lost in 0..count { herd.lose_drive(lost) }
+  _ = scrub(edit herd, volume, allowance: 1)
+  herd.drives = three_stripes().0.drives
+  (herd, volume)
+}
+
+fn put_back_report() -> ScrubReport {
+  ScrubReport { ..all_sound(), mended: 4, missing: counts([(0, 1), (1, 1), (2, 1), (3, 1)]) }
+}
+
+test "a stripe isn't hopeless for want of drives that have been put back" {
+  var (herd, volume) = put_back(4)
+  expect scrub(edit herd, volume) == put_back_report()
+  expect herd.puts.is_empty() and herd.fetches.size == 54 and has_only_records(herd)
+}
