@@ -189,3 +189,35 @@ test "once a scrub has found a block damaged, its copy stays until the drive's i
     }
   }
 }
+
+test "however drives come and go, a scrub only gives up on a stripe that can't be had just then" (
+  seed: Int,
+) {
+  set_time_limit(120s)
+  var rng = random.new(seed)
+  truth = any_truth(edit rng)
+
+  // Damage is never mended behind the scrub's back, since it needn't notice that.
+  var worn = copy truth.whole
+  truth.weather(edit worn, edit rng)
+  var herd = copy worn, finished: Size = 0
+  while finished < truth.volume.stripes() {
+    for at, edit drive in herd.drives {
+      if rng.chance(0.25) {
+        drive.blocks.clear()
+      } else if drive.blocks.is_empty() and rng.chance(0.5) {
+        drive = copy worn.drives[at]
+      }
+    }
+
+    before = copy herd
+    station = any_station(herd.drives.size, edit rng)
+    report = scrub(edit herd, truth.volume, station, 1, rng.below(8))
+    for stripe in report.hopeless {
+      if stripe >= finished { truth.expect_hopeless(before, stripe, station) }
+    }
+
+    truth.expect_copies_kept(before, herd, station)
+    finished = report.stripes
+  }
+}
