@@ -1,6 +1,7 @@
 # Notes
 
 ## Open questions about the spec
+- **Does a block that comes back count as mended if its stripe is still hopeless?** We assume so, since the ticket makes no exception. So a hopeless stripe can add to a report's `mended`, though nothing of it is written.
 - **Should a range ask again before it gives up?** We assume not, since the ticket says that no block is asked for twice in a call. But a read that the link garbles looks just like a damaged block. So where a stripe has nothing to spare, `load_range` can fail as `:undetermined` though the drives have enough, and `load`, which asks once more, would succeed. Calling it again then gets the bytes.
 
 ## Rules that must always hold
@@ -44,7 +45,8 @@
 - A scrub's reads from its own mooring, or over a link that costs 0, need no allowance. A link that costs more than the allowance holds the pass up until a call has enough.
 - A journal doesn't say why a save `:failed`, so a salvage takes any such refusal for a lack of room.
 - A scrub doesn't take over from a repair that has filled the journal. It fails with `:journal_failed` until a `salvage` has made room.
-- Before a scrub calls a stripe hopeless, it goes back for the blocks that a repair has written since it passed them, those whose mooring is no longer offline, and those whose copy in the journal has rotted.
+- Before a scrub calls a stripe hopeless, it goes back for the blocks that a repair has written since it passed them, those whose mooring is no longer offline, and those whose copy in the journal has rotted. Only if those aren't enough does it go back for missing blocks that have come back some other way. Otherwise it writes them again.
+- A missing block that a scrub goes back for, and finds damaged, counts as both. Padding that has come back is taken to be sound.
 - Each call of an unfinished pass asks every mooring for its inventory. A finished pass's report comes from the journal alone.
 - Only the latest pass is remembered, so going back to an earlier number starts a new pass. A new pass only takes the old one's place once every mooring has given its inventory.
 - A scrub drops the journal's copy of a block once it has found that block sound on its drive or written it there, unless the drive has since lost it or gone offline.

@@ -25,6 +25,7 @@ pub data Findings {
   missing: Positions = Positions.empty(),
   passed_over: Positions = Positions.empty(),
   is_hopeless: Bool = false,
+  restored: Positions = Positions.empty(),  // These were missing, and have since been found sound.
 }
 
 pub fn Findings.new(width: Size) -> Findings { Findings { unchecked: Positions.below(width) } }
@@ -36,6 +37,7 @@ pub fn Findings.check_again(edit self, positions: Positions) {
   @unchecked = @unchecked.union(positions)
   @doubted = @doubted.without(positions)
   @passed_over = @passed_over.without(positions)
+  @restored = @restored.without(positions)
 }
 
 // A pass, as the journal keeps it. The counts are those of a report.
@@ -54,7 +56,10 @@ pub Progress is Bytes
 
 // Says whether progress that was read back is in range.
 pub fn Progress.fits(self, volume: Volume) -> Bool {
-  positions = @findings.faulty().union(@findings.unchecked).union(@findings.passed_over)
+  positions = @findings.faulty()
+    .union(@findings.unchecked)
+    .union(@findings.passed_over)
+    .union(@findings.restored)
   @stripes <= volume.stripes()
     and positions.without(Positions.below(volume.layout.code.width())).is_empty()
 }

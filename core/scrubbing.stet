@@ -124,6 +124,7 @@ fn Scrub.scrub_stripe(edit self, number: Size, edit station: Station) -> Bool fa
   site = Site.new(@volume, @seals, number)
   var stripe =
     Stripe.recall(site, padding(@volume, number), @survey.missing(number), edit @logbook, station)
+  if @progress.findings.is_hopeless { @reconsider(site, station) }
   if not @progress.findings.is_hopeless and not @settle(edit stripe, edit station) { return false }
   if @progress.findings.is_hopeless {
     @hopeless.push(number)
@@ -133,6 +134,17 @@ fn Scrub.scrub_stripe(edit self, number: Size, edit station: Station) -> Bool fa
 
   @finish(site, station)
   true
+}
+
+// An earlier call found this stripe hopeless, and was cut off before it could report that. The
+// verdict stands unless a missing block has come back.
+fn Scrub.reconsider(edit self, site: Site, station: Station) {
+  if @returned(site, station).is_empty() { return }
+
+  // That call may have removed some of its marks.
+  unmarked = @progress.findings.faulty().without(@unmended(site.slot.stripe))
+  @progress.findings.check_again(unmarked.without(@progress.findings.restored))
+  @progress.findings.is_hopeless = false
 }
 
 // Checks a stripe, and then rebuilds its lost blocks in memory or finds it hopeless. Returns false
@@ -161,12 +173,20 @@ fn Scrub.settle(edit self, edit stripe: Stripe, edit station: Station) -> Bool f
     // written them, their mooring is back, or the journal's copy has rotted.
     unread = Positions.below(stripe.blocks.size)
       .without(stripe.in_hand.union(stripe.lost).union(stripe.site.offline(station)))
-    if unread.is_empty() {
+    if not unread.is_empty() {
+      @progress.findings.check_again(unread)
+      continue
+    }
+
+    returned = @returned(stripe.site, station)
+    if returned.is_empty() {
       @progress.findings.is_hopeless = true
       break
     }
 
-    @progress.findings.check_again(unread)
+    // The first of these may be enough. After a cut, the rest are still to be read, not written.
+    @progress.findings.check_again(returned)
+    @save_progress()
   }
 
   // Once blocks are written or released, the stripe can't be judged again as it was.
@@ -179,23 +199,34 @@ fn Scrub.unmended(self, number: Size) -> Positions {
   @progress.findings.faulty().intersection(@logbook.contents_of(number).faulty)
 }
 
+// Padding that's still owed may have been torn, and no read would show that.
+fn Scrub.missing(self, number: Size) -> Positions {
+  torn = padding(@volume, number).intersection(@logbook.contents_of(number).owed)
+  @survey.missing(number).union(torn)
+}
+
+// The blocks that were missing when they were last checked, and that their drives now list.
+fn Scrub.returned(self, site: Site, station: Station) -> Positions {
+  findings = @progress.findings
+  findings.missing
+    .without(findings.restored.union(findings.doubted))
+    .without(@missing(site.slot.stripe).union(site.offline(station)))
+}
+
 // Finds out what state a block is in. Returns false if the allowance runs out first.
 fn Scrub.check(edit self, edit stripe: Stripe, position: Size, edit station: Station) -> Bool
     fails Error {
   claim has_paid(old station, station, @limit)
 
   number = stripe.site.slot.stripe
-  is_padding = padding(@volume, number).has(position)
-
-  // Padding that's still owed may have been torn, and no read would show that.
-  is_missing = @survey.missing(number).has(position)
-    or (is_padding and @logbook.contents_of(number).owed.has(position))
   if station.is_offline(stripe.site.home(position)) {
     @progress.findings.passed_over.add(position)
-  } else if is_missing {
+  } else if @missing(number).has(position) {
     @logbook.mark_faulty(number, position)
     @progress.findings.missing.add(position)
-  } else if not is_padding {
+  } else if padding(@volume, number).has(position) {
+    @note_sound(number, position)
+  } else {
     while @progress.findings.unchecked.has(position) {
       invariant has_paid(old station, station, @limit)
 
@@ -206,6 +237,13 @@ fn Scrub.check(edit self, edit stripe: Stripe, position: Size, edit station: Sta
 
   @progress.findings.unchecked.remove(position)
   true
+}
+
+// A block that's sound on its drive needn't be written, whatever was found before.
+fn Scrub.note_sound(edit self, number: Size, position: Size) fails Error {
+  if @logbook.contents_of(number).owed.has(position) { @logbook.remove_owed(number, position) }
+  @logbook.unmark_faulty(number, position)
+  if @progress.findings.missing.has(position) { @progress.findings.restored.add(position) }
 }
 
 fn Scrub.can_afford(self, from: Mooring, station: Station) -> Bool {
@@ -236,10 +274,9 @@ fn Scrub.read(edit self, edit stripe: Stripe, position: Size, edit station: Stat
   edit findings = @progress.findings
   if stripe.site.fetch(position, edit station) is some(sealed) {
     @logbook.save_sound(number, position, sealed)
-    if @logbook.contents_of(number).owed.has(position) { @logbook.remove_owed(number, position) }
-    @logbook.unmark_faulty(number, position)
     stripe.hold(position, sealed)
     findings.unchecked.remove(position)
+    @note_sound(number, position)
   } else if findings.doubted.has(position) {
     @logbook.mark_faulty(number, position)
     findings.damaged.add(position)
@@ -285,11 +322,11 @@ fn Scrub.finish(edit self, site: Site, station: Station) fails Error {
 
   // The journal's copy of a block may be the only one, unless its drive is known to have it sound.
   var kept = @logbook.at_risk(number, @survey.unlisted(site, station)).union(findings.passed_over)
-  var mended = Positions.empty()
+  var mended = findings.restored
   if findings.is_hopeless {
-    kept = kept.union(findings.faulty())
+    kept = kept.union(findings.faulty().without(findings.restored))
   } else {
-    mended = findings.faulty().without(site.offline(station))
+    mended = mended.union(findings.faulty().without(site.offline(station)))
   }
 
   @logbook.tidy(number, kept)

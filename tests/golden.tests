@@ -17,6 +17,9 @@ const drives: [u8] = embed "golden/drives.txt"  // Each line is a mooring, a str
 const first_journal: [u8] = embed "golden/first-journal.txt"  // Each is a name and an entry.
 const tuned_journal: [u8] = embed "golden/tuned-journal.txt"
 
+// The first version with a scrub (1929e90) left this after one read, with drives 0 and 1 lost.
+const scrub_journal: [u8] = embed "golden/scrub-journal.txt"
+
 const readings: Text = "11.4 C, 35.1 PSU\n".repeat(8)
 
 fn unhex(text: [u8]) -> List<u8> { codec.from_hex(text) else panic("this is hex") }
@@ -34,8 +37,9 @@ fn old_herd(journal: [u8] = []) -> Herd {
     herd.drives[number(line[0])].blocks[slot] = unhex(line[2])
   }
 
-  for line in journal.words().list().chunks(2) {
-    herd.journal[line[0].utf8_lossy()] = unhex(line[1])
+  for line in journal.utf8_lossy().lines() {
+    (name, entry) = line.cut(' ')
+    herd.journal[name] = unhex(entry else "")
   }
 
   herd
@@ -81,5 +85,14 @@ test "a scrub follows a repair from an old journal, and adds to its count" {
 
   expect scrub(edit herd, volume).mended == 9
   expect journaled_traffic(edit herd, volume).remote_reads == 24 + herd.fetches.size
+  expect herd.drives == old_herd().drives and has_only_records(herd)
+}
+
+test "a pass is carried on from an old journal, with its findings and its block" {
+  var herd = old_herd(scrub_journal)
+  for lost in 2..=4 { herd.lose_drive(lost) }
+  report = scrub(edit herd, old_volume())
+  expect report.hopeless.is_empty() and report.missing[0] == 1 and report.missing[1] == 1
+  expect not herd.fetches.has(2) and herd.puts.all(to => 2 <= to <= 4)
   expect herd.drives == old_herd().drives and has_only_records(herd)
 }

@@ -413,3 +413,65 @@ test "a stripe isn't hopeless for want of drives that have been put back" {
   expect scrub(edit herd, volume) == put_back_report()
   expect herd.puts.is_empty() and herd.fetches.size == 54 and has_only_records(herd)
 }
+
+test "a scrub goes back for blocks within its allowance" {
+  var (herd, volume) = put_back(4)
+  for reads in 2..54 {
+    expect not scrub(edit herd, volume, allowance: 1).is_finished and herd.fetches.size == reads
+  }
+
+  expect scrub(edit herd, volume, allowance: 1) == put_back_report() and herd.puts.is_empty()
+}
+
+test "a scrub that goes back for blocks can be cut off at every step" {
+  (start, volume) = put_back(4)
+  cut = each(Cut.all)
+  var steps: Size = 0
+  while cut_off(start, volume, steps, cut) is some(stopped) {
+    var herd = copy stopped
+    expect scrub(edit herd, volume) == put_back_report()
+    expect herd.puts.is_empty() and herd.fetches.size <= 55 and has_only_records(herd)
+    steps += 1
+  }
+}
+
+test "drives can be put back after a cut at any step before their stripe is reported hopeless" {
+  (whole, volume) = herd_with(readings(192), layout)
+  var start = copy whole, steps: Size = 0
+  for lost in 0..3 { start.lose_drive(lost) }
+  damage(edit start, volume, 0, [3])
+  while cut_off(start, volume, steps, :before) is some(stopped) {
+    var herd = copy stopped
+    for at in 0..3 { herd.drives[at] = whole.drives[at] }
+    expect scrub(edit herd, volume).hopeless.is_empty()
+    expect herd.drives == whole.drives and has_only_records(herd)
+    steps += 1
+  }
+}
+
+test "a scrub doesn't go back for blocks that it can rebuild" {
+  var (herd, volume) = put_back(3)
+  expect scrub(edit herd, volume).mended == 3
+  expect herd.puts == [0, 1, 2] and herd.fetches.size == 51
+}
+
+test "a block that comes back damaged is asked for twice, and only a sound one counts as mended" {
+  var (herd, volume) = put_back(5)
+  damage(edit herd, volume, 0, [0, 1, 2, 3])
+  report = scrub(edit herd, volume)
+  expect report.hopeless == [0] and report.mended == 1
+  expect report.missing.size == 5 and report.damaged.size == 4
+  expect herd.puts.is_empty() and herd.fetches.size == 58
+}
+
+test "padding that comes back is neither fetched nor written" {
+  // Positions 0 to 3 have data, and position 5 only has zeros.
+  (whole, volume) = herd_with(readings(64), layout)
+  var herd = copy whole
+  for lost in 0..=5 { herd.lose_drive(lost) }
+  _ = scrub(edit herd, volume, allowance: 1)
+  herd.drives = whole.drives
+  report = scrub(edit herd, volume)
+  expect report.hopeless.is_empty() and report.mended == 6
+  expect herd.puts.is_empty() and not herd.fetches.has(5)
+}
