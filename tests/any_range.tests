@@ -20,6 +20,22 @@ pub Tap is Drives {
   }
 }
 
+pub type Fault = drop | garble
+
+// Spoils the first read of one stripe from one mooring.
+pub data Spoiler { target: (Size, Size)?, fault: Fault }
+
+pub Spoiler is Drives {
+  forward inventory, put
+
+  fn fetch(edit self, mooring: Size, slot: Slot) -> Drives.fetch {
+    answer = Drives.fetch(mooring, slot)
+    if @target != (slot.stripe, mooring) { return answer }
+    @target = none
+    if @fault is :drop { :unreachable } else { :block(readings(24)) }
+  }
+}
+
 type Scene { whole: Herd, herd: Herd, volume: Volume, station: Station, model: Model }
 
 fn any_scene(edit rng: random.Rng) -> Scene {

@@ -3,12 +3,10 @@
 import mooring { Error, Station, Volume }
 import random
 import mooring/devices { Drives, Journal, Slot }
-import ./any_range { Tap }
+import ./any_range { Fault, Tap }
 import ./setup { readings }
 import ./storms { any_herd, batter, expect_fair_ending }
 import ./trial { Call }
-
-type Fault = drop | garble
 
 // Spoils fetches at random, but never two in a row from the same mooring.
 type PoorLink { faults: List<Fault>, rng: random.Rng, just_spoiled: Set<Size> = Set() }

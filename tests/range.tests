@@ -3,6 +3,7 @@
 import mooring { Layout, Station, Traffic, Volume }
 import mooring/devices { Drives, Slot }
 import mooring/herd { Herd }
+import ./any_range { Spoiler }
 import ./setup { herd_with, journaled_traffic, ship, ship_without }
 
 const layout = Layout { moorings: 18, block_size: 16 }
@@ -157,4 +158,35 @@ test "a cancel stops a range, and isn't taken for a lost block" {
   Drives.fetch.answer_next(:canceled)
   expect load_range(edit herd, volume, 20, 8) fails :canceled
   expect Drives.fetch.calls.size == 1
+}
+
+// Garbles the first read of stripe 0 from a mooring.
+fn load_garbled(
+  edit herd: Herd,
+  volume: Volume,
+  from: Size,
+  start: Int,
+  count: Int,
+  take station: Station = ship(),
+) -> List<u8> {
+  with Drives = edit herd {
+    with Drives = Spoiler { target: (0, from), fault: :garble } {
+      mooring.load_range(volume, edit station, start, count)
+    }
+  }
+}
+
+test "one garbled read doesn't cost a range that has nothing to spare" {
+  var (herd, volume) = three_stripes()
+  expect load_garbled(edit herd, volume, 3, 48, 8, ship_without([0, 1, 2])) == stored(48, 55)
+  expect herd.fetches == [3, 3]
+
+  for lost in 0..3 { herd.lose_drive(lost) }
+  expect load_garbled(edit herd, volume, 3, 0, 64) == stored(0, 63)
+}
+
+test "a garbled block isn't asked for again if it can be rebuilt" {
+  var (herd, volume) = three_stripes()
+  expect load_garbled(edit herd, volume, 1, 20, 8) == stored(20, 27)
+  expect herd.fetches == [1, 0, 2, 3, 4]
 }
