@@ -20,6 +20,10 @@ pub Tap is Drives {
   }
 }
 
+pub fn Tap.most_for_a_block(self) -> Size {
+  @asked.map(read => @asked.count(other => other == read)).max() else 0
+}
+
 pub type Fault = drop | garble
 
 // Spoils the first read of one stripe from one mooring.
@@ -150,5 +154,34 @@ test "any range is loaded if the survivors determine it, with no needless read" 
     for _ in 0..3 {
       scene.expect_fair_range(rng.below(size + 2), rng.below(most + 1))
     }
+  }
+}
+
+// Returns a range's bytes, unless it fails, and the reads that it made.
+fn Scene.load_through(self, take spoiler: Spoiler, start: Size, count: Size) -> (List<u8>?, Tap) {
+  var herd = copy @herd, station = copy @station, tap = Tap {}
+  loaded = with Drives = edit herd {
+    with Drives = edit spoiler {
+      with Drives = edit tap {
+        some(mooring.load_range(@volume, edit station, start, count)) catch _ { none }
+      }
+    }
+  }
+
+  (loaded, tap)
+}
+
+test "whichever one read is garbled or dropped, a range gives the same bytes" (
+  seed: Int,
+  fault: Fault,
+) {
+  set_time_limit(120s)
+  var rng = random.new(seed)
+  scene = any_scene(edit rng)
+  (start, count) = (rng.below(scene.volume.size), rng.below(3 * scene.volume.layout.stripe_size()))
+  (expected, perfect) = scene.load_through(Spoiler { target: none, fault }, start, count)
+  for target in perfect.asked {
+    (loaded, tap) = scene.load_through(Spoiler { target, fault }, start, count)
+    expect loaded == expected and tap.most_for_a_block() <= 2
   }
 }
