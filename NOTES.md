@@ -2,7 +2,6 @@
 
 ## Open questions about the spec
 - **Does a block that comes back count as mended if its stripe is still hopeless?** We assume so, since the ticket makes no exception. So a hopeless stripe can add to a report's `mended`, though nothing of it is written.
-- **Should a range ask again before it gives up?** We assume not, since the ticket says that no block is asked for twice in a call. But a read that the link garbles looks just like a damaged block. So where a stripe has nothing to spare, `load_range` can fail as `:undetermined` though the drives have enough, and `load`, which asks once more, would succeed. Calling it again then gets the bytes.
 
 ## Rules that must always hold
 1. What I read back, and every block that's rebuilt, is byte for byte what was written.
@@ -29,7 +28,7 @@
 - Only fetches of blocks count as remote reads, including those that fail. Inventories and writes don't.
 - A large `store` writes a batch of stripes to one drive after another, so one that fails may have written no stripe in full.
 - A mooring that doesn't answer stops a `store`, a `repair`, a `salvage` or a `scrub`. The last three go on without it once it's in the station's `offline`. `load` and `load_range` work around it unasked, and leave it alone until a stripe can't do without it.
-- Before a whole load, a repair or a salvage gives up on a stripe, it asks once more for each block that was asked for and came damaged, or didn't come. `load_range` never asks for a block twice. Either load says `:unreachable` only if the blocks of the moorings that didn't answer might be enough.
+- Before a load, a range, a repair or a salvage gives up on a stripe, it asks once more for each block that was asked for and came damaged, or didn't come. `load_range` first tries the moorings that it has left alone. Either load says `:unreachable` only if the blocks of the moorings that didn't answer might be enough.
 - A timeout or a malformed answer counts as `:unreachable` from a drive, and as `:journal_failed` from the journal. A call whose task is canceled fails with `:canceled` at its next use of a port, and can be made again.
 - `:undetermined` is about the moorings that aren't `offline`. It lists every stripe that the inventories and the journal show to be hopeless, or else the first that turns out to be. For `load` and `load_range` it's always the first.
 - A range only needs its own blocks, so it can be had from a hopeless stripe if those are sound or can be rebuilt.

@@ -43,12 +43,12 @@ pub fn load(volume: Volume, edit at: Station) -> List<u8> fails Error uses Drive
   claim never uses Drives.fetch except [Station.fetch]
   claim before Drives.fetch(from, _) { not (old at).offline.has(from) }
 
-  loading.load(volume, edit at, 0, volume.size, may_ask_twice: true)
+  loading.load(volume, edit at, 0, volume.size, is_frugal: false)
 }
 
 // Returns `count` bytes of a volume's data from `start`, or as many as there are before its end. It
 // fetches the blocks that hold them, and others only to rebuild one of those in memory. It fails as
-// `load` does, but never asks for a block twice, so over a poor link another call may succeed.
+// `load` does. It only asks for a block a second time if it would otherwise give up on the stripe.
 pub fn load_range(volume: Volume, edit at: Station, start: Int, count: Int) -> List<u8> fails Error
     uses Drives {
   require start >= 0, count >= 0
@@ -65,7 +65,7 @@ pub fn load_range(volume: Volume, edit at: Station, start: Int, count: Int) -> L
         < min(min(start + count, volume.size), (slot.stripe + 1) * size)
   }
 
-  loading.load(volume, edit at, start, count, may_ask_twice: false)
+  loading.load(volume, edit at, start, count, is_frugal: true)
 }
 
 // Rebuilds every block that a drive lacks, and any that turn out to be damaged on the way. Returns

@@ -13,7 +13,7 @@ type Loader {
   volume: Volume,
   start: Size,
   end: Size,
-  may_ask_twice: Bool,
+  is_frugal: Bool,
   data_positions: List<Size>,
   data: List<u8> = [],           // Each block of the range goes straight to its place in here.
   silent: Set<Mooring> = Set(),  // These didn't answer, and are only asked as a last resort.
@@ -21,20 +21,21 @@ type Loader {
   // These are about the current stripe.
   needed: Positions = Positions.empty(),  // The blocks that hold some of the range.
   asked: Positions = Positions.empty(),
+  asked_twice: Positions = Positions.empty(),
   lost: Positions = Positions.empty(),
   in_hand: Positions = Positions.empty(),
   aside: List<(Size, List<u8>)> = [],  // Fetched blocks that aren't whole in `data`, by position.
   sums: List<List<u8>> = [],
 }
 
-// A range that runs past the end of the volume is cut short there. `may_ask_twice` says whether a
-// block that was asked for and didn't come gets another chance before its stripe is given up.
+// A range that runs past the end of the volume is cut short there. A load that `is_frugal` only
+// asks for a block again once it has tried everything else, and never asks a third time.
 pub fn load(
   volume: Volume,
   edit station: Station,
   start: Int,
   count: Int,
-  may_ask_twice: Bool,
+  is_frugal: Bool,
 ) -> List<u8> fails Error {
   require start >= 0, count >= 0
   claim station.has_metered(old station, Drives.fetch.calls)
@@ -45,7 +46,7 @@ pub fn load(
 
   (code, seals, stripe_size) = (volume.layout.code, volume.seals(), volume.layout.stripe_size())
   data_positions = List.filled_by(code.data_blocks(), index => code.data_position(index))
-  var loader = Loader { volume, start, end, may_ask_twice, data_positions }
+  var loader = Loader { volume, start, end, is_frugal, data_positions }
   var routes = Routes.new(volume.layout, station.effort)
   for stripe in start / stripe_size..end.ceil_div(stripe_size) {
     loader.gather(Site.new(volume, seals, stripe), edit routes, edit station)
@@ -70,6 +71,7 @@ fn Loader.gather(edit self, site: Site, edit routes: Routes, edit station: Stati
   }
 
   if @lost.is_empty() { return }
+  @asked_twice = Positions.empty()
   @in_hand = @needed.without(@lost).union(padding(@volume, site.slot.stripe))
   loop {
     invariant station.has_metered(old station, Drives.fetch.calls)
@@ -95,14 +97,16 @@ fn Loader.pattern(self, in_hand: Positions) -> Pattern {
 }
 
 // Before giving up on a stripe, this asks for the blocks that were passed over on silent moorings.
-// If it may, it also asks again for those that didn't come, since the link may have dropped or
-// garbled them. Returns true as soon as there's a plan.
+// It also asks again for those that didn't come, since the link may have dropped or garbled them.
+// Returns true as soon as there's a plan.
 fn Loader.try_again(edit self, site: Site, edit routes: Routes, edit station: Station) -> Bool
     fails Error {
   claim station.has_metered(old station, Drives.fetch.calls)
 
-  for position in @lost.list() {
-    if @asked.has(position) and not @may_ask_twice { continue }
+  order = if @is_frugal { @lost.without(@asked).list() + @lost.list() } else { @lost.list() }
+  for position in order {
+    if not @lost.has(position) or (@is_frugal and @asked_twice.has(position)) { continue }
+    if @asked.has(position) { @asked_twice.add(position) }
     _ = @silent.swap_remove(site.home(position))
     if @fetch_all(site, [position], edit station)
         and routes.has_plan(site.first_home, @pattern(@in_hand), station) {

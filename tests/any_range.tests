@@ -98,7 +98,7 @@ fn Scene.expect_fair_range(self, start: Size, count: Size) {
   }
 
   expect herd.puts.is_empty() and not herd.fetches.any(from => station.offline.has(from))
-  expect Set.of(tap.asked).size == tap.asked.size
+  expect tap.most_for_a_block() <= 2
   remote = herd.fetches.filter(from => from != station.mooring)
   battery = remote.sum(from => Int(station.link_costs[from]))
   expect station.traffic == Traffic { remote_reads: remote.size, battery }
@@ -133,7 +133,11 @@ fn Scene.stops_at(self, stripe: Size, start: Size, end: Size, tap: Tap, error: E
     if (rest & ~known) == 0 { expect (asked & ~needed) == (rest & ~needed & ~padding) }
   }
 
-  if @model.determines(known, needed) { return false }
+  if @model.determines(known, needed) {
+    expect tap.asked.count(read => read.0 == stripe) == positions(asked).size
+    return false
+  }
+
   if error is some(:unreachable(home)) {
     expect not @herd.drives[home].is_reachable and tap.asked.has((stripe, home))
     online = @homed(stripe, at => not @station.offline.has(at))

@@ -46,26 +46,18 @@ test "a load over a poor link ends as it does over a perfect one" (seed: Int, ca
   }
 }
 
-test "a poor link may stop a range, but doesn't change its bytes or get a block asked for twice" (
-  seed: Int,
-) {
+test "a poor link doesn't stop a range, or get a block asked for more than twice" (seed: Int) {
   var rng = random.new(seed)
   var (herd, volume) = any_herd(edit rng), ship = Station { mooring: 99 }, tap = Tap {}
   start = rng.below(volume.size)
   count = 1 + rng.below(volume.size - start)
   loaded = with Drives = edit herd {
     with Drives = PoorLink { faults: [:drop, :garble], rng } {
-      with Drives = edit tap {
-        some(mooring.load_range(volume, edit ship, start, count)) catch e {
-          expect e is :undetermined(_) | :unreachable(_)
-          none
-        }
-      }
+      with Drives = edit tap { mooring.load_range(volume, edit ship, start, count) }
     }
   }
 
-  if loaded is some(bytes) { expect bytes == readings(volume.size)[start..start + count] }
-  expect Set.of(tap.asked).size == tap.asked.size
+  expect loaded == readings(volume.size)[start..start + count] and tap.most_for_a_block() <= 2
 }
 
 test "a repair over a link that garbles only refuses data that's gone" (seed: Int, call: Call) {

@@ -125,20 +125,17 @@ test "a range's rebuild doesn't fetch padding" {
   expect herd.fetches == [5]
 }
 
-test "a range gives up on a stripe without asking for a block again" {
+test "a range gives up on a stripe after asking once more for each block that didn't come" {
   var (herd, volume) = three_stripes()
   damage(edit herd, volume, 0, [0, 1, 2, 3])
   expect load_range(edit herd, volume, 0, 200) fails :undetermined([0])
-  expect herd.fetches == [0, 1, 2, 3, 5, 6, 7, 8, 10, 11, 12, 13]
+  expect herd.fetches == [0, 1, 2, 3, 5, 6, 7, 8, 10, 11, 12, 13, 0, 1, 2, 3]
 }
 
-test "if the link spoils a read that a range can't do without, it takes another call" {
+test "if the link spoils a read that a range can't do without, it's made again" {
   var (herd, volume) = three_stripes()
   damage(edit herd, volume, 0, [1, 2, 3])
-  Drives.fetch.answer_next(:unreachable)
-  expect load_range(edit herd, volume, 0, 64) fails :unreachable(0)
-  Drives.fetch.answer_next(:block(stored(0, 23)))
-  expect load_range(edit herd, volume, 0, 64) fails :undetermined([0])
+  Drives.fetch.answer_next(each(:unreachable, :block(stored(0, 23))))
   expect load_range(edit herd, volume, 0, 64) == stored(0, 63)
 }
 
@@ -151,6 +148,15 @@ test "a silent mooring is only asked for a later block if the range can't do wit
   damage(edit herd, volume, 1, [15, 16, 17, 0])
   Drives.fetch.answer_next(:unreachable)
   expect load_range(edit herd, volume, 180, 180) == stored(180, 359) and herd.fetches.last() == 13
+}
+
+test "a range tries a silent mooring before it asks for any block again" {
+  var (herd, volume) = three_stripes()
+  damage(edit herd, volume, 1, [11, 12, 14])
+  Drives.fetch.answer_next(:unreachable)
+  expect load_range(edit herd, volume, 180, 180) == stored(180, 359)
+  reads = Drives.fetch.calls.map(call => (call.args.slot.stripe, call.args.mooring))
+  expect reads.has((1, 13)) and Set.of(reads).size == reads.size
 }
 
 test "a cancel stops a range, and isn't taken for a lost block" {
