@@ -69,7 +69,7 @@ pub fn Logbook.turn_to(edit self, stripe: Size) {
 }
 
 fn Logbook.save_making_room(edit self, take name: Text, entry: List<u8>) fails Error {
-  while not try_save(name, entry) {
+  while not try_save(name, copy entry) {
     if not @give_up_a_block() { fail :journal_failed }
   }
 }

@@ -201,8 +201,9 @@ fn Scrub.unmended(self, number: Size) -> Positions {
 
 // Padding that's still owed may have been torn, and no read would show that.
 fn Scrub.missing(self, number: Size) -> Positions {
-  torn = padding(@volume, number).intersection(@logbook.contents_of(number).owed)
-  @survey.missing(number).union(torn)
+  (unlisted, zeros) = (@survey.missing(number), padding(@volume, number))
+  if zeros.is_empty() { return unlisted }
+  unlisted.union(zeros.intersection(@logbook.contents_of(number).owed))
 }
 
 // The blocks that were missing when they were last checked, and that their drives now list.
@@ -241,8 +242,9 @@ fn Scrub.check(edit self, edit stripe: Stripe, position: Size, edit station: Sta
 
 // A block that's sound on its drive needn't be written, whatever was found before.
 fn Scrub.note_sound(edit self, number: Size, position: Size) fails Error {
-  if @logbook.contents_of(number).owed.has(position) { @logbook.remove_owed(number, position) }
-  @logbook.unmark_faulty(number, position)
+  contents = @logbook.contents_of(number)
+  if contents.owed.has(position) { @logbook.remove_owed(number, position) }
+  if contents.faulty.has(position) { @logbook.unmark_faulty(number, position) }
   if @progress.findings.missing.has(position) { @progress.findings.restored.add(position) }
 }
 
