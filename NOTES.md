@@ -2,6 +2,7 @@
 
 ## Open questions about the spec
 - **Does a block that comes back count as mended if its stripe is still hopeless?** We assume so, since the ticket makes no exception. So a hopeless stripe can add to a report's `mended`, though nothing of it is written.
+- **Should a resumed repair use a survivor that's left in the journal from a stripe it had finished, if the drive still lists that block?** We assume so, by rule 5, though the ticket says that reads stay as they were. If that stripe has had another loss, the repair makes fewer reads, and doesn't see damage to the blocks that it didn't fetch.
 
 ## Rules that must always hold
 1. What I read back, and every block that's rebuilt, is byte for byte what was written.

@@ -1,4 +1,5 @@
 # Reviews
+All six bugs below have since been fixed, and a range now asks again. The owner has settled the other questions as things work today.
 
 ## 2027-01-06, at 79591f7
 Two bugs. In both, `repair` and `salvage` delete the only copy of a block from the journal, so data that could have been rebuilt is lost for good. I saw no wrong bytes, panic or hang.
