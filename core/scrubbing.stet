@@ -210,7 +210,7 @@ fn Scrub.missing(self, number: Size) -> Positions {
 fn Scrub.returned(self, site: Site, station: Station) -> Positions {
   findings = @progress.findings
   findings.missing
-    .without(findings.restored.union(findings.doubted))
+    .without(findings.restored.union(findings.damaged.intersection(findings.doubted)))
     .without(@missing(site.slot.stripe).union(site.offline(station)))
 }
 

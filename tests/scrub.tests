@@ -475,3 +475,16 @@ test "padding that comes back is neither fetched nor written" {
   expect report.hopeless.is_empty() and report.mended == 6
   expect herd.puts.is_empty() and not herd.fetches.has(5)
 }
+
+test "one garbled read doesn't stop a scrub from going back for a block that comes and goes" {
+  var (herd, volume) = put_back(4)
+  damage(edit herd, volume, 0, [1, 2, 3])
+  _ = scrub(edit herd, volume, allowance: 13)
+  Drives.fetch.answer_next(:block(readings(24)))
+  _ = scrub(edit herd, volume, allowance: 1)
+  herd.lose_drive(0)
+  _ = scrub(edit herd, volume, allowance: 1)
+
+  herd.drives[0] = three_stripes().0.drives[0]
+  expect scrub(edit herd, volume).hopeless.is_empty() and is_as_stored(herd)
+}
