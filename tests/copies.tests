@@ -2,7 +2,7 @@
 
 import mooring { Layout, Station, Volume }
 import mooring/devices { Drives, Slot }
-import mooring/herd { Herd }
+import mooring/herd { Cut, Herd }
 import ./setup { has_only_records, herd_with, repair, salvage, scrub, ship, ship_without }
 import ./trial { Call, attempt }
 
@@ -11,10 +11,10 @@ const layout = Layout { moorings: 18, block_size: 16 }
 fn stored(size: Size) -> List<u8> { List.filled_by(size, i => u8(i % 251)) }
 
 // Drive 1 is lost, and its repair is cut off.
-fn cut_repair(size: Size, steps: Size) -> (Herd, Volume) {
+fn cut_repair(size: Size, steps: Size, cut: Cut = :before) -> (Herd, Volume) {
   var (herd, volume) = herd_with(stored(size), layout)
   herd.lose_drive(1)
-  herd.cut_power(steps, :before)
+  herd.cut_power(steps, cut)
   expect attempt(edit herd, volume, ship()) is not none and herd.restore_power()
   (herd, volume)
 }
@@ -106,4 +106,45 @@ test "a block that came garbled and then sound isn't kept for a stripe that's ab
   expect salvage(edit herd, volume, ship()).abandoned == [0]
   expect Drives.fetch.calls.count(call => call.args.mooring == 2) == 2
   expect not herd.journal.any((name, _) => name.contains("fetched"))
+}
+
+test "a resumed repair uses the survivors of a finished stripe, and doesn't see damage to them" {
+  var (herd, volume) = cut_repair(384, 34)
+  expect herd.fetches.size == 5
+  herd.fetches.clear()
+  herd.lose_drive(0)
+  expect herd.damage(2, Slot { volume: volume.id, stripe: 0 })
+  expect repair(edit herd, volume, ship()) == 4 and herd.fetches == [3, 4, 5, 16, 17]
+
+  report = scrub(edit herd, volume)
+  expect report.damaged.size == 1 and report.damaged[2] == 1 and report.mended == 1
+  expect_whole(edit herd, volume)
+}
+
+test "if the journal is emptied after a torn write, only a scrub mends that block" {
+  var (herd, volume) = cut_repair(192, 38, :during)
+  expect herd.puts == [1]
+  herd.journal.clear()
+  expect repair(edit herd, volume, ship()) == 0
+
+  report = scrub(edit herd, volume)
+  expect report.damaged.size == 1 and report.damaged[1] == 1 and report.mended == 1
+  expect_whole(edit herd, volume)
+}
+
+test "a load fails until the journal's only copies have been written" {
+  var (herd, volume) = herd_with(stored(576), layout), station = ship()
+  away = ship_without([0, 1, 2, 3])
+  _ = scrub(edit herd, volume, allowance: 4)
+  expect scrub(edit herd, volume, away).is_finished
+  expect scrub(edit herd, volume, away, pass: 2).passed_over == 12
+
+  for lost in away.offline { herd.lose_drive(lost) }
+  with Drives = edit herd {
+    expect mooring.load(volume, edit station) fails :undetermined([0])
+  }
+
+  report = scrub(edit herd, volume, pass: 3)
+  expect report.mended == 12 and report.hopeless.is_empty()
+  expect_whole(edit herd, volume)
 }

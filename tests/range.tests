@@ -196,3 +196,17 @@ test "a garbled block isn't asked for again if it can be rebuilt" {
   expect load_garbled(edit herd, volume, 1, 20, 8) == stored(20, 27)
   expect herd.fetches == [1, 0, 2, 3, 4]
 }
+
+test "a load asks again in the stripe's order, and a range tries the silent mooring first" {
+  var (herd, volume) = three_stripes(), station = ship()
+  damage(edit herd, volume, 1, [11, 12, 14])
+  herd.drives[13].is_reachable = false
+  with Drives = edit herd {
+    expect mooring.load(volume, edit station) fails :unreachable(13)
+  }
+
+  expect herd.fetches.size == 28 and herd.fetches[24..] == [11, 12, 13, 14]
+
+  expect load_range(edit herd, volume, 0, 576) fails :unreachable(13)
+  expect herd.fetches.size == 29 and herd.fetches[24..] == [13, 11, 12, 13, 14]
+}

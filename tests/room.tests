@@ -320,9 +320,9 @@ fn scrub_within(
   volume: Volume,
   pass: Int,
   allowance: Size?,
+  take station: Station = Station { mooring: 0 },
 ) -> ScrubReport {
   quota = Quota.new(room, herd)
-  var station = Station { mooring: 0 }
   with Drives, Journal = edit herd {
     with Journal = take quota { mooring.scrub(volume, edit station, pass, allowance) }
   }
@@ -375,4 +375,17 @@ test "a salvage can take a paused scrub's room, and the pass keeps its place" {
   expect scrub_within(room, edit herd, volume, 1, none)
     == ScrubReport { is_finished: true, stripes: 3 }
   expect herd.fetches.size == 1 + 2 * 18
+}
+
+test "a journal with no room at all stops every call before it reads or writes" {
+  layout = Layout { moorings: 18, block_size: 16 }
+  var (herd, volume) = herd_with(List.filled_by(576, i => u8(i % 251)), layout)
+  herd.lose_drive(1)
+  for call in [Call.salvage, :repair] {
+    expect attempt_within(0, edit herd, volume, call, ship()) is some(:journal_failed)
+  }
+
+  expect scrub_within(0, edit herd, volume, 1, none, ship()) fails :journal_failed
+  expect herd.fetches.is_empty() and herd.puts.is_empty()
+  expect salvage(edit herd, volume, ship()).blocks_written == 3
 }

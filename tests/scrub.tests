@@ -488,3 +488,26 @@ test "one garbled read doesn't stop a scrub from going back for a block that com
   herd.drives[0] = three_stripes().0.drives[0]
   expect scrub(edit herd, volume).hopeless.is_empty() and is_as_stored(herd)
 }
+
+test "a new pass that can't get its inventories leaves the old one its place" {
+  var (herd, volume) = three_stripes()
+  _ = scrub(edit herd, volume, allowance: 20)
+  herd.drives[6].is_reachable = false
+  expect scrub(edit herd, volume, pass: 2) fails :unreachable(6)
+
+  herd.drives[6].is_reachable = true
+  herd.fetches.clear()
+  expect scrub(edit herd, volume) == all_sound() and herd.fetches.size == 34
+  expect journaled_traffic(edit herd, volume).remote_reads == 54
+}
+
+test "a scrub doesn't go back for blocks that it found damaged" {
+  var (herd, volume) = three_stripes()
+  damage(edit herd, volume, 0, [0, 1, 2, 3])
+  _ = scrub(edit herd, volume, allowance: 8)
+  herd.drives = three_stripes().0.drives
+
+  damaged = counts([(0, 1), (1, 1), (2, 1), (3, 1)])
+  expect scrub(edit herd, volume) == ScrubReport { ..all_sound(), hopeless: [0], damaged }
+  expect scrub(edit herd, volume, pass: 2) == all_sound() and herd.puts.is_empty()
+}
