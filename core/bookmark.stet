@@ -27,12 +27,7 @@ pub fn Logbook.save_progress(self, edit progress: Progress) fails Error {
 pub fn Logbook.save_sound(edit self, stripe: Size, position: Size, take sealed: List<u8>)
     fails Error {
   save(@name(stripe, :sound(position)), sealed)
-  @note(stripe, :sound(position))
-}
-
-fn Logbook.drop_sound(edit self, stripe: Size, position: Size) fails Error {
-  remove(@name(stripe, :sound(position)))
-  @notes_on(stripe).sound.remove(position)
+  @catalog.add(stripe, :sound(position))
 }
 
 // Whoever delivers the block removes this mark, which tells the scrub that it needn't. An owed
@@ -40,18 +35,16 @@ fn Logbook.drop_sound(edit self, stripe: Size, position: Size) fails Error {
 // can't mend.
 pub fn Logbook.mark_faulty(edit self, stripe: Size, position: Size) fails Error {
   save(@name(stripe, :faulty(position)), [])
-  @note(stripe, :faulty(position))
+  @catalog.add(stripe, :faulty(position))
 }
 
 pub fn Logbook.unmark_faulty(edit self, stripe: Size, position: Size) fails Error {
-  if not @contents_of(stripe).faulty.has(position) { return }
-  remove(@name(stripe, :faulty(position)))
-  @notes_on(stripe).faulty.remove(position)
+  if @contents_of(stripe).faulty.has(position) { @drop_entry(stripe, :faulty(position)) }
 }
 
 // The stripes that have blocks or marks of a scrub's.
 pub fn Logbook.scrubbed_stripes(self) -> List<Size> {
-  @contents.filter_map((stripe, contents) => {
+  @catalog.stripes.filter_map((stripe, contents) => {
     if contents.sound.union(contents.faulty).is_empty() { none } else { stripe }
   })
 }
@@ -67,7 +60,7 @@ pub fn Logbook.release(edit self, site: Site, kept: Positions, missing: Position
       @save_fetched(stripe, position, sealed)
     }
 
-    @drop_sound(stripe, position)
+    @drop_entry(stripe, :sound(position))
   }
 
   is_clear = @contents_of(stripe).fetched.union(contents.owed).is_empty()
@@ -75,23 +68,21 @@ pub fn Logbook.release(edit self, site: Site, kept: Positions, missing: Position
     if is_clear or missing.has(position) { @unmark_faulty(stripe, position) }
   }
 
-  left = Contents { ..@contents_of(stripe), confirmed: Positions.empty() }
-  if left == Contents {} { _ = @contents.swap_remove(stripe) } else { @contents[stripe] = left }
+  @catalog.forget_if_empty(stripe)
 }
 
 // Records how a stripe has ended, in place of what an earlier pass said.
 pub fn Logbook.set_hopeless(edit self, stripe: Size, is_hopeless: Bool) fails Error {
   if is_hopeless {
     save(@name(stripe, :hopeless), [])
-    @hopeless.add(stripe)
-  } else if @hopeless.has(stripe) {
-    remove(@name(stripe, :hopeless))
-    @hopeless.swap_remove(stripe)
+    @catalog.add(stripe, :hopeless)
+  } else if @catalog.hopeless.has(stripe) {
+    @drop_entry(stripe, :hopeless)
   }
 }
 
 pub fn Logbook.hopeless_before(self, end: Size) -> List<Size> {
   claim result.all(stripe => stripe < end)
 
-  @hopeless.keys().filter(stripe => stripe < end).sorted()
+  @catalog.hopeless.keys().filter(stripe => stripe < end).sorted()
 }

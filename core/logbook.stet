@@ -20,13 +20,12 @@ import crc
 import ../devices { Journal }
 import ../station { Error, Price, Station, Traffic }
 import ../volume { Volume, seal_size }
+import ./catalog { Catalog, Contents, Entry }
 import ./positions { Positions }
 import ./progress { Progress }
 import ./routes { Itinerary, Route }
 import ./site { Site, padding }
 import ./survey { Survey }
-
-pub type Entry = plan | fetched(Size) | owed(Size) | sound(Size) | faulty(Size) | hopeless
 
 pub data Plan { wanted: List<Size>, reads: List<Size> }
 Plan is Bytes
@@ -34,25 +33,12 @@ Plan is Bytes
 data Tally { traffic: Traffic }
 Tally is Bytes
 
-// The entries that a stripe has.
-pub data Contents {
-  has_plan: Bool = false,
-  fetched: Positions = Positions.empty(),
-  owed: Positions = Positions.empty(),
-  sound: Positions = Positions.empty(),
-  faulty: Positions = Positions.empty(),
-  // This has no entry. It's the blocks that this run has seen sound on their drives, or put there.
-  confirmed: Positions = Positions.empty(),
-}
-
 pub type Logbook {
   volume: Volume,
   prefix: Text,
   tally_names: [Text; 2],
   progress_names: [Text; 2],
-  // By stripe. This leaves out a fresh stripe that this run has staged, as its caller knows.
-  contents: Map<Size, Contents> = Map(),
-  hopeless: Set<Size> = Set(),
+  catalog: Catalog = Catalog.empty(),
   last_name: Text,  // Names are written in here, after the prefix.
   desk: Desk,
   room: Room = Room {},
@@ -84,7 +70,7 @@ pub fn Logbook.open(volume: Volume) -> Logbook fails Error {
   for name in names {
     ending = name.strip_prefix(logbook.prefix) else continue
     if logbook.parse(ending) is some((stripe, entry)) {
-      logbook.note(stripe, entry)
+      logbook.catalog.add(stripe, entry)
     } else {
       logbook.desk.note(ending)
     }
@@ -143,23 +129,17 @@ fn Logbook.write_tally(edit self, traffic: Traffic) fails Error {
   (@tallied, @traffic) = (traffic, traffic)
 }
 
-pub fn Logbook.has_entries(self, stripe: Size) -> Bool {
-  not @contents.is_empty() and @contents.has(stripe)
-}
+pub fn Logbook.has_entries(self, stripe: Size) -> Bool { @catalog.has_entries(stripe) }
 
-pub fn Logbook.contents_of(self, stripe: Size) -> Contents {
-  if @contents.is_empty() { Contents {} } else { @contents.get(stripe) else Contents {} }
-}
+pub fn Logbook.contents_of(self, stripe: Size) -> Contents { @catalog.contents_of(stripe) }
 
-// The blocks that their drives can't be trusted for, so that the journal's copy may be the only
-// one. These are the `unlisted` ones, which no drive in reach lists, and any known damage.
 pub fn Logbook.at_risk(self, stripe: Size, unlisted: Positions) -> Positions {
-  contents = @contents_of(stripe)
-  unlisted.union(contents.owed).union(contents.faulty).without(contents.confirmed)
+  @catalog.at_risk(stripe, unlisted)
 }
 
+// Notes that a block is sound on its drive, whatever the survey or an earlier run found.
 pub fn Logbook.confirm(edit self, stripe: Size, position: Size) {
-  @notes_on(stripe).confirmed.add(position)
+  @catalog.confirm(stripe, position)
 }
 
 pub fn Logbook.plan(edit self, stripe: Size) -> Plan? fails Error {
@@ -169,7 +149,7 @@ pub fn Logbook.plan(edit self, stripe: Size) -> Plan? fails Error {
 
 pub fn Logbook.save_plan(edit self, stripe: Size, plan: Plan) fails Error {
   @save(@name(stripe, :plan), checked(plan))
-  @note(stripe, :plan)
+  @catalog.add(stripe, :plan)
 }
 
 // Returns the sealed block in an entry, or none if it isn't a sound one.
@@ -181,13 +161,11 @@ pub fn Logbook.block(edit self, site: Site, entry: Entry) -> List<u8>? fails Err
 pub fn Logbook.save_fetched(edit self, stripe: Size, position: Size, take sealed: List<u8>)
     fails Error {
   @save(@name(stripe, :fetched(position)), sealed)
-  @note(stripe, :fetched(position))
+  @catalog.add(stripe, :fetched(position))
 }
 
 fn Logbook.drop_fetched(edit self, stripe: Size, position: Size) fails Error {
-  if not @contents_of(stripe).fetched.has(position) { return }
-  remove(@name(stripe, :fetched(position)))
-  @notes_on(stripe).fetched.remove(position)
+  if @contents_of(stripe).fetched.has(position) { @drop_entry(stripe, :fetched(position)) }
 }
 
 pub fn Logbook.stage_fresh(edit self, stripe: Size, position: Size, take sealed: List<u8>)
@@ -198,25 +176,21 @@ pub fn Logbook.stage_fresh(edit self, stripe: Size, position: Size, take sealed:
 // The block may have been fetched before its drive lost it, and needn't take room twice.
 pub fn Logbook.stage(edit self, stripe: Size, position: Size, take sealed: List<u8>) fails Error {
   @stage_fresh(stripe, position, sealed)
-  @note(stripe, :owed(position))
+  @catalog.add(stripe, :owed(position))
   @drop_fetched(stripe, position)
 }
 
 // Records that a drive's copy of a block is bad, which its inventory doesn't show.
 pub fn Logbook.mark_owed(edit self, stripe: Size, position: Size) fails Error {
   @save(@name(stripe, :owed(position)), [])
-  @note(stripe, :owed(position))
+  @catalog.add(stripe, :owed(position))
 }
 
 // Removes a stripe's plan, and the survivors that were fetched for it apart from those to be
 // `kept`.
 pub fn Logbook.tidy(edit self, stripe: Size, kept: Positions) fails Error {
   contents = @contents_of(stripe)
-  if contents.has_plan {
-    remove(@name(stripe, :plan))
-    @notes_on(stripe).has_plan = false
-  }
-
+  if contents.has_plan { @drop_entry(stripe, :plan) }
   for position in contents.fetched.without(kept).ascending() { @drop_fetched(stripe, position) }
 }
 
@@ -224,32 +198,15 @@ pub fn Logbook.tidy(edit self, stripe: Size, kept: Positions) fails Error {
 pub fn Logbook.remove_owed(edit self, stripe: Size, position: Size) fails Error {
   remove(@name(stripe, :owed(position)))
   if not @has_entries(stripe) { return }
-  @notes_on(stripe).owed.remove(position)
+  @catalog.remove(stripe, :owed(position))
   @confirm(stripe, position)
   @unmark_faulty(stripe, position)
   @drop_fetched(stripe, position)
 }
 
-fn Logbook.note(edit self, stripe: Size, entry: Entry) {
-  match entry {
-    :plan => @notes_on(stripe).has_plan = true
-    :fetched(position) => @notes_on(stripe).fetched.add(position)
-    :owed(position) => @notes_on(stripe).owed.add(position)
-    :sound(position) => @notes_on(stripe).sound.add(position)
-    :faulty(position) => @notes_on(stripe).faulty.add(position)
-    :hopeless => @hopeless.add(stripe)
-  }
-}
-
-fn Logbook.notes_on(edit self, stripe: Size) -> edit Contents {
-  @contents.get_or_insert(stripe, Contents {})
-}
-
-fn Entry.position(self) -> Size {
-  match self {
-    :fetched(position) | :owed(position) | :sound(position) => position
-    :plan | :faulty(_) | :hopeless => panic("this entry isn't a block")
-  }
+fn Logbook.drop_entry(edit self, stripe: Size, entry: Entry) fails Error {
+  remove(@name(stripe, entry))
+  @catalog.remove(stripe, entry)
 }
 
 fn Logbook.name(edit self, stripe: Size, entry: Entry) -> edit Text {

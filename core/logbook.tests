@@ -57,7 +57,7 @@ test "names that are out of range or aren't ours are ignored" {
   }
 
   logbook = with Journal = edit herd { Logbook.open(volume) }
-  expect logbook.contents.is_empty()
+  expect logbook.catalog.stripes.is_empty()
 }
 
 test "a sheet whose checksum passes is still ignored if it's out of range" {

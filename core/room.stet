@@ -41,7 +41,7 @@ pub fn Logbook.offer_room(edit self, on_desk: [Held], survey: Survey, station: S
     }
   }
 
-  for stripe, contents in @contents {
+  for stripe, contents in @catalog.stripes {
     for position in contents.fetched.ascending() { blocks.push((stripe, position, :fetched)) }
     for position in contents.owed.ascending() { blocks.push((stripe, position, :owed)) }
     for position in contents.sound.ascending() { blocks.push((stripe, position, :sound)) }
@@ -120,11 +120,9 @@ fn Logbook.give_up(edit self, spare: Spare) fails Error {
   match spare.kind {
     :held(index) => @drop_held(index)
     :fetched => @drop_fetched(stripe, position)
-    :sound => @drop_sound(stripe, position)
-    :owed if spare.unlisted.has(position) and not spare.is_offline => {
-      remove(@name(stripe, :owed(position)))
-      @notes_on(stripe).owed.remove(position)
-    }
+    :sound => @drop_entry(stripe, :sound(position))
+    :owed if spare.unlisted.has(position) and not spare.is_offline =>
+      @drop_entry(stripe, :owed(position))
     // Its drive may have it damaged or torn, which no inventory would show.
     :owed => save(@name(stripe, :owed(position)), [])
   }
