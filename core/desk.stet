@@ -24,6 +24,9 @@ pub type Held { index: Size, stripe: Size, position: Size, sealed: List<u8> }
 
 type Sheet { stripe: Size, before: Traffic, itinerary: Itinerary }
 
+// A count of reads, and the held block that counts the last of them, unless the sheet does.
+type DeskCount { traffic: Traffic = Traffic {}, last_voucher: Size? = none }
+
 // A sheet has a checksum, its itinerary and then three numbers.
 const numbers_size = 24
 
@@ -96,19 +99,19 @@ fn Logbook.parse_sheet(self, entry: [u8]) -> Sheet? {
   if is_in_range { Sheet { stripe, before, itinerary } } else { none }
 }
 
-fn Logbook.held_block(self, sheet: Sheet, index: Size) -> List<u8>? fails Error {
+fn Logbook.held_block(self, sheet: Sheet, index: Size) -> Held? fails Error {
   if not @desk.held.has(index) { return none }
   sealed = try load(@desk.held_names[index])
-  seals = @volume.seals().of(sheet.stripe)
-  if seals.is_sound(sheet.itinerary.reads[index].position, sealed) { sealed } else { none }
+  (stripe, position) = (sheet.stripe, sheet.itinerary.reads[index].position)
+  if not @volume.seals().of(stripe).is_sound(position, sealed) { return none }
+  Held { index, stripe, position, sealed }
 }
 
 // The count of reads that's on the desk. It includes the one after the last block that's held.
-fn Logbook.traffic_on_desk(edit self) -> Traffic fails Error {
-  sheet = @latest_sheet() else return Traffic {}
+fn Logbook.count_on_desk(self) -> DeskCount fails Error {
+  sheet = @latest_sheet() else return DeskCount {}
   var counted: Size = sheet.itinerary.reads.size
   while counted > 1 and @held_block(sheet, counted - 2) is none { counted -= 1 }
-  @desk.last_voucher = Size.of(counted - 2)
 
   var traffic = sheet.before
   for step in sheet.itinerary.reads[..counted] {
@@ -116,45 +119,50 @@ fn Logbook.traffic_on_desk(edit self) -> Traffic fails Error {
     traffic = Traffic { remote_reads: traffic.remote_reads + 1, battery: traffic.battery + battery }
   }
 
-  traffic
+  DeskCount { traffic, last_voucher: Size.of(counted - 2) }
 }
 
-// Moves the latest sheet's plan and blocks to its stripe's own entries, and clears the desk. This
-// drops any other block, so it's only for a desk whose blocks this run has read from their drives.
-pub fn Logbook.file_desk(edit self) fails Error {
+// Files the desk that an earlier run left. That includes the blocks of its earlier sheets, which it
+// had finished with, since a drive may have lost one of them by now.
+pub fn Logbook.take_over(edit self) fails Error {
+  claim @traffic == old @traffic
+
+  @file_desk(@read_desk())
+}
+
+// The same, for a salvage. From here on, a save may take the room of an earlier run's block.
+pub fn Logbook.take_over_making_room(edit self, survey: Survey, station: Station) fails Error {
+  claim @traffic == old @traffic
+
+  left_over = @read_desk()
+  @offer_room(left_over, survey, station)
+  @file_desk(left_over)
+}
+
+// Moves any blocks that are `left_over`, and the latest sheet's plan and blocks, to their stripes'
+// own entries, and clears the desk. Any other block is dropped, as this run read it from its drive.
+pub fn Logbook.file_desk(edit self, take left_over: List<Held> = []) fails Error {
   claim @traffic == old @traffic
 
   @save_tally()
+  for held in take left_over { @file_block(held) }
   if @latest_sheet() is some(sheet) {
     reads = sheet.itinerary.reads.map(step => step.position)
     @save_plan(sheet.stripe, Plan { wanted: sheet.itinerary.wanted, reads })
-    for index, position in reads {
-      sealed = @held_block(sheet, index) else continue
-      @save_fetched(sheet.stripe, position, sealed)
-      @drop_held(index)
-    }
+    for index in 0..reads.size { @file_block(@held_block(sheet, index) else continue) }
   }
 
   @clear_desk()
 }
 
-// The same, for the desk that an earlier run left. This also files the blocks of earlier sheets.
-// That run had finished with those, but a drive may have lost one since.
-pub fn Logbook.file_whole_desk(edit self, take on_desk: List<Held>) fails Error {
-  claim @traffic == old @traffic
-
-  @save_tally()
-  for held in take on_desk {
-    if not @desk.held.has(held.index) { continue }  // It was given up, to make room.
-    @save_fetched(held.stripe, held.position, held.sealed)
-    @drop_held(held.index)
-  }
-
-  @file_desk()
+fn Logbook.file_block(edit self, take held: Held) fails Error {
+  if not @desk.held.has(held.index) { return }  // It was given up, to make room.
+  @save_fetched(held.stripe, held.position, held.sealed)
+  @drop_held(held.index)
 }
 
 // Returns the sound blocks that are on the desk.
-pub fn Logbook.read_desk(self) -> List<Held> fails Error {
+fn Logbook.read_desk(self) -> List<Held> fails Error {
   var found = List<Held>(), near: Size = @latest_sheet()?.stripe else 0
   for index in @desk.held.ascending() {
     sealed = load(@desk.held_names[index]) else continue

@@ -84,8 +84,12 @@ pub fn Logbook.open(volume: Volume) -> Logbook fails Error {
     }
   }
 
-  on_desk = logbook.traffic_on_desk()
-  if on_desk.remote_reads > logbook.tallied.remote_reads { logbook.traffic = on_desk }
+  on_desk = logbook.count_on_desk()
+  logbook.desk.last_voucher = on_desk.last_voucher
+  if on_desk.traffic.remote_reads > logbook.tallied.remote_reads {
+    logbook.traffic = on_desk.traffic
+  }
+
   logbook
 }
 

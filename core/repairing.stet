@@ -44,7 +44,7 @@ pub fn repair(volume: Volume, edit station: Station) -> Size fails Error {
 
   var job = Repair.start(volume, station), routes = Routes.new(volume.layout, station.effort)
   spec at_start = lead(job.logbook.traffic, station)
-  job.logbook.file_whole_desk(job.logbook.read_desk())
+  job.logbook.take_over()
   hopeless = job.hopeless_stripes(edit routes, edit station)
   if not hopeless.is_empty() { fail :undetermined(hopeless) }
 
@@ -92,9 +92,7 @@ pub fn salvage(volume: Volume, edit station: Station) -> Salvaged fails Error {
     delivered.add(number)
   }
 
-  on_desk = job.logbook.read_desk()
-  job.logbook.offer_room(on_desk, job.survey, station)
-  job.logbook.file_whole_desk(on_desk)
+  job.logbook.take_over_making_room(job.survey, station)
   for number in delivered { job.tidy(number, station) }
 
   job.ask_for_fresh_routes(edit routes, station)

@@ -32,7 +32,7 @@ fn Spare.worth(self) -> Int {
 }
 
 // Lets later saves take the room of any block that's now in the journal.
-pub fn Logbook.offer_room(edit self, on_desk: [Held], survey: Survey, station: Station) {
+fn Logbook.offer_room(edit self, on_desk: [Held], survey: Survey, station: Station) {
   var blocks = List<(Size, Size, Kind)>()
   for held in on_desk {
     // It becomes a fetched block when the desk is filed.

@@ -78,7 +78,7 @@ pub fn scrub(volume: Volume, edit station: Station, pass: Int, allowance: Size?)
 
   if is_new { job.save_progress() }
   job.release_other_stripes(station)
-  job.logbook.file_whole_desk(job.logbook.read_desk())
+  job.logbook.take_over()
   for number in job.progress.stripes..volume.stripes() {
     invariant has_paid(old station, station, job.limit)
     invariant job.hopeless.all(stripe => stripe < number)
