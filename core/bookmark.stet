@@ -20,13 +20,13 @@ pub fn Logbook.latest_progress(self) -> Progress? fails Error {
 
 pub fn Logbook.save_progress(self, edit progress: Progress) fails Error {
   progress.saves += 1
-  save(@progress_names[progress.saves % 2], checked(progress))
+  save_or_fail(@progress_names[progress.saves % 2], checked(progress))
 }
 
 // Saves a block that the scrub has found sound on its drive.
 pub fn Logbook.save_sound(edit self, stripe: Size, position: Size, take sealed: List<u8>)
     fails Error {
-  save(@name(stripe, :sound(position)), sealed)
+  save_or_fail(@name(stripe, :sound(position)), sealed)
   @catalog.add(stripe, :sound(position))
 }
 
@@ -34,7 +34,7 @@ pub fn Logbook.save_sound(edit self, stripe: Size, position: Size, take sealed: 
 // entry wouldn't do, since a repair would take that up, and could be stopped by damage that it
 // can't mend.
 pub fn Logbook.mark_faulty(edit self, stripe: Size, position: Size) fails Error {
-  save(@name(stripe, :faulty(position)), [])
+  save_or_fail(@name(stripe, :faulty(position)), [])
   @catalog.add(stripe, :faulty(position))
 }
 
@@ -74,7 +74,7 @@ pub fn Logbook.release(edit self, site: Site, kept: Positions, missing: Position
 // Records how a stripe has ended, in place of what an earlier pass said.
 pub fn Logbook.set_hopeless(edit self, stripe: Size, is_hopeless: Bool) fails Error {
   if is_hopeless {
-    save(@name(stripe, :hopeless), [])
+    save_or_fail(@name(stripe, :hopeless), [])
     @catalog.add(stripe, :hopeless)
   } else if @catalog.hopeless.has(stripe) {
     @drop_entry(stripe, :hopeless)

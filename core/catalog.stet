@@ -40,6 +40,17 @@ pub fn Catalog.contents_of(self, stripe: Size) -> Contents {
   if @stripes.is_empty() { Contents {} } else { @stripes.get(stripe) else Contents {} }
 }
 
+pub fn Catalog.has(self, stripe: Size, entry: Entry) -> Bool {
+  match entry {
+    :plan => @contents_of(stripe).has_plan
+    :fetched(position) => @contents_of(stripe).fetched.has(position)
+    :owed(position) => @contents_of(stripe).owed.has(position)
+    :sound(position) => @contents_of(stripe).sound.has(position)
+    :faulty(position) => @contents_of(stripe).faulty.has(position)
+    :hopeless => @hopeless.has(stripe)
+  }
+}
+
 pub fn Catalog.add(edit self, stripe: Size, entry: Entry) {
   match entry {
     :plan => @place_for(stripe).has_plan = true

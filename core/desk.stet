@@ -17,7 +17,8 @@ type Desk {
   sheet_names: [Text; 2],
   held_names: List<Text>,
   turn: Size = 0,
-  last_voucher: Size? = none,  // The held block that counts an earlier run's last read.
+  left_over: Positions = Positions.empty(),  // The held blocks that are an earlier run's.
+  last_voucher: Size? = none,                // The one of those that counts its last read.
 }
 
 pub type Held { index: Size, stripe: Size, position: Size, sealed: List<u8> }
@@ -41,7 +42,10 @@ fn Desk.new(prefix: Str, width: Size) -> Desk {
 fn Desk.note(edit self, ending: Str) {
   match ending.cut('-') {
     ("sheet", some(text)) if number_below(text, 2) is some(turn) => @sheets.add(turn)
-    ("held", some(text)) if number_below(text, @held_names.size) is some(index) => @held.add(index)
+    ("held", some(text)) if number_below(text, @held_names.size) is some(index) => {
+      @held.add(index)
+      @left_over.add(index)
+    }
     else => {}
   }
 }
@@ -61,14 +65,14 @@ pub fn Logbook.sheet(self, stripe: Size, route: Route) -> List<u8> {
 }
 
 fn Logbook.save_sheet(edit self, take entry: List<u8>) fails Error {
-  @save(@desk.sheet_names[@desk.turn], entry)
+  @save_making_room(@desk.sheet_names[@desk.turn], entry)
   @desk.sheets.add(@desk.turn)
   @desk.turn = 1 - @desk.turn
 }
 
 // Saves the block from read number `index` of the latest sheet.
 pub fn Logbook.hold(edit self, index: Size, take sealed: List<u8>) fails Error {
-  @save(@desk.held_names[index], sealed)
+  @save_making_room(@desk.held_names[index], sealed)
   @desk.held.add(index)
 }
 
@@ -135,7 +139,11 @@ pub fn Logbook.take_over_making_room(edit self, survey: Survey, station: Station
   claim @traffic == old @traffic
 
   left_over = @read_desk()
-  @offer_room(left_over, survey, station)
+  on_desk = left_over.map(held => {
+    Block { stripe: held.stripe, entry: :fetched(held.position), held: held.index }
+  })
+
+  @room = Room.new(@volume, on_desk, @catalog, survey, station)
   @file_desk(left_over)
 }
 
@@ -205,4 +213,12 @@ pub fn Logbook.clear_desk(edit self) fails Error {
 fn Logbook.drop_held(edit self, index: Size) fails Error {
   remove(@desk.held_names[index])
   @desk.held.remove(index)
+  @desk.left_over.remove(index)
+}
+
+// The held blocks that may go to make room. A voucher has to stay until the tally has its count.
+fn Logbook.droppable_held(self) -> Positions {
+  var found = @desk.left_over
+  if @tallied != @traffic and @desk.last_voucher is some(index) { found.remove(index) }
+  found
 }

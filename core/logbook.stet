@@ -13,7 +13,7 @@
 //
 // Every entry has a checksum, and one that fails it is treated as empty.
 
-part bookmark, desk, room
+part bookmark, desk
 
 import bytes { Bytes }
 import crc
@@ -23,8 +23,9 @@ import ../volume { Volume, seal_size }
 import ./catalog { Catalog, Contents, Entry }
 import ./positions { Positions }
 import ./progress { Progress }
+import ./room { Block, Room }
 import ./routes { Itinerary, Route }
-import ./site { Site, padding }
+import ./site { Site }
 import ./survey { Survey }
 
 pub data Plan { wanted: List<Size>, reads: List<Size> }
@@ -41,7 +42,7 @@ pub type Logbook {
   catalog: Catalog = Catalog.empty(),
   last_name: Text,  // Names are written in here, after the prefix.
   desk: Desk,
-  room: Room = Room {},
+  room: Room = Room.with_no_spares(),
   pub readonly traffic: Traffic = Traffic {},
   pub readonly tallied: Traffic = Traffic {},  // Any more is only counted on the desk.
 }
@@ -129,7 +130,7 @@ fn Logbook.write_tally(edit self, traffic: Traffic) fails Error {
     @tallied == old @tallied
   }
 
-  @save(@tally_names[traffic.remote_reads % 2], checked(Tally { traffic }))
+  @save_making_room(@tally_names[traffic.remote_reads % 2], checked(Tally { traffic }))
   (@tallied, @traffic) = (traffic, traffic)
 }
 
@@ -152,7 +153,7 @@ pub fn Logbook.plan(edit self, stripe: Size) -> Plan? fails Error {
 }
 
 pub fn Logbook.save_plan(edit self, stripe: Size, plan: Plan) fails Error {
-  @save(@name(stripe, :plan), checked(plan))
+  @save_making_room(@name(stripe, :plan), checked(plan))
   @catalog.add(stripe, :plan)
 }
 
@@ -164,7 +165,7 @@ pub fn Logbook.block(edit self, site: Site, entry: Entry) -> List<u8>? fails Err
 
 pub fn Logbook.save_fetched(edit self, stripe: Size, position: Size, take sealed: List<u8>)
     fails Error {
-  @save(@name(stripe, :fetched(position)), sealed)
+  @save_making_room(@name(stripe, :fetched(position)), sealed)
   @catalog.add(stripe, :fetched(position))
 }
 
@@ -174,7 +175,7 @@ fn Logbook.drop_fetched(edit self, stripe: Size, position: Size) fails Error {
 
 pub fn Logbook.stage_fresh(edit self, stripe: Size, position: Size, take sealed: List<u8>)
     fails Error {
-  @save(@name(stripe, :owed(position)), sealed)
+  @save_making_room(@name(stripe, :owed(position)), sealed)
 }
 
 // The block may have been fetched before its drive lost it, and needn't take room twice.
@@ -186,7 +187,7 @@ pub fn Logbook.stage(edit self, stripe: Size, position: Size, take sealed: List<
 
 // Records that a drive's copy of a block is bad, which its inventory doesn't show.
 pub fn Logbook.mark_owed(edit self, stripe: Size, position: Size) fails Error {
-  @save(@name(stripe, :owed(position)), [])
+  @save_making_room(@name(stripe, :owed(position)), [])
   @catalog.add(stripe, :owed(position))
 }
 
@@ -273,12 +274,26 @@ fn load(name: Str) -> List<u8>? fails Error {
   }
 }
 
-// A save that a salvage may have to make room for (room.stet).
-inline fn Logbook.save(edit self, name: Str, take entry: List<u8>) fails Error {
-  if @room.spares.is_empty() { save(name, entry) } else { @save_making_room(name, entry) }
+// Call this as a salvage comes to each stripe, so that what it stages there isn't given up.
+pub fn Logbook.turn_to(edit self, stripe: Size) { @room.turn_to(stripe, @catalog) }
+
+// If the journal refuses, this gives up a spare block and tries again. Only a salvage has any.
+inline fn Logbook.save_making_room(edit self, name: Str, take entry: List<u8>) fails Error {
+  if @room.has_spares() { @save_until_it_fits(name, entry) } else { save_or_fail(name, entry) }
 }
 
-fn save(name: Str, take entry: List<u8>) fails Error {
+fn Logbook.save_until_it_fits(edit self, take name: Text, entry: List<u8>) fails Error {
+  while not try_save(name, copy entry) {
+    choice = @room.choose(@volume, @catalog, @droppable_held()) else fail :journal_failed
+    match choice {
+      :drop_held(index) => @drop_held(index)
+      :drop_entry(stripe, chosen) => @drop_entry(stripe, chosen)
+      :empty_entry(stripe, chosen) => save_or_fail(@name(stripe, chosen), [])
+    }
+  }
+}
+
+fn save_or_fail(name: Str, take entry: List<u8>) fails Error {
   if not try_save(name, entry) { fail :journal_failed }
 }
 
