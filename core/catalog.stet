@@ -22,7 +22,7 @@ pub data Contents {
 }
 
 pub type Catalog {
-  // This leaves out a fresh stripe that this run has staged, as the repair knows.
+  // This leaves out a fresh stripe that this run has staged (`Logbook.stage_uncataloged`).
   pub readonly stripes: Map<Size, Contents> = Map(),
   // These entries are part of a scrub's report, and don't mean that a stripe has work under way.
   pub readonly hopeless: Set<Size> = Set(),

@@ -4,7 +4,7 @@
 //     -sheet-0, -sheet-1   the plan and the count of the stripe that's on the desk (desk.stet)
 //     -held-N              a survivor that has been read for that stripe
 //     -STRIPE-plan         the reads that are being made for any other stripe
-//     -STRIPE-fetched-N    a survivor that has been read, kept until its stripe is rebuilt
+//     -STRIPE-fetched-N    a survivor that has been read
 //     -STRIPE-owed-N       a block that its drive needs, which is empty until it's rebuilt
 //     -pass-0, -pass-1     the progress of the latest scrub, written to each in turn (bookmark.stet)
 //     -STRIPE-sound-N      a block that the scrub has read, kept until it finishes the stripe
@@ -12,6 +12,11 @@
 //     -STRIPE-hopeless     an empty entry, for a stripe that the scrub couldn't mend
 //
 // Every entry has a checksum, and one that fails it is treated as empty.
+//
+// A fetched survivor goes once its stripe is rebuilt or given up, unless it's `at_risk` of being
+// the only copy. Then it stays until a later call finds it on its drive or stages it to be written
+// there. A scrub's block that's at risk becomes a fetched one. A salvage that's short of room may
+// give up any block that the drives could replace (room.stet).
 
 part bookmark, desk
 
@@ -138,8 +143,9 @@ pub fn Logbook.has_entries(self, stripe: Size) -> Bool { @catalog.has_entries(st
 
 pub fn Logbook.contents_of(self, stripe: Size) -> Contents { @catalog.contents_of(stripe) }
 
-pub fn Logbook.at_risk(self, stripe: Size, unlisted: Positions) -> Positions {
-  @catalog.at_risk(stripe, unlisted)
+// The blocks of a stripe whose copies the journal has to keep, since they may be the only ones.
+pub fn Logbook.at_risk(self, site: Site, survey: Survey, station: Station) -> Positions {
+  @catalog.at_risk(site.slot.stripe, survey.unlisted(site, station))
 }
 
 // Notes that a block is sound on its drive, whatever the survey or an earlier run found.
@@ -173,14 +179,15 @@ fn Logbook.drop_fetched(edit self, stripe: Size, position: Size) fails Error {
   if @contents_of(stripe).fetched.has(position) { @drop_entry(stripe, :fetched(position)) }
 }
 
-pub fn Logbook.stage_fresh(edit self, stripe: Size, position: Size, take sealed: List<u8>)
+// For speed, a fresh stripe stays out of the catalog. The survey already says what it's owed.
+pub fn Logbook.stage_uncataloged(edit self, stripe: Size, position: Size, take sealed: List<u8>)
     fails Error {
   @save_making_room(@name(stripe, :owed(position)), sealed)
 }
 
 // The block may have been fetched before its drive lost it, and needn't take room twice.
 pub fn Logbook.stage(edit self, stripe: Size, position: Size, take sealed: List<u8>) fails Error {
-  @stage_fresh(stripe, position, sealed)
+  @stage_uncataloged(stripe, position, sealed)
   @catalog.add(stripe, :owed(position))
   @drop_fetched(stripe, position)
 }
@@ -193,7 +200,7 @@ pub fn Logbook.mark_owed(edit self, stripe: Size, position: Size) fails Error {
 
 // Removes a stripe's plan, and the survivors that were fetched for it apart from those to be
 // `kept`.
-pub fn Logbook.tidy(edit self, stripe: Size, kept: Positions) fails Error {
+pub fn Logbook.drop_reads(edit self, stripe: Size, kept: Positions) fails Error {
   contents = @contents_of(stripe)
   if contents.has_plan { @drop_entry(stripe, :plan) }
   for position in contents.fetched.without(kept).ascending() { @drop_fetched(stripe, position) }

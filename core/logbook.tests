@@ -18,7 +18,7 @@ test "entries are there when the journal is opened again, for their own volume o
   with Journal = Herd.new(0) {
     var first = Logbook.open(volume)
     first.save_fetched(0, 4, sealed(site, 4, "xx"))
-    first.tidy(0, Positions.empty())
+    first.drop_reads(0, Positions.empty())
     first.save_plan(0, plan)
     first.save_fetched(0, 1, sealed(site, 1, "de"))
     first.mark_owed(0, 0)

@@ -14,8 +14,9 @@
 // handles any other, and takes over from it if a block turns out to be damaged.
 
 import ../devices { Drives, Journal }
-import ../station as stations { Error, Station, Traffic }
+import ../station { Error, Station, Traffic }
 import ../volume { Seals, Volume }
+import ./delivery
 import ./logbook { Logbook, Plan, Voucher }
 import ./positions { Positions }
 import ./routes { Pattern, Route, Routes, Step }
@@ -291,7 +292,7 @@ fn Repair.stage_fresh(edit self, site: Site, route: Route, edit station: Station
   route.finish(edit sums)
   for index, position in route.wanted {
     site.seals.seal(position, edit sums[index])
-    @logbook.stage_fresh(number, position, sums[index].take())
+    @logbook.stage_uncataloged(number, position, sums[index].take())
   }
 
   true
@@ -380,12 +381,11 @@ fn Repair.fetch(
 
 // Frees the room of a stripe that's staged or abandoned, apart from what may be an only copy.
 fn Repair.tidy(edit self, number: Size, station: Station) fails Error {
-  unlisted = @survey.unlisted(Site.new(@volume, @seals, number), station)
-  @logbook.tidy(number, @logbook.at_risk(number, unlisted))
+  site = Site.new(@volume, @seals, number)
+  @logbook.drop_reads(number, kept: @logbook.at_risk(site, @survey, station))
 }
 
-// Writes a stripe's staged blocks to their drives, and returns how many it wrote. An entry stays
-// until its drive has confirmed the block, so a write that's torn is made again.
+// Writes a stripe's staged blocks to their drives, and returns how many it wrote.
 fn Repair.deliver(edit self, number: Size, station: Station) -> Size fails Error {
   proved require number < @volume.stripes()
   claim every Drives.put(_, slot, _) returned _ { slot.stripe == number }
@@ -397,16 +397,5 @@ fn Repair.deliver(edit self, number: Size, station: Station) -> Size fails Error
 
   owed = @survey.missing(number).union(@logbook.contents_of(number).owed)
   if owed.is_empty() { return 0 }
-
-  site = Site.new(@volume, @seals, number)
-  var written: Size = 0
-  for position in owed.ascending() {
-    if station.is_offline(site.home(position)) { continue }
-    sealed = @logbook.block(site, :owed(position)) else fail :journal_failed
-    stations.put(site.home(position), site.slot, sealed)
-    @logbook.remove_owed(number, position)
-    written += 1
-  }
-
-  written
+  delivery.deliver(@volume, @seals, number, owed, edit @logbook, station)
 }

@@ -9,8 +9,9 @@
 // survivors, but a repair leaves the scrub's where they are, as does a salvage that has room.
 
 import ../devices { Drives, Journal }
-import ../station as stations { Error, Station }
+import ../station { Error, Station }
 import ../volume { Mooring, Seals, Volume }
+import ./delivery
 import ./logbook { Logbook }
 import ./positions { Positions }
 import ./progress { Findings, Progress, ScrubReport }
@@ -102,7 +103,7 @@ fn Scrub.release_other_stripes(edit self, station: Station) fails Error {
   for number in @logbook.scrubbed_stripes() {
     if number == @progress.stripes { continue }
     site = Site.new(@volume, @seals, number)
-    kept = @logbook.at_risk(number, @survey.unlisted(site, station))
+    kept = @logbook.at_risk(site, @survey, station)
     @logbook.release(site, kept, @survey.missing(number))
   }
 }
@@ -309,13 +310,7 @@ fn Scrub.mend(edit self, number: Size, edit stripe: Stripe, station: Station) fa
   }
 
   stripe.stage(edit @logbook)
-  site = Site.new(@volume, @seals, number)
-  for position in stripe.lost.ascending() {
-    if station.is_offline(site.home(position)) { continue }
-    sealed = @logbook.block(site, :owed(position)) else fail :journal_failed
-    stations.put(site.home(position), site.slot, sealed)
-    @logbook.remove_owed(number, position)
-  }
+  delivery.deliver(@volume, @seals, number, stripe.lost, edit @logbook, station)
 }
 
 // The progress is saved last, so that a finished stripe has left nothing of the scrub's behind.
@@ -323,7 +318,7 @@ fn Scrub.finish(edit self, site: Site, station: Station) fails Error {
   (number, findings) = (site.slot.stripe, @progress.findings)
 
   // The journal's copy of a block may be the only one, unless its drive is known to have it sound.
-  var kept = @logbook.at_risk(number, @survey.unlisted(site, station)).union(findings.passed_over)
+  var kept = @logbook.at_risk(site, @survey, station).union(findings.passed_over)
   var mended = findings.restored
   if findings.is_hopeless {
     kept = kept.union(findings.faulty().without(findings.restored))
@@ -331,7 +326,7 @@ fn Scrub.finish(edit self, site: Site, station: Station) fails Error {
     mended = mended.union(findings.faulty().without(site.offline(station)))
   }
 
-  @logbook.tidy(number, kept)
+  @logbook.drop_reads(number, kept)
   @logbook.release(site, kept, findings.missing.without(findings.damaged))
   @logbook.set_hopeless(number, findings.is_hopeless)
   @progress.finish_stripe(site, mended)
