@@ -18,26 +18,82 @@ pub data ScrubReport {
 }
 
 // What a pass has found so far in the stripe that it's on.
+//
+// A block may be checked more than once, so the sets are of two kinds. `damaged` and `missing` are
+// for the report. They only grow, and a block can be in both. The rest are about its latest check:
+//
+//     unchecked     The check isn't over.
+//     passed_over   It ended because the block's mooring was offline.
+//     restored      It found the block sound, after an earlier one had found it `missing`.
+//     doubted       Its first read came bad. The block stays in here however the check ends.
+//
+// A block is in at most one of the first three, and is only `restored` if it's `missing`. Every
+// other combination can occur, as progress.tests shows.
+//
+// These don't say whether a block still has to be written, since a repair may write it between two
+// calls. The journal's `faulty` marks say that, and `unmended` puts the two together.
+//
+// This is saved as it is. Only its own methods should change it.
 pub data Findings {
   unchecked: Positions,
-  doubted: Positions = Positions.empty(),  // These didn't come sound, and get one more read.
+  doubted: Positions = Positions.empty(),
   damaged: Positions = Positions.empty(),
   missing: Positions = Positions.empty(),
   passed_over: Positions = Positions.empty(),
   is_hopeless: Bool = false,
-  restored: Positions = Positions.empty(),  // These were missing, and have since been found sound.
+  restored: Positions = Positions.empty(),
 }
+
+// How the check of a block ends.
+pub type Outcome = sound | missing | damaged | passed_over
 
 pub fn Findings.new(width: Size) -> Findings { Findings { unchecked: Positions.below(width) } }
 
-pub fn Findings.faulty(self) -> Positions { @damaged.union(@missing) }
+// Notes that a block didn't come sound, and gets one more read.
+pub fn Findings.doubt(edit self, position: Size) { @doubted.add(position) }
 
-// A block that was found missing or damaged is still counted, whatever state it's now in.
+// Ends the check of an unchecked block. Only a doubted one can be damaged.
+pub fn Findings.record(edit self, position: Size, outcome: Outcome) {
+  @unchecked.remove(position)
+  match outcome {
+    :sound => if @missing.has(position) { @restored.add(position) }
+    :missing => @missing.add(position)
+    :damaged => @damaged.add(position)
+    :passed_over => @passed_over.add(position)
+  }
+}
+
+pub fn Findings.give_up(edit self) { @is_hopeless = true }
+
+// Starts a new check of some blocks, and withdraws any verdict on the stripe.
 pub fn Findings.check_again(edit self, positions: Positions) {
   @unchecked = @unchecked.union(positions)
   @doubted = @doubted.without(positions)
   @passed_over = @passed_over.without(positions)
   @restored = @restored.without(positions)
+  @is_hopeless = false
+}
+
+// The blocks that any check has found missing or damaged.
+pub fn Findings.found_bad(self) -> Positions { @damaged.union(@missing) }
+
+// Those of them that haven't come back sound.
+pub fn Findings.unrestored(self) -> Positions { @found_bad().without(@restored) }
+
+// Those of them that still have to be written, given the blocks that are `marked` in the journal.
+pub fn Findings.unmended(self, marked: Positions) -> Positions { @found_bad().intersection(marked) }
+
+// The missing blocks that are worth going back for if their drives list them again. One that has
+// already come back damaged isn't, or the scrub would go back for it forever. `damaged` alone may
+// be from before the block went missing, so its latest check has to have `doubted` it too.
+pub fn Findings.awaited(self) -> Positions {
+  came_back_damaged = @damaged.intersection(@doubted)
+  @missing.without(@restored).without(came_back_damaged)
+}
+
+// The blocks that count as mended once the stripe is finished.
+pub fn Findings.mended(self, offline: Positions) -> Positions {
+  if @is_hopeless { @restored } else { @restored.union(@found_bad().without(offline)) }
 }
 
 // A pass, as the journal keeps it. The counts are those of a report.
@@ -56,7 +112,7 @@ pub Progress is Bytes
 
 // Says whether progress that was read back is in range.
 pub fn Progress.fits(self, volume: Volume) -> Bool {
-  positions = @findings.faulty()
+  positions = @findings.found_bad()
     .union(@findings.unchecked)
     .union(@findings.passed_over)
     .union(@findings.restored)

@@ -14,7 +14,7 @@ import ../volume { Mooring, Seals, Volume }
 import ./delivery
 import ./logbook { Logbook }
 import ./positions { Positions }
-import ./progress { Findings, Progress, ScrubReport }
+import ./progress { Findings, Outcome, Progress, ScrubReport }
 import ./routes { Pattern, Routes }
 import ./site { Site, padding }
 import ./stripe { Stripe }
@@ -143,9 +143,8 @@ fn Scrub.reconsider(edit self, site: Site, station: Station) {
   if @returned(site, station).is_empty() { return }
 
   // That call may have removed some of its marks.
-  unmarked = @progress.findings.faulty().without(@unmended(site.slot.stripe))
-  @progress.findings.check_again(unmarked.without(@progress.findings.restored))
-  @progress.findings.is_hopeless = false
+  unmarked = @progress.findings.unrestored().without(@unmended(site.slot.stripe))
+  @progress.findings.check_again(unmarked)
 }
 
 // Checks a stripe, and then rebuilds its lost blocks in memory or finds it hopeless. Returns false
@@ -181,7 +180,7 @@ fn Scrub.settle(edit self, edit stripe: Stripe, edit station: Station) -> Bool f
 
     returned = @returned(stripe.site, station)
     if returned.is_empty() {
-      @progress.findings.is_hopeless = true
+      @progress.findings.give_up()
       break
     }
 
@@ -197,22 +196,21 @@ fn Scrub.settle(edit self, edit stripe: Stripe, edit station: Station) -> Bool f
 
 // The blocks that were found missing or damaged, and that haven't been written since.
 fn Scrub.unmended(self, number: Size) -> Positions {
-  @progress.findings.faulty().intersection(@logbook.contents_of(number).faulty)
+  @progress.findings.unmended(@logbook.contents_of(number).faulty)
 }
 
 // Padding that's still owed may have been torn, and no read would show that.
-fn Scrub.missing(self, number: Size) -> Positions {
-  (unlisted, zeros) = (@survey.missing(number), padding(@volume, number))
-  if zeros.is_empty() { return unlisted }
-  unlisted.union(zeros.intersection(@logbook.contents_of(number).owed))
+fn Scrub.missing_or_torn(self, number: Size) -> Positions {
+  (missing, zeros) = (@survey.missing(number), padding(@volume, number))
+  if zeros.is_empty() { return missing }
+  missing.union(zeros.intersection(@logbook.contents_of(number).owed))
 }
 
-// The blocks that were missing when they were last checked, and that their drives now list.
+// The blocks that were found missing, and that their drives now list.
 fn Scrub.returned(self, site: Site, station: Station) -> Positions {
-  findings = @progress.findings
-  findings.missing
-    .without(findings.restored.union(findings.damaged.intersection(findings.doubted)))
-    .without(@missing(site.slot.stripe).union(site.offline(station)))
+  @progress.findings.awaited()
+    .without(@missing_or_torn(site.slot.stripe))
+    .without(site.offline(station))
 }
 
 // Finds out what state a block is in. Returns false if the allowance runs out first.
@@ -222,12 +220,11 @@ fn Scrub.check(edit self, edit stripe: Stripe, position: Size, edit station: Sta
 
   number = stripe.site.slot.stripe
   if station.is_offline(stripe.site.home(position)) {
-    @progress.findings.passed_over.add(position)
-  } else if @missing(number).has(position) {
-    @logbook.mark_faulty(number, position)
-    @progress.findings.missing.add(position)
+    @record(number, position, :passed_over)
+  } else if @missing_or_torn(number).has(position) {
+    @record(number, position, :missing)
   } else if padding(@volume, number).has(position) {
-    @note_sound(number, position)
+    @record(number, position, :sound)
   } else {
     while @progress.findings.unchecked.has(position) {
       invariant has_paid(old station, station, @limit)
@@ -237,16 +234,23 @@ fn Scrub.check(edit self, edit stripe: Stripe, position: Size, edit station: Sta
     }
   }
 
-  @progress.findings.unchecked.remove(position)
   true
 }
 
-// A block that's sound on its drive needn't be written, whatever was found before.
-fn Scrub.note_sound(edit self, number: Size, position: Size) fails Error {
-  contents = @logbook.contents_of(number)
-  if contents.owed.has(position) { @logbook.remove_owed(number, position) }
-  if contents.faulty.has(position) { @logbook.unmark_faulty(number, position) }
-  if @progress.findings.missing.has(position) { @progress.findings.restored.add(position) }
+// Ends the check of a block, and keeps its marks in the journal in step with its findings.
+fn Scrub.record(edit self, number: Size, position: Size, outcome: Outcome) fails Error {
+  match outcome {
+    :missing | :damaged => @logbook.mark_faulty(number, position)
+    :passed_over => {}
+    :sound => {
+      // It needn't be written, whatever was found before.
+      contents = @logbook.contents_of(number)
+      if contents.owed.has(position) { @logbook.remove_owed(number, position) }
+      if contents.faulty.has(position) { @logbook.unmark_faulty(number, position) }
+    }
+  }
+
+  @progress.findings.record(position, outcome)
 }
 
 fn Scrub.can_afford(self, from: Mooring, station: Station) -> Bool {
@@ -274,18 +278,14 @@ fn Scrub.read(edit self, edit stripe: Stripe, position: Size, edit station: Stat
   if price is not none { @logbook.count(:tally, price) }
 
   number = stripe.site.slot.stripe
-  edit findings = @progress.findings
   if stripe.site.fetch(position, edit station) is some(sealed) {
     @logbook.save_sound(number, position, sealed)
     stripe.hold(position, sealed)
-    findings.unchecked.remove(position)
-    @note_sound(number, position)
-  } else if findings.doubted.has(position) {
-    @logbook.mark_faulty(number, position)
-    findings.damaged.add(position)
-    findings.unchecked.remove(position)
+    @record(number, position, :sound)
+  } else if @progress.findings.doubted.has(position) {
+    @record(number, position, :damaged)
   } else {
-    findings.doubted.add(position)
+    @progress.findings.doubt(position)
   }
 
   @save_progress()
@@ -319,16 +319,11 @@ fn Scrub.finish(edit self, site: Site, station: Station) fails Error {
 
   // The journal's copy of a block may be the only one, unless its drive is known to have it sound.
   var kept = @logbook.at_risk(site, @survey, station).union(findings.passed_over)
-  var mended = findings.restored
-  if findings.is_hopeless {
-    kept = kept.union(findings.faulty().without(findings.restored))
-  } else {
-    mended = mended.union(findings.faulty().without(site.offline(station)))
-  }
+  if findings.is_hopeless { kept = kept.union(findings.unrestored()) }
 
   @logbook.drop_reads(number, kept)
   @logbook.release(site, kept, findings.missing.without(findings.damaged))
   @logbook.set_hopeless(number, findings.is_hopeless)
-  @progress.finish_stripe(site, mended)
+  @progress.finish_stripe(site, findings.mended(site.offline(station)))
   @save_progress()
 }
