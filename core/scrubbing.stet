@@ -8,6 +8,8 @@
 // A repair may run between any two calls. Each takes the other's blocks in the journal as
 // survivors, but a repair leaves the scrub's where they are, as does a salvage that has room.
 
+part rechecking
+
 import ../devices { Drives, Journal }
 import ../station { Error, Station }
 import ../volume { Mooring, Seals, Volume }
@@ -125,8 +127,8 @@ fn Scrub.scrub_stripe(edit self, number: Size, edit station: Station) -> Bool fa
   site = Site.new(@volume, @seals, number)
   var stripe =
     Stripe.recall(site, padding(@volume, number), @survey.missing(number), edit @logbook, station)
-  if @progress.findings.is_hopeless { @reconsider(site, station) }
-  if not @progress.findings.is_hopeless and not @settle(edit stripe, edit station) { return false }
+  @catch_up(site, station)
+  if not @settle(edit stripe, edit station) { return false }
   if @progress.findings.is_hopeless {
     @hopeless.push(number)
   } else {
@@ -137,60 +139,18 @@ fn Scrub.scrub_stripe(edit self, number: Size, edit station: Station) -> Bool fa
   true
 }
 
-// An earlier call found this stripe hopeless, and was cut off before it could report that. The
-// verdict stands unless a missing block has come back.
-fn Scrub.reconsider(edit self, site: Site, station: Station) {
-  if @returned(site, station).is_empty() { return }
-
-  // That call may have removed some of its marks.
-  unmarked = @progress.findings.unrestored().without(@unmended(site.slot.stripe))
-  @progress.findings.check_again(unmarked)
-}
-
-// Checks a stripe, and then rebuilds its lost blocks in memory or finds it hopeless. Returns false
-// if the allowance runs out first.
+// Goes on until a stripe is whole in memory, or hopeless. Returns false if the allowance runs out.
 fn Scrub.settle(edit self, edit stripe: Stripe, edit station: Station) -> Bool fails Error {
   claim has_paid(old station, station, @limit)
 
-  number = stripe.site.slot.stripe
-
-  // A drive may have been lost since an earlier call checked its block.
-  @progress.findings.check_again(@survey.missing(number).without(@unmended(number)))
-  loop {
+  while not @progress.findings.is_hopeless {
     invariant has_paid(old station, station, @limit)
 
-    for position in @progress.findings.unchecked.ascending() {
-      invariant has_paid(old station, station, @limit)
-
-      if not @check(edit stripe, position, edit station) { return false }
-    }
-
-    stripe.lost = @unmended(number)
-    if stripe.lost.is_empty() { return true }
+    if not @check_all(edit stripe, edit station) { return false }
     if @rebuild(edit stripe, station) { break }
-
-    // There are only such blocks if something has changed since an earlier call: a repair has
-    // written them, their mooring is back, or the journal's copy has rotted.
-    unread = Positions.below(stripe.blocks.size)
-      .without(stripe.in_hand.union(stripe.lost).union(stripe.site.offline(station)))
-    if not unread.is_empty() {
-      @progress.findings.check_again(unread)
-      continue
-    }
-
-    returned = @returned(stripe.site, station)
-    if returned.is_empty() {
-      @progress.findings.give_up()
-      break
-    }
-
-    // The first of these may be enough. After a cut, the rest are still to be read, not written.
-    @progress.findings.check_again(returned)
-    @save_progress()
+    if not @go_back(stripe, station) { @give_up() }
   }
 
-  // Once blocks are written or released, the stripe can't be judged again as it was.
-  @save_progress()
   true
 }
 
@@ -206,11 +166,17 @@ fn Scrub.missing_or_torn(self, number: Size) -> Positions {
   missing.union(zeros.intersection(@logbook.contents_of(number).owed))
 }
 
-// The blocks that were found missing, and that their drives now list.
-fn Scrub.returned(self, site: Site, station: Station) -> Positions {
-  @progress.findings.awaited()
-    .without(@missing_or_torn(site.slot.stripe))
-    .without(site.offline(station))
+// Checks each block that's unchecked. Returns false if the allowance runs out first.
+fn Scrub.check_all(edit self, edit stripe: Stripe, edit station: Station) -> Bool fails Error {
+  claim has_paid(old station, station, @limit)
+
+  for position in @progress.findings.unchecked.ascending() {
+    invariant has_paid(old station, station, @limit)
+
+    if not @check(edit stripe, position, edit station) { return false }
+  }
+
+  true
 }
 
 // Finds out what state a block is in. Returns false if the allowance runs out first.
@@ -291,13 +257,25 @@ fn Scrub.read(edit self, edit stripe: Stripe, position: Size, edit station: Stat
   @save_progress()
 }
 
-// Puts the lost blocks in hand, with no read. Returns false if they can't all be determined.
-fn Scrub.rebuild(edit self, edit stripe: Stripe, station: Station) -> Bool {
+// Puts the unmended blocks in hand, with no read. Returns false if they can't all be determined.
+fn Scrub.rebuild(edit self, edit stripe: Stripe, station: Station) -> Bool fails Error {
+  stripe.lost = @unmended(stripe.site.slot.stripe)
+  if stripe.lost.is_empty() { return true }
+
   // The planner is told that nothing can be read.
   pattern = Pattern { ..stripe.pattern(), lost: Positions.below(stripe.blocks.size) }
   found = @routes.find(stripe.site.first_home, pattern, station)
   stripe.rebuild(@routes.answer(found) else return false)
+
+  // Once blocks are written, the stripe can't be judged again as it was.
+  @save_progress()
   true
+}
+
+// The verdict is saved at once, since it couldn't be reached again after the blocks are released.
+fn Scrub.give_up(edit self) fails Error {
+  @progress.findings.give_up()
+  @save_progress()
 }
 
 // Writes the lost blocks, which have to be in hand. One whose mooring has gone offline stays
