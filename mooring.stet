@@ -43,7 +43,7 @@ pub fn load(volume: Volume, edit at: Station) -> List<u8> fails Error uses Drive
   claim never uses Drives.fetch except [Station.fetch]
   claim before Drives.fetch(from, _) { not (old at).offline.has(from) }
 
-  loading.load(volume, edit at, 0, volume.size, is_frugal: false)
+  loading.load(volume, edit at, 0, volume.size, retry_order: :by_position)
 }
 
 // Returns `count` bytes of a volume's data from `start`, or as many as there are before its end. It
@@ -65,7 +65,7 @@ pub fn load_range(volume: Volume, edit at: Station, start: Int, count: Int) -> L
         < min(min(start + count, volume.size), (slot.stripe + 1) * size)
   }
 
-  loading.load(volume, edit at, start, count, is_frugal: true)
+  loading.load(volume, edit at, start, count, retry_order: :unasked_first)
 }
 
 // Rebuilds every block that a drive lacks, and any that turn out to be damaged on the way. Returns

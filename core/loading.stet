@@ -8,34 +8,41 @@ import ./routes { Pattern, Route, Routes }
 import ./site { Site, padding }
 import ./vectors
 
+// The order in which a stripe's lost blocks are asked for, each time that it's left with no plan.
+pub type RetryOrder =
+  | by_position    // All of them, however often they've been asked for.
+  | unasked_first  // Those that were passed over, and then those that were only asked for once.
+
 // Loads the bytes of a volume from `start` up to `end`.
 type Loader {
   volume: Volume,
   start: Size,
   end: Size,
-  is_frugal: Bool,
+  retry_order: RetryOrder,
   data_positions: List<Size>,
   data: List<u8> = [],           // Each block of the range goes straight to its place in here.
   silent: Set<Mooring> = Set(),  // These didn't answer, and are only asked as a last resort.
+  stripe: Gathering = Gathering {},
+  aside: List<(Size, List<u8>)> = [],  // Its fetched blocks that aren't whole in `data`.
+  sums: List<List<u8>> = [],
+}
 
-  // These are about the current stripe.
+// How far the current stripe has got.
+type Gathering {
   needed: Positions = Positions.empty(),  // The blocks that hold some of the range.
   asked: Positions = Positions.empty(),
   asked_twice: Positions = Positions.empty(),
   lost: Positions = Positions.empty(),
   in_hand: Positions = Positions.empty(),
-  aside: List<(Size, List<u8>)> = [],  // Fetched blocks that aren't whole in `data`, by position.
-  sums: List<List<u8>> = [],
 }
 
-// A range that runs past the end of the volume is cut short there. A load that `is_frugal` only
-// asks for a block again once it has tried everything else, and never asks a third time.
+// A range that runs past the end of the volume is cut short there.
 pub fn load(
   volume: Volume,
   edit station: Station,
   start: Int,
   count: Int,
-  is_frugal: Bool,
+  retry_order: RetryOrder,
 ) -> List<u8> fails Error {
   require start >= 0, count >= 0
   claim station.has_metered(old station, Drives.fetch.calls)
@@ -46,7 +53,7 @@ pub fn load(
 
   (code, seals, stripe_size) = (volume.layout.code, volume.seals(), volume.layout.stripe_size())
   data_positions = List.filled_by(code.data_blocks(), index => code.data_position(index))
-  var loader = Loader { volume, start, end, is_frugal, data_positions }
+  var loader = Loader { volume, start, end, retry_order, data_positions }
   var routes = Routes.new(volume.layout, station.effort)
   for stripe in start / stripe_size..end.ceil_div(stripe_size) {
     loader.gather(Site.new(volume, seals, stripe), edit routes, edit station)
@@ -59,24 +66,23 @@ fn Loader.gather(edit self, site: Site, edit routes: Routes, edit station: Stati
   claim station.has_metered(old station, Drives.fetch.calls)
 
   (first, block_size) = (offset(site, 0), @volume.layout.block_size)
-  (@needed, @asked, @lost) = (Positions.empty(), Positions.empty(), Positions.empty())
+  @stripe = Gathering {}
   @aside.clear()
   for index in 0..@data_positions.size {
     (position, at) = (@data_positions[index], first + index * block_size)
     if at + block_size <= @start { continue }
     if at >= @end { break }
-    @needed.add(position)
+    @stripe.needed.add(position)
     sealed = @fetch(site, position, edit station) else continue
     @keep(position, at, sealed)
   }
 
-  if @lost.is_empty() { return }
-  @asked_twice = Positions.empty()
-  @in_hand = @needed.without(@lost).union(padding(@volume, site.slot.stripe))
+  if @stripe.lost.is_empty() { return }
+  @stripe.in_hand = @stripe.needed.without(@stripe.lost).union(padding(@volume, site.slot.stripe))
   loop {
     invariant station.has_metered(old station, Drives.fetch.calls)
 
-    number = routes.find(site.first_home, @pattern(@in_hand), station)
+    number = routes.find(site.first_home, @pattern(@stripe.in_hand), station)
     route = routes.answer(number) else {
       if not @try_again(site, edit routes, edit station) {
         fail @explain(site, edit routes, station)
@@ -93,7 +99,7 @@ fn Loader.gather(edit self, site: Site, edit routes: Routes, edit station: Stati
 }
 
 fn Loader.pattern(self, in_hand: Positions) -> Pattern {
-  Pattern { in_hand, lost: @lost, wanted: @needed.without(in_hand) }
+  Pattern { in_hand, lost: @stripe.lost, wanted: @stripe.needed.without(in_hand) }
 }
 
 // Before giving up on a stripe, this asks for the blocks that were passed over on silent moorings.
@@ -103,13 +109,30 @@ fn Loader.try_again(edit self, site: Site, edit routes: Routes, edit station: St
     fails Error {
   claim station.has_metered(old station, Drives.fetch.calls)
 
-  order = if @is_frugal { @lost.without(@asked).list() + @lost.list() } else { @lost.list() }
-  for position in order {
-    if not @lost.has(position) or (@is_frugal and @asked_twice.has(position)) { continue }
-    if @asked.has(position) { @asked_twice.add(position) }
+  match @retry_order {
+    :by_position => @ask_for(@stripe.lost, site, edit routes, edit station)
+    :unasked_first => {
+      @ask_for(@stripe.lost.without(@stripe.asked), site, edit routes, edit station)
+        or @ask_for(@stripe.lost.without(@stripe.asked_twice), site, edit routes, edit station)
+    }
+  }
+}
+
+// Asks for each of these blocks in turn, even on a silent mooring, until there's a plan.
+fn Loader.ask_for(
+  edit self,
+  blocks: Positions,
+  site: Site,
+  edit routes: Routes,
+  edit station: Station,
+) -> Bool fails Error {
+  claim station.has_metered(old station, Drives.fetch.calls)
+
+  for position in blocks.ascending() {
+    if @stripe.asked.has(position) { @stripe.asked_twice.add(position) }
     _ = @silent.swap_remove(site.home(position))
     if @fetch_all(site, [position], edit station)
-        and routes.has_plan(site.first_home, @pattern(@in_hand), station) {
+        and routes.has_plan(site.first_home, @pattern(@stripe.in_hand), station) {
       return true
     }
   }
@@ -124,9 +147,9 @@ fn Loader.fetch_all(edit self, site: Site, reads: [Size], edit station: Station)
 
   for position in reads {
     sealed = @fetch(site, position, edit station) else return false
-    @lost.remove(position)
-    @in_hand.add(position)
-    if @needed.has(position) {
+    @stripe.lost.remove(position)
+    @stripe.in_hand.add(position)
+    if @stripe.needed.has(position) {
       @keep(position, offset(site, position), sealed)
     } else {
       @aside.push((position, sealed))
@@ -143,7 +166,7 @@ inline fn Loader.fetch(edit self, site: Site, position: Size, edit station: Stat
 
   home = site.home(position)
   if not station.is_offline(home) and (@silent.is_empty() or not @silent.has(home)) {
-    @asked.add(position)
+    @stripe.asked.add(position)
     found = site.fetch(position, edit station) catch :unreachable(_) {
       @silent.add(home)
       none
@@ -156,7 +179,7 @@ inline fn Loader.fetch(edit self, site: Site, position: Size, edit station: Stat
     }
   }
 
-  @lost.add(position)
+  @stripe.lost.add(position)
   none
 }
 
@@ -191,8 +214,8 @@ fn Loader.rebuild(edit self, site: Site, route: Route) {
 
 // A stripe is only beyond reach for now if it would have a plan with the silent moorings' blocks.
 fn Loader.explain(self, site: Site, edit routes: Routes, station: Station) -> Error {
-  unheard = @lost.list().filter(position => @silent.has(site.home(position)))
-  at_best = @pattern(@in_hand.union(Positions.of(unheard)))
+  unheard = @stripe.lost.list().filter(position => @silent.has(site.home(position)))
+  at_best = @pattern(@stripe.in_hand.union(Positions.of(unheard)))
   if unheard.first() is some(position) and routes.has_plan(site.first_home, at_best, station) {
     return :unreachable(site.home(position))
   }
