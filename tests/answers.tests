@@ -5,8 +5,8 @@ import mooring { Code, Error, Layout, Station, Volume }
 import tasks
 import mooring/devices { Drives, Journal, Slot }
 import mooring/herd { Herd }
-import ./setup { herd_with, readings, scrub }
-import ./trial { Call, Trial }
+import ./helpers/setup { herd_with, readings, scrub }
+import ./helpers/trial { Call, Trial, attempt }
 
 const small = Layout { code: Code { groups: 2, group_size: 2 }, moorings: 10, block_size: 4 }
 
@@ -198,7 +198,7 @@ fn try_to_count(volume: Volume) -> Error? {
 test "a bad answer is never taken for a lower count" {
   var (herd, volume) = after_a_storm()
   herd.cut_power(20)
-  expect trial.attempt(edit herd, volume, Station { mooring: 4 }) is not none
+  expect attempt(edit herd, volume, Station { mooring: 4 }) is not none
   herd.restore_power()
   expect herd.journal.any((name, _) => name.contains("held"))
 

@@ -3,8 +3,8 @@
 import mooring { Layout, Station, Volume }
 import mooring/devices { Drives, Slot }
 import mooring/herd { Cut, Herd }
-import ./setup { has_only_records, herd_with, repair, salvage, scrub, ship, ship_without }
-import ./trial { Call, attempt }
+import ./helpers/setup { has_only_records, herd_with, repair, salvage, scrub, ship, ship_without }
+import ./helpers/trial { Call, attempt }
 
 const layout = Layout { moorings: 18, block_size: 16 }
 

@@ -10,7 +10,9 @@ import codec
 import mooring { Layout, Station, Traffic, Volume }
 import mooring/devices { Drives, Slot }
 import mooring/herd { Herd }
-import ./setup { has_only_records, has_only_tallies, herd_with, journaled_traffic, repair, scrub }
+import ./helpers/setup {
+  has_only_records, has_only_tallies, herd_with, journaled_traffic, repair, scrub,
+}
 
 const saved_volume = "83d85d3eb6fcfa1f1ae1fc8a0c831e54837a05c59592ab03837c230664ae96040302141888"
 const drives: [u8] = embed "golden/drives.txt"  // Each line is a mooring, a stripe and a block.

@@ -1,76 +1,20 @@
 // Judges each call in a random history by the blocks that really exist, wherever they are. It knows
 // nothing of the journal's names, so it doesn't matter which entry has a block.
 
-import mooring { Code, Layout, Station, Volume }
+import mooring { Code, Layout, Station }
 import random
 import mooring/devices { Drives, Slot }
 import mooring/herd { Cut, Herd }
-import ../model { Model }
-import ./passes { any_station, scrub_until_cut }
-import ./setup { herd_with, readings, scrub, ship }
-import ./trial { Call, attempt }
-
-// A volume as it was stored. Its methods return positions in a stripe, with a bit for each.
-pub data Truth { whole: Herd, volume: Volume, model: Model }
-
-pub fn Truth.new(whole: Herd, volume: Volume) -> Truth {
-  Truth { whole, volume, model: Model.new(volume.layout.code) }
-}
-
-// The test is given each block's home, slot and sealed bytes.
-pub fn Truth.blocks_where(self, stripe: Size, test: fn(Size, Slot, List<u8>) -> Bool) -> Int {
-  slot = Slot { volume: @volume.id, stripe }
-  var set = 0
-  for position in 0..@volume.layout.code.width() {
-    home = @volume.layout.home(stripe, position)
-    if test(home, slot, @whole.drives[home].blocks[slot]) { set |= 1 << position }
-  }
-
-  set
-}
-
-pub fn Truth.journaled(self, herd: Herd, stripe: Size) -> Int {
-  @blocks_where(stripe, (_, _, block) => herd.journal.any((_, entry) => entry == block))
-}
-
-pub fn Truth.dropped(self, before: Herd, after: Herd, stripe: Size) -> Int {
-  @journaled(before, stripe) & ~@journaled(after, stripe)
-}
-
-// The blocks that the drives in reach list.
-pub fn Truth.listed(self, herd: Herd, stripe: Size, station: Station) -> Int {
-  @blocks_where(stripe, (home, slot, _) => {
-    not station.offline.has(home) and herd.drives[home].blocks.has(slot)
-  })
-}
-
-pub fn Truth.sound(self, herd: Herd, stripe: Size, station: Station) -> Int {
-  @blocks_where(stripe, (home, slot, block) => {
-    not station.offline.has(home) and herd.drives[home].blocks.get(slot) == block
-  })
-}
-
-pub fn Truth.padding(self, stripe: Size) -> Int {
-  (code, block_size) = (@volume.layout.code, @volume.layout.block_size)
-  var set = 0
-  for index in @volume.size_of(stripe).ceil_div(block_size)..code.data_blocks() {
-    set |= 1 << code.data_position(index)
-  }
-
-  set
-}
+import ./helpers/setup { herd_with, readings, scrub, scrub_until_cut, ship }
+import ./helpers/trial { Call, attempt }
+import ./helpers/truth { Truth }
+import ./helpers/weather { any_station }
 
 // A block only leaves the journal if a drive in reach lists it.
 fn Truth.expect_copies_kept(self, before: Herd, after: Herd, station: Station) {
   for stripe in 0..@volume.stripes() {
     expect (@dropped(before, after, stripe) & ~@listed(after, stripe, station)) == 0
   }
-}
-
-pub fn Truth.expect_hopeless(self, herd: Herd, stripe: Size, station: Station) {
-  known = @sound(herd, stripe, station) | @journaled(herd, stripe) | @padding(stripe)
-  in_reach = @listed(@whole, stripe, station)
-  expect not @model.determines(known, in_reach)
 }
 
 // A few stripes in a code that's narrow enough for a history to come near to losing them.

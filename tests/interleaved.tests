@@ -4,10 +4,11 @@ import mooring { Volume }
 import random
 import mooring/devices { Drives, Slot }
 import mooring/herd { Cut, Herd }
-import ./passes { Expected, any_station, scrub_until_cut }
-import ./setup { has_only_records, scrub, ship }
-import ./storms { any_herd, batter, expect_fair_ending, survives }
-import ./trial { Call, attempt }
+import ./helpers/expected { Expected }
+import ./helpers/setup { has_only_records, scrub, scrub_until_cut, ship }
+import ./helpers/trial { Call, attempt }
+import ./helpers/truth { expect_fair_ending, survives }
+import ./helpers/weather { any_herd, any_station, batter }
 
 fn maybe_cut(edit herd: Herd, edit rng: random.Rng) {
   if rng.chance(0.6) {

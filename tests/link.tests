@@ -3,10 +3,11 @@
 import mooring { Error, Station, Volume }
 import random
 import mooring/devices { Drives, Journal, Slot }
-import ./any_range { Fault, Tap }
-import ./setup { readings }
-import ./storms { any_herd, batter, expect_fair_ending }
-import ./trial { Call }
+import ./helpers/links { Fault, Tap }
+import ./helpers/setup { readings }
+import ./helpers/trial { Call }
+import ./helpers/truth { expect_fair_ending }
+import ./helpers/weather { any_herd, batter }
 
 // Spoils fetches at random, but never two in a row from the same mooring.
 type PoorLink { faults: List<Fault>, rng: random.Rng, just_spoiled: Set<Size> = Set() }

@@ -3,7 +3,7 @@ import random
 import mooring/devices { Drives, Slot }
 import mooring/herd { Herd }
 import ../model { Model }
-import ./setup { herd_with, layout, readings }
+import ./helpers/setup { herd_with, layout, readings }
 
 fn load(edit herd: Herd, volume: Volume) -> List<u8> {
   var station = Station { mooring: 17 }

@@ -4,8 +4,8 @@ import mooring { Code, Layout, Station }
 import random
 import mooring/devices { Slot }
 import mooring/herd { Cut }
-import ./setup { has_only_tallies, herd_with, readings }
-import ./trial { Call, Trial, attempt }
+import ./helpers/setup { has_only_tallies, herd_with, readings }
+import ./helpers/trial { Call, Trial, attempt }
 
 // No two links cost the same, so a read that's counted in place of another shows in the battery.
 fn station_at(here: Size, layout: Layout) -> Station {

@@ -1,79 +1,14 @@
 // Compares a pass, however it's split or cut off, with what a look at the drives says it should do.
 
-import mooring { ScrubReport, Station, Volume }
+import mooring { Station, Volume }
 import random
 import mooring/devices { Drives, Journal, Slot }
 import mooring/herd { Cut, Herd }
-import ../model { Model, positions }
-import ./setup { has_only_records, herd_with, journaled_traffic, readings, scrub }
-import ./storms { any_herd, batter }
-
-// A pass that's left alone. It's worked out from the ticket's words, by plain linear algebra.
-pub data Expected {
-  herd: Herd,                          // With the reads in `fetches`, and the writes in `puts`.
-  reports: List<(Size, ScrubReport)>,  // After each stripe, with the reads so far.
+import ./helpers/expected { Expected }
+import ./helpers/setup {
+  has_only_records, herd_with, journaled_traffic, readings, scrub, scrub_until_cut,
 }
-
-pub fn Expected.new(whole: Herd, start: Herd, volume: Volume, station: Station) -> Expected {
-  (layout, code) = (volume.layout, volume.layout.code)
-  model = Model.new(code)
-  var herd = copy start, report = ScrubReport {}
-  var reports: List<(Size, ScrubReport)> = [(0, report)]
-  for stripe in 0..volume.stripes() {
-    slot = Slot { volume: volume.id, stripe }
-    var zeros = 0, sound = 0, faulty = 0
-    for index in volume.size_of(stripe).ceil_div(layout.block_size)..code.data_blocks() {
-      zeros |= 1 << code.data_position(index)
-    }
-
-    for position in 0..code.width() {
-      (home, bit) = (layout.home(stripe, position), 1 << position)
-      if station.offline.has(home) {
-        report.passed_over += 1
-      } else if not herd.drives[home].blocks.has(slot) {
-        report.missing.get_or_insert(home, 0) += 1
-        faulty |= bit
-      } else if (zeros & bit) != 0 {
-        continue
-      } else if herd.drives[home].blocks[slot] == whole.drives[home].blocks[slot] {
-        herd.fetches.push(home)
-        sound |= bit
-      } else {
-        herd.fetches.extend([home, home])
-        report.damaged.get_or_insert(home, 0) += 1
-        faulty |= bit
-      }
-    }
-
-    if model.determines(sound | zeros, faulty) {
-      for home in positions(faulty).map(position => layout.home(stripe, position)) {
-        herd.drives[home].blocks[slot] = whole.drives[home].blocks[slot]
-        herd.puts.push(home)
-        report.mended += 1
-      }
-    } else {
-      report.hopeless.push(stripe)
-    }
-
-    (report.stripes, report.is_finished) = (stripe + 1, stripe + 1 == volume.stripes())
-    reports.push((herd.fetches.size, report))
-  }
-
-  Expected { herd, reports }
-}
-
-pub fn Expected.report_after(self, reads: Size) -> ScrubReport {
-  @reports[@reports.partition_point(((needed, _)) => needed <= reads) - 1].1
-}
-
-pub fn Expected.report(self) -> ScrubReport { @report_after(@herd.fetches.size) }
-
-pub fn any_station(moorings: Size, edit rng: random.Rng) -> Station {
-  var station = Station { mooring: rng.below(moorings + 1) }
-  for _ in 0..moorings { station.link_costs[rng.below(moorings)] = u32(rng.below(4)) }
-  while rng.chance(0.3) { station.offline.add(rng.below(moorings)) }
-  station
-}
+import ./helpers/weather { any_herd, any_station, batter }
 
 fn cost(station: Station, from: Size) -> Size {
   if from == station.mooring { 0 } else { station.link_costs.get(from) else 1 }
@@ -120,23 +55,6 @@ test "each call makes all the reads that it can pay for, and no other" (seed: In
   }
 
   expect herd.drives == expected.herd.drives and herd.puts == expected.herd.puts
-}
-
-// Returns none if the power failed.
-pub fn scrub_until_cut(
-  edit herd: Herd,
-  volume: Volume,
-  station: Station,
-  pass: Int = 1,
-  allowance: Size? = none,
-) -> ScrubReport? {
-  report = scrub(edit herd, volume, station, pass, allowance) catch e {
-    expect herd.restore_power() and e is :unreachable(_) | :journal_failed
-    return none
-  }
-
-  expect not herd.restore_power()
-  report
 }
 
 // Each cut may repeat one read and one write, and may count one read that wasn't made.

@@ -3,8 +3,8 @@
 import mooring { Layout, Station, Traffic, Volume }
 import mooring/devices { Drives, Slot }
 import mooring/herd { Herd }
-import ./any_range { Spoiler }
-import ./setup { herd_with, journaled_traffic, ship, ship_without }
+import ./helpers/links { Spoiler }
+import ./helpers/setup { herd_with, journaled_traffic, ship, ship_without }
 
 const layout = Layout { moorings: 18, block_size: 16 }
 

@@ -1,7 +1,9 @@
 import mooring { Layout, Salvaged, Station, Traffic }
 import mooring/devices { Drives, Journal, Slot }
 import mooring/herd { Herd }
-import ./setup { has_only_tallies, herd_with, journaled_traffic, layout, readings, repair, salvage }
+import ./helpers/setup {
+  has_only_tallies, herd_with, journaled_traffic, layout, readings, repair, salvage,
+}
 
 test "a lost drive is rebuilt byte for byte, each block from its own group" {
   lost = each(0..18)

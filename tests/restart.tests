@@ -1,11 +1,11 @@
 // A repair that's cut off and restarted is compared with one that's left alone.
 
-import mooring { Code, Error, Layout, Station, Volume }
+import mooring { Code, Layout, Station, Volume }
 import random
 import mooring/devices { Drives, Journal, Slot }
 import mooring/herd { Cut, Herd }
-import ./setup { has_only_tallies, herd_with, journaled_traffic, readings }
-import ./trial { Call, Trial, attempt }
+import ./helpers/setup { has_only_tallies, herd_with, journaled_traffic, readings }
+import ./helpers/trial { Call, Trial, attempt }
 
 const small = Layout { code: Code { groups: 2, group_size: 2 }, moorings: 10, block_size: 4 }
 

@@ -5,13 +5,12 @@ import random
 import mooring/devices { Drives, Journal, Slot }
 import mooring/herd { Cut, Herd }
 import ../model { positions }
-import ./histories { Truth }
-import ./passes { any_station }
-import ./setup {
-  journaled_traffic, has_only_tallies, herd_with, readings, salvage, scrub, ship, ship_without,
+import ./helpers/setup {
+  has_only_tallies, herd_with, journaled_traffic, readings, salvage, scrub, ship, ship_without,
 }
-import ./storms { any_herd, batter }
-import ./trial { Call, attempt }
+import ./helpers/trial { Call, attempt }
+import ./helpers/truth { Truth }
+import ./helpers/weather { any_herd, any_station, batter }
 
 // Refuses a save that would take the enclosing journal past `room` bytes.
 type Quota { room: Size, sizes: Map<Text, Size> }

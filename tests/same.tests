@@ -5,13 +5,13 @@ import random
 import mooring/devices { Drives, Journal, Slot }
 import mooring/herd { Cut, Herd }
 import mooring/planner { Source }
+import ./helpers/setup { has_only_tallies, herd_with, journaled_traffic, readings }
 import ./plain/coding
 import ./plain/loading
 import ./plain/logbook { Logbook }
 import ./plain/planner as plain_planner
 import ./plain/repairing
 import ./plain/storing
-import ./setup { has_only_tallies, herd_with, journaled_traffic, readings }
 
 type Version = fast | plain
 type Call = repair | salvage | load

@@ -3,11 +3,11 @@
 import mooring { Layout, ScrubReport, Station, Traffic, Volume }
 import mooring/devices { Drives, Journal, Slot }
 import mooring/herd { Cut, Herd }
-import ./passes { scrub_until_cut }
-import ./trial { Call, attempt }
-import ./setup {
-  has_only_records, herd_with, journaled_traffic, readings, repair, scrub, ship, ship_without,
+import ./helpers/setup {
+  has_only_records, herd_with, journaled_traffic, readings, repair, scrub, scrub_until_cut, ship,
+  ship_without,
 }
+import ./helpers/trial { Call, attempt }
 
 const layout = Layout { moorings: 18, block_size: 16 }
 

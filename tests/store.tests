@@ -1,7 +1,7 @@
 import mooring { Code, Layout }
 import mooring/devices { Drives }
 import mooring/herd { Herd }
-import ./setup { herd_with, layout, readings }
+import ./helpers/setup { herd_with, layout, readings }
 
 test "each drive gets one block of each stripe" {
   (herd, volume) = herd_with(readings(200))

@@ -1,10 +1,10 @@
 // Several stations use one herd at once, and their calls are interleaved.
 
-import mooring { Code, Layout, Station, Volume }
+import mooring { Code, Layout, Station }
 import tasks
 import mooring/devices { Drives, Journal, Slot }
 import mooring/herd { Herd }
-import ./setup { herd_with, readings }
+import ./helpers/setup { herd_with, readings }
 
 const small = Layout { code: Code { groups: 2, group_size: 2 }, moorings: 9, block_size: 4 }
 

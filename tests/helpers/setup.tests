@@ -1,4 +1,4 @@
-// Helpers that the tests of the whole package share.
+// Sets up herds and stations, and makes the package's calls on them.
 
 import mooring { Layout, Salvaged, ScrubReport, Station, Traffic, Volume }
 import random
@@ -50,6 +50,23 @@ pub fn scrub(
   allowance: Size? = none,
 ) -> ScrubReport {
   with Drives, Journal = edit herd { mooring.scrub(volume, edit station, pass, allowance) }
+}
+
+// Returns none if the power failed.
+pub fn scrub_until_cut(
+  edit herd: Herd,
+  volume: Volume,
+  station: Station,
+  pass: Int = 1,
+  allowance: Size? = none,
+) -> ScrubReport? {
+  report = scrub(edit herd, volume, station, pass, allowance) catch e {
+    expect herd.restore_power() and e is :unreachable(_) | :journal_failed
+    return none
+  }
+
+  expect not herd.restore_power()
+  report
 }
 
 pub fn journaled_traffic(edit herd: Herd, volume: Volume) -> Traffic {
