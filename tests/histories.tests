@@ -3,9 +3,9 @@
 
 import mooring { Code, Layout, Station }
 import random
-import mooring/devices { Drives, Slot }
+import mooring/devices { Drives }
 import mooring/herd { Cut, Herd }
-import ./helpers/setup { herd_with, readings, scrub, scrub_until_cut, ship }
+import ./helpers/setup { herd_with, readings, scrub, scrub_until_cut }
 import ./helpers/trial { Call, attempt }
 import ./helpers/truth { Truth }
 import ./helpers/weather { any_station }
@@ -35,7 +35,7 @@ fn Truth.weather(self, edit herd: Herd, edit rng: random.Rng) {
   if rng.chance(0.4) { herd.drives = @whole.drives }
   while rng.chance(0.6) { herd.lose_drive(rng.below(moorings)) }
   while rng.chance(0.4) {
-    slot = Slot { volume: @volume.id, stripe: rng.below(@volume.stripes()) }
+    slot = @slot(rng.below(@volume.stripes()))
     _ = herd.damage(rng.below(moorings), slot)
   }
 
@@ -127,9 +127,8 @@ test "once a scrub has found a block damaged, its copy stays until the drive's i
     if rng.chance(0.5) { cut_soon(edit herd, edit rng) }
     truth.expect_fair_call(edit herd, 2 + rng.below(2), edit rng)
     for stripe in 0..truth.volume.stripes() {
-      found =
-        truth.blocks_where(stripe, (home, slot, _) => reads.count(it => it == (home, slot)) > 1)
-      expect (truth.dropped(before, herd, stripe) & found & ~truth.sound(herd, stripe, ship())) == 0
+      found = truth.homed(stripe, home => reads.count(it => it == (home, truth.slot(stripe))) > 1)
+      expect (truth.dropped(before, herd, stripe) & found & ~truth.sound(herd, stripe)) == 0
     }
   }
 }

@@ -6,7 +6,7 @@ import mooring/devices { Drives, Journal, Slot }
 import ./helpers/links { Fault, Tap }
 import ./helpers/setup { readings }
 import ./helpers/trial { Call }
-import ./helpers/truth { expect_fair_ending }
+import ./helpers/truth { Truth }
 import ./helpers/weather { any_herd, batter }
 
 // Spoils fetches at random, but never two in a row from the same mooring.
@@ -70,5 +70,5 @@ test "a repair over a link that garbles only refuses data that's gone" (seed: In
     with Drives = PoorLink { faults: [:garble], rng } { call.run(volume, edit station) }
   }
 
-  expect_fair_ending(whole, herd, volume, outcome)
+  Truth.new(whole, volume).expect_fair_ending(herd, outcome)
 }

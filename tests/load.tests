@@ -2,8 +2,8 @@ import mooring { Station, Traffic, Volume }
 import random
 import mooring/devices { Drives, Slot }
 import mooring/herd { Herd }
-import ../model { Model }
 import ./helpers/setup { herd_with, layout, readings }
+import ./helpers/truth { Truth }
 
 fn load(edit herd: Herd, volume: Volume) -> List<u8> {
   var station = Station { mooring: 17 }
@@ -99,27 +99,21 @@ test "data that's gone is reported, even if a mooring that couldn't help is sile
   expect load(edit herd, volume) fails :undetermined([0])
 }
 
-// In a volume's first stripe, each block's position is the number of its mooring.
 test "a load only says to try later while the silent moorings could still help" (seed: Int) {
   data = readings(96)
   var (herd, volume) = herd_with(data), rng = random.new(seed)
+  truth = Truth.new(herd, volume)
   for edit drive in herd.drives {
     if rng.chance(0.2) { drive.blocks.clear() }
     drive.is_reachable = rng.chance(0.85)
   }
 
-  model = Model.new(layout.code)
   loaded = load(edit herd, volume) catch e {
-    var readable = 0, possible = 0
-    for at, drive in herd.drives {
-      if drive.is_reachable and not drive.blocks.is_empty() { readable |= 1 << at }
-      is_seen_lost = drive.is_reachable and drive.blocks.is_empty() and herd.fetches.has(at)
-      if not is_seen_lost { possible |= 1 << at }
-    }
-
-    every_block = (1 << 18) - 1
-    expect not model.determines(readable, every_block)
-    if model.determines(possible, every_block) {
+    (sound, silent) = (truth.sound(herd, 0), truth.silent(herd, 0))
+    asked = truth.homed(0, home => herd.fetches.has(home))
+    possible = sound | silent | (truth.all_blocks() & ~asked)
+    expect not truth.determines(0, sound & ~silent, truth.all_blocks())
+    if truth.determines(0, possible, truth.all_blocks()) {
       expect e is :unreachable(at) and not herd.drives[at].is_reachable
     } else {
       expect e == :undetermined([0])

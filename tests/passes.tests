@@ -8,6 +8,7 @@ import ./helpers/expected { Expected }
 import ./helpers/setup {
   has_only_records, herd_with, journaled_traffic, readings, scrub, scrub_until_cut,
 }
+import ./helpers/truth { Truth }
 import ./helpers/weather { any_herd, any_station, batter }
 
 fn cost(station: Station, from: Size) -> Size {
@@ -19,7 +20,7 @@ fn any_pass(edit rng: random.Rng) -> (Herd, Volume, Station, Expected) {
   var herd = copy whole
   batter(edit herd, volume, edit rng)
   station = any_station(herd.drives.size, edit rng)
-  (herd, volume, station, Expected.new(whole, herd, volume, station))
+  (herd, volume, station, Expected.new(Truth.new(whole, volume), herd, station))
 }
 
 test "a pass reads, writes and reports what it should" (seed: Int) {
@@ -101,7 +102,7 @@ test "a pass with every kind of stripe can be cut off at every step" {
     expect start.damage(at, Slot { volume: volume.id, stripe })
   }
 
-  expected = Expected.new(whole, start, volume, station)
+  expected = Expected.new(Truth.new(whole, volume), start, station)
   expect expected.report().hopeless == [0]
   cut = each(Cut.all)
   for steps in 0..1000 {

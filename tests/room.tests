@@ -247,9 +247,9 @@ fn Truth.irreplaceable(
     if call.args.slot.stripe == stripe { call.args.mooring } else { none }
   })
 
-  damage = @blocks_where(stripe, (home, _, _) => asked.has(home)) & ~@sound(herd, stripe, station)
-  known = (@listed(herd, stripe, station) & ~damage) | @padding(stripe)
-  positions(blocks).filter(position => not @model.determines(known, 1 << position))
+  damage = @homed(stripe, home => asked.has(home)) & ~@sound(herd, stripe, station)
+  known = @listed(herd, stripe, station) & ~damage
+  positions(blocks).filter(position => not @determines(stripe, known, 1 << position))
 }
 
 // The damage that the first `reads` came upon has to be in the journal.
@@ -271,7 +271,7 @@ fn Truth.expect_fair_salvage(self, room: Size, edit herd: Herd, station: Station
       @expect_hopeless(herd, stripe, station)
       expect @sound(herd, stripe, station) == @sound(before, stripe, station)
     } else if outcome is none | some(:undetermined(_)) {
-      expect @listed(herd, stripe, station) == @listed(@whole, stripe, station)
+      expect @listed(herd, stripe, station) == @in_reach(stripe, station)
     }
   }
 

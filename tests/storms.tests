@@ -4,7 +4,7 @@ import mooring { Station }
 import random
 import mooring/herd { Cut }
 import ./helpers/trial { Call, attempt }
-import ./helpers/truth { expect_fair_ending }
+import ./helpers/truth { Truth }
 import ./helpers/weather { any_herd, batter }
 
 test "whatever earlier runs left in the journal, a repair only refuses data that's gone" (
@@ -13,6 +13,7 @@ test "whatever earlier runs left in the journal, a repair only refuses data that
 ) {
   var rng = random.new(seed)
   (whole, volume) = any_herd(edit rng)
+  truth = Truth.new(whole, volume)
   var herd = copy whole
   for _ in 0..20 {
     // Another station mends all the drives, or else the new losses add to the old.
@@ -23,7 +24,7 @@ test "whatever earlier runs left in the journal, a repair only refuses data that
     }
 
     outcome = attempt(edit herd, volume, Station { mooring: rng.below(herd.drives.size) }, call)
-    if not herd.restore_power() { expect_fair_ending(whole, herd, volume, outcome) }
+    if not herd.restore_power() { truth.expect_fair_ending(herd, outcome) }
   }
 }
 

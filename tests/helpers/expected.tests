@@ -1,40 +1,35 @@
 // A plain model of a scrub.
 
-import mooring { ScrubReport, Station, Volume }
-import mooring/devices { Slot }
+import mooring { ScrubReport, Station }
 import mooring/herd { Herd }
-import ../../model { Model, positions }
+import ../../model { positions }
+import ./truth { Truth }
 
-// A pass that's left alone. It's worked out from the ticket's words, by plain linear algebra.
+// A pass that's left alone. It's worked out from README.md's rules, by plain linear algebra.
 pub data Expected {
   herd: Herd,                          // With the reads in `fetches`, and the writes in `puts`.
   reports: List<(Size, ScrubReport)>,  // After each stripe, with the reads so far.
 }
 
-pub fn Expected.new(whole: Herd, start: Herd, volume: Volume, station: Station) -> Expected {
-  (layout, code) = (volume.layout, volume.layout.code)
-  model = Model.new(code)
+pub fn Expected.new(truth: Truth, start: Herd, station: Station) -> Expected {
+  (volume, layout) = (truth.volume, truth.volume.layout)
   var herd = copy start, report = ScrubReport {}
   var reports: List<(Size, ScrubReport)> = [(0, report)]
   for stripe in 0..volume.stripes() {
-    slot = Slot { volume: volume.id, stripe }
-    var zeros = 0, sound = 0, faulty = 0
-    for index in volume.size_of(stripe).ceil_div(layout.block_size)..code.data_blocks() {
-      zeros |= 1 << code.data_position(index)
-    }
-
-    for position in 0..code.width() {
+    (listed, sound) = (truth.listed(start, stripe, station), truth.sound(start, stripe, station))
+    padding = truth.padding(stripe)
+    var faulty = 0
+    for position in 0..layout.code.width() {
       (home, bit) = (layout.home(stripe, position), 1 << position)
       if station.offline.has(home) {
         report.passed_over += 1
-      } else if not herd.drives[home].blocks.has(slot) {
+      } else if (listed & bit) == 0 {
         report.missing.get_or_insert(home, 0) += 1
         faulty |= bit
-      } else if (zeros & bit) != 0 {
+      } else if (padding & bit) != 0 {
         continue
-      } else if herd.drives[home].blocks[slot] == whole.drives[home].blocks[slot] {
+      } else if (sound & bit) != 0 {
         herd.fetches.push(home)
-        sound |= bit
       } else {
         herd.fetches.extend([home, home])
         report.damaged.get_or_insert(home, 0) += 1
@@ -42,9 +37,9 @@ pub fn Expected.new(whole: Herd, start: Herd, volume: Volume, station: Station) 
       }
     }
 
-    if model.determines(sound | zeros, faulty) {
+    if truth.determines(stripe, sound, faulty) {
       for home in positions(faulty).map(position => layout.home(stripe, position)) {
-        herd.drives[home].blocks[slot] = whole.drives[home].blocks[slot]
+        herd.drives[home].blocks[truth.slot(stripe)] = truth.block(stripe, home)
         herd.puts.push(home)
         report.mended += 1
       }
