@@ -1,14 +1,12 @@
 // One call of a port goes wrong, and the later ones would work, so a failure that's swallowed
 // shows.
 
-import mooring { Code, Error, Layout, Station, Volume }
+import mooring { Error, Layout, Station, Volume }
 import tasks
 import mooring/devices { Drives, Journal, Slot }
 import mooring/herd { Herd }
-import ./helpers/setup { herd_with, readings, scrub }
+import ./helpers/setup { herd_with, readings, scrub, small }
 import ./helpers/trial { Call, Trial, attempt }
-
-const small = Layout { code: Code { groups: 2, group_size: 2 }, moorings: 10, block_size: 4 }
 
 type Answer = refused | timed_out | malformed | canceled
 

@@ -1,18 +1,16 @@
-// The owner's cases of blocks whose only copy is in the journal, and others like them.
+// Cases of blocks whose only copy is in the journal.
 
-import mooring { Layout, Station, Volume }
-import mooring/devices { Drives, Slot }
+import mooring { Station, Volume }
+import mooring/devices { Drives }
 import mooring/herd { Cut, Herd }
-import ./helpers/setup { has_only_records, herd_with, repair, salvage, scrub, ship, ship_without }
+import ./helpers/setup {
+  counting, counting_herd, damage, has_only_records, repair, salvage, scrub, ship, ship_without,
+}
 import ./helpers/trial { Call, attempt }
-
-const layout = Layout { moorings: 18, block_size: 16 }
-
-fn stored(size: Size) -> List<u8> { List.filled_by(size, i => u8(i % 251)) }
 
 // Drive 1 is lost, and its repair is cut off.
 fn cut_repair(size: Size, steps: Size, cut: Cut = :before) -> (Herd, Volume) {
-  var (herd, volume) = herd_with(stored(size), layout)
+  var (herd, volume) = counting_herd(size)
   herd.lose_drive(1)
   herd.cut_power(steps, cut)
   expect attempt(edit herd, volume, ship()) is not none and herd.restore_power()
@@ -28,10 +26,11 @@ fn rebuild(edit herd: Herd, volume: Volume, call: Call, station: Station = ship(
 }
 
 fn expect_whole(edit herd: Herd, volume: Volume) {
-  data = stored(volume.size)
-  expect herd.drives == herd_with(data, layout).0.drives and has_only_records(herd)
+  expect herd.drives == counting_herd(volume.size).0.drives and has_only_records(herd)
   var station = ship()
-  with Drives = edit herd { expect mooring.load(volume, edit station) == data }
+  with Drives = edit herd {
+    expect mooring.load(volume, edit station) == counting(volume.size)
+  }
 }
 
 test "the survivors that a cut-off repair had finished with can save their stripe" {
@@ -56,7 +55,7 @@ test "damage to an entry that holds no block doesn't cost the blocks in others" 
 }
 
 test "the copies of offline moorings' blocks outlast a call that has nothing to write" {
-  var (herd, volume) = herd_with(stored(576), layout)
+  var (herd, volume) = counting_herd(576)
   away = ship_without([0, 1, 2, 3])
   _ = scrub(edit herd, volume, allowance: 4)
   expect scrub(edit herd, volume, away).is_finished
@@ -84,7 +83,8 @@ test "the survivors of offline moorings outlast the repair that they were fetche
 
 test "a salvage keeps the copy of a block that a scrub has found damaged on its drive" {
   var (herd, volume) = cut_repair(192, 24)
-  expect herd.fetches == [0] and herd.damage(0, Slot { volume: volume.id, stripe: 0 })
+  expect herd.fetches == [0]
+  damage(edit herd, volume, 0, [0])
   for lost in [2, 3] { herd.lose_drive(lost) }
 
   // The stripe needs both that block and the global parities.
@@ -96,13 +96,10 @@ test "a salvage keeps the copy of a block that a scrub has found damaged on its 
 }
 
 test "a block that came garbled and then sound isn't kept for a stripe that's abandoned" {
-  var (herd, volume) = herd_with(stored(192), layout)
+  var (herd, volume) = counting_herd(192)
   for lost in [0, 1] { herd.lose_drive(lost) }
-  for at in [3, 4] {
-    expect herd.damage(at, Slot { volume: volume.id, stripe: 0 })
-  }
-
-  Drives.fetch.answer_next(:block(stored(24)))
+  damage(edit herd, volume, 0, [3, 4])
+  Drives.fetch.answer_next(:block(counting(24)))
   expect salvage(edit herd, volume, ship()).abandoned == [0]
   expect Drives.fetch.calls.count(call => call.args.mooring == 2) == 2
   expect not herd.journal.any((name, _) => name.contains("fetched"))
@@ -113,7 +110,7 @@ test "a resumed repair uses the survivors of a finished stripe, and doesn't see 
   expect herd.fetches.size == 5
   herd.fetches.clear()
   herd.lose_drive(0)
-  expect herd.damage(2, Slot { volume: volume.id, stripe: 0 })
+  damage(edit herd, volume, 0, [2])
   expect repair(edit herd, volume, ship()) == 4 and herd.fetches == [3, 4, 5, 16, 17]
 
   report = scrub(edit herd, volume)
@@ -133,7 +130,7 @@ test "if the journal is emptied after a torn write, only a scrub mends that bloc
 }
 
 test "a load fails until the journal's only copies have been written" {
-  var (herd, volume) = herd_with(stored(576), layout), station = ship()
+  var (herd, volume) = counting_herd(576), station = ship()
   away = ship_without([0, 1, 2, 3])
   _ = scrub(edit herd, volume, allowance: 4)
   expect scrub(edit herd, volume, away).is_finished

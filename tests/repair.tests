@@ -2,7 +2,7 @@ import mooring { Layout, Salvaged, Station, Traffic }
 import mooring/devices { Drives, Journal, Slot }
 import mooring/herd { Herd }
 import ./helpers/setup {
-  has_only_tallies, herd_with, journaled_traffic, layout, readings, repair, salvage,
+  damage, has_only_tallies, herd_with, journaled_traffic, layout, readings, repair, salvage,
 }
 
 test "a lost drive is rebuilt byte for byte, each block from its own group" {
@@ -62,9 +62,7 @@ test "too many losses are refused before a block is read or written" {
 test "damage that's found in the last stripe leaves even the first unwritten" {
   var (herd, volume) = herd_with(readings(2 * 96))
   herd.lose_drive(1)
-  for mooring in 2..5 {
-    expect herd.damage(mooring, Slot { volume: volume.id, stripe: 1 })
-  }
+  damage(edit herd, volume, 1, [2, 3, 4])
 
   before = copy herd.drives
   expect repair(edit herd, volume) fails :undetermined([1])
@@ -98,9 +96,7 @@ test "a stripe isn't given up for good because its blocks once arrived damaged" 
   (whole, volume) = herd_with(readings(96))
   var herd = copy whole
   herd.lose_drive(0)
-  for mooring in 1..4 {
-    expect herd.damage(mooring, Slot { volume: volume.id, stripe: 0 })
-  }
+  damage(edit herd, volume, 0, [1, 2, 3])
 
   expect repair(edit herd, volume) fails :undetermined([0])
 

@@ -1,13 +1,11 @@
 // A repair that's cut off and restarted is compared with one that's left alone.
 
-import mooring { Code, Layout, Station, Volume }
+import mooring { Station, Volume }
 import random
 import mooring/devices { Drives, Journal, Slot }
 import mooring/herd { Cut, Herd }
-import ./helpers/setup { has_only_tallies, herd_with, journaled_traffic, readings }
+import ./helpers/setup { has_only_tallies, herd_with, journaled_traffic, readings, small }
 import ./helpers/trial { Call, Trial, attempt }
-
-const small = Layout { code: Code { groups: 2, group_size: 2 }, moorings: 10, block_size: 4 }
 
 // Up to four lost drives and five damaged blocks, which is sometimes too many.
 fn after_a_storm(edit rng: random.Rng) -> (Herd, Volume, Station) {

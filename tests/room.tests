@@ -6,7 +6,8 @@ import mooring/devices { Drives, Journal, Slot }
 import mooring/herd { Cut, Herd }
 import ../model { positions }
 import ./helpers/setup {
-  has_only_tallies, herd_with, journaled_traffic, readings, salvage, scrub, ship, ship_without,
+  counting, counting_herd, has_only_tallies, herd_with, journaled_traffic, readings, salvage, scrub,
+  ship, ship_without,
 }
 import ./helpers/trial { Call, attempt }
 import ./helpers/truth { Truth }
@@ -122,7 +123,7 @@ test "a salvage finishes a repair that ran out of room" {
 
 // Drive 0 is lost, and its repair has run out of room. The first herd is as it was stored.
 fn full_journal() -> (Herd, Herd, Volume) {
-  (whole, volume) = herd_with(List.filled_by(245_760, i => u8(i % 251)), roomy)
+  (whole, volume) = herd_with(counting(245_760), roomy)
   var herd = copy whole
   herd.lose_drive(0)
   expect attempt_within(10_400, edit herd, volume, :repair, ship()) is some(:journal_failed)
@@ -377,8 +378,7 @@ test "a salvage can take a paused scrub's room, and the pass keeps its place" {
 }
 
 test "a journal with no room at all stops every call before it reads or writes" {
-  layout = Layout { moorings: 18, block_size: 16 }
-  var (herd, volume) = herd_with(List.filled_by(576, i => u8(i % 251)), layout)
+  var (herd, volume) = counting_herd(576)
   herd.lose_drive(1)
   for call in [Call.salvage, :repair] {
     expect attempt_within(0, edit herd, volume, call, ship()) is some(:journal_failed)

@@ -1,23 +1,15 @@
-// The cases that the owner gave for a scrub, and others that are worth spelling out.
+// Cases of a scrub, with their reads, writes and reports spelled out.
 
-import mooring { Layout, ScrubReport, Station, Traffic, Volume }
-import mooring/devices { Drives, Journal, Slot }
+import mooring { ScrubReport, Station, Traffic, Volume }
+import mooring/devices { Drives, Journal }
 import mooring/herd { Cut, Herd }
 import ./helpers/setup {
-  has_only_records, herd_with, journaled_traffic, readings, repair, scrub, scrub_until_cut, ship,
-  ship_without,
+  case_layout, counting_herd, damage, has_only_records, herd_with, journaled_traffic, readings,
+  repair, scrub, scrub_until_cut, ship, ship_without,
 }
 import ./helpers/trial { Call, attempt }
 
-const layout = Layout { moorings: 18, block_size: 16 }
-
-fn three_stripes() -> (Herd, Volume) { herd_with(readings(576), layout) }
-
-fn damage(edit herd: Herd, volume: Volume, stripe: Size, moorings: [Size]) {
-  for mooring in moorings {
-    expect herd.damage(mooring, Slot { volume: volume.id, stripe })
-  }
-}
+fn three_stripes() -> (Herd, Volume) { herd_with(readings(576), case_layout) }
 
 fn counts(pairs: [(Size, Size)]) -> Map<Size, Size> { Map.of(pairs, pair => pair) }
 
@@ -87,7 +79,7 @@ test "a block that the link garbles once isn't damaged" {
 
 test "padding is never fetched, but is written again if it's missing" {
   // Positions 0 and 1 have data, and ten others have only zeros.
-  (whole, volume) = herd_with(readings(17), layout)
+  (whole, volume) = herd_with(readings(17), case_layout)
   var herd = copy whole
   herd.lose_drive(2)
   expect scrub(edit herd, volume)
@@ -96,7 +88,7 @@ test "padding is never fetched, but is written again if it's missing" {
 }
 
 test "a pass over an empty volume is finished at once" {
-  var (herd, volume) = herd_with([], layout)
+  var (herd, volume) = herd_with([], case_layout)
   expect scrub(edit herd, volume) == ScrubReport { is_finished: true }
 }
 
@@ -209,7 +201,7 @@ test "a repair can follow a scrub that was cut off at any step, and the pass kee
 }
 
 test "a repair doesn't fetch what a scrub holds, and a scrub doesn't write what a repair has" {
-  var (herd, volume) = herd_with(readings(192), layout)
+  var (herd, volume) = herd_with(readings(192), case_layout)
   herd.lose_drive(0)
   expect scrub(edit herd, volume, allowance: 3) == ScrubReport {}
   expect repair(edit herd, volume) == 1 and herd.fetches == [1, 2, 3, 4]
@@ -251,7 +243,7 @@ test "the blocks that a repair has rebuilt in the journal count as survivors" {
 }
 
 test "a scrub keeps the only copy of a block, even of a stripe that it can't mend" {
-  (whole, volume) = herd_with(readings(192), layout)
+  (whole, volume) = herd_with(readings(192), case_layout)
   var herd = copy whole
   herd.lose_drive(0)
 
@@ -337,7 +329,7 @@ test "a stripe isn't hopeless for want of a mooring that's back, or of a copy th
 }
 
 test "a scrub can follow a repair that was cut off at any step, even in a write of padding" {
-  (whole, volume) = herd_with(readings(17), layout)
+  (whole, volume) = herd_with(readings(17), case_layout)
   var start = copy whole, steps: Size = 0
   for lost in [1, 2] { start.lose_drive(lost) }
   cut = each(Cut.all)
@@ -366,7 +358,7 @@ test "a mended block that comes back from the journal damaged isn't written" {
 }
 
 test "a block that was waiting for its mooring is only reported as mended if it's written" {
-  (whole, volume) = herd_with(readings(192), layout)
+  (whole, volume) = herd_with(readings(192), case_layout)
   var start = copy whole, steps: Size = 0
   damage(edit start, volume, 0, [0])
   _ = scrub(edit start, volume, allowance: 2)
@@ -436,7 +428,7 @@ test "a scrub that goes back for blocks can be cut off at every step" {
 }
 
 test "drives can be put back after a cut at any step before their stripe is reported hopeless" {
-  (whole, volume) = herd_with(readings(192), layout)
+  (whole, volume) = herd_with(readings(192), case_layout)
   var start = copy whole, steps: Size = 0
   for lost in 0..3 { start.lose_drive(lost) }
   damage(edit start, volume, 0, [3])
@@ -466,7 +458,7 @@ test "a block that comes back damaged is asked for twice, and only a sound one c
 
 test "padding that comes back is neither fetched nor written" {
   // Positions 0 to 3 have data, and position 5 only has zeros.
-  (whole, volume) = herd_with(readings(64), layout)
+  (whole, volume) = herd_with(readings(64), case_layout)
   var herd = copy whole
   for lost in 0..=5 { herd.lose_drive(lost) }
   _ = scrub(edit herd, volume, allowance: 1)
@@ -490,7 +482,7 @@ test "one garbled read doesn't stop a scrub from going back for a block that com
 }
 
 test "a new pass that can't get its inventories leaves the old one its place" {
-  var (herd, volume) = three_stripes()
+  var (herd, volume) = counting_herd(576)
   _ = scrub(edit herd, volume, allowance: 20)
   herd.drives[6].is_reachable = false
   expect scrub(edit herd, volume, pass: 2) fails :unreachable(6)
@@ -502,10 +494,10 @@ test "a new pass that can't get its inventories leaves the old one its place" {
 }
 
 test "a scrub doesn't go back for blocks that it found damaged" {
-  var (herd, volume) = three_stripes()
+  var (herd, volume) = counting_herd(576)
   damage(edit herd, volume, 0, [0, 1, 2, 3])
   _ = scrub(edit herd, volume, allowance: 8)
-  herd.drives = three_stripes().0.drives
+  herd.drives = counting_herd(576).0.drives
 
   damaged = counts([(0, 1), (1, 1), (2, 1), (3, 1)])
   expect scrub(edit herd, volume) == ScrubReport { ..all_sound(), hopeless: [0], damaged }

@@ -1,12 +1,13 @@
 // Several stations use one herd at once, and their calls are interleaved.
 
-import mooring { Code, Layout, Station }
+import mooring { Layout, Station }
 import tasks
 import mooring/devices { Drives, Journal, Slot }
 import mooring/herd { Herd }
-import ./helpers/setup { herd_with, readings }
+import ./helpers/setup { herd_with, readings, small }
 
-const small = Layout { code: Code { groups: 2, group_size: 2 }, moorings: 9, block_size: 4 }
+// Every mooring has a block of every stripe.
+const layout = Layout { ..small, moorings: 9 }
 
 // A Herd itself can't be used by several tasks.
 shared type Sea { herd: Herd }
@@ -29,13 +30,13 @@ Sea is Drives {
 }
 
 fn stormy_sea() -> Sea {
-  var (herd, _) = herd_with(readings(32), small)
+  var (herd, _) = herd_with(readings(32), layout)
   for lost in [1, 2] { herd.lose_drive(lost) }
   Sea { herd }
 }
 
 test "two stations repair the same drives while a third reads" with Drives = stormy_sea() {
-  (whole, volume) = herd_with(readings(32), small)
+  (whole, volume) = herd_with(readings(32), layout)
   simulate(only: [], () => {
     _ = tasks.map_index(3, index => {
       var station = Station { mooring: index }
@@ -52,7 +53,7 @@ test "two stations repair the same drives while a third reads" with Drives = sto
 }
 
 test "two stations scrub the same drives while a third repairs them" with Drives = stormy_sea() {
-  (whole, volume) = herd_with(readings(32), small)
+  (whole, volume) = herd_with(readings(32), layout)
   simulate(only: [], () => {
     _ = tasks.map_index(3, index => {
       var station = Station { mooring: index }
@@ -72,7 +73,7 @@ test "two stations scrub the same drives while a third repairs them" with Drives
 
 test "lost calls and replies stop a repair, and the next one finishes it"
     with Drives = stormy_sea() {
-  (whole, volume) = herd_with(readings(32), small)
+  (whole, volume) = herd_with(readings(32), layout)
   var station = Station { mooring: 1 }
   with Journal = Herd.new(0) {
     simulate(() => {

@@ -1,17 +1,26 @@
 // Sets up herds and stations, and makes the package's calls on them.
 
-import mooring { Layout, Salvaged, ScrubReport, Station, Traffic, Volume }
+import mooring { Code, Layout, Salvaged, ScrubReport, Station, Traffic, Volume }
 import random
-import mooring/devices { Drives, Journal }
+import mooring/devices { Drives, Journal, Slot }
 import mooring/herd { Herd }
 
 // The default code, with blocks that are small enough to test quickly.
 pub const layout = Layout { moorings: 18, block_size: 8 }
 
+// The same, for the cases that spell out their bytes and reads. A stripe has 192 bytes.
+pub const case_layout = Layout { ..layout, block_size: 16 }
+
+// A code of nine blocks, for tests that try every step.
+pub const small = Layout { code: Code { groups: 2, group_size: 2 }, moorings: 10, block_size: 4 }
+
 pub fn readings(size: Size) -> List<u8> {
   var rng = random.new(size)
   rng.bytes(size)
 }
+
+// Byte i is the remainder of i by 251.
+pub fn counting(size: Size) -> List<u8> { List.filled_by(size, i => u8(i % 251)) }
 
 // Returns a new herd that holds some data.
 pub fn herd_with(data: [u8], shape: Layout = layout) -> (Herd, Volume) {
@@ -19,6 +28,15 @@ pub fn herd_with(data: [u8], shape: Layout = layout) -> (Herd, Volume) {
   volume = with Drives = edit herd { mooring.store(shape, data) }
   herd.puts.clear()
   (herd, volume)
+}
+
+pub fn counting_herd(size: Size) -> (Herd, Volume) { herd_with(counting(size), case_layout) }
+
+// Damages a stripe's block on each of these moorings.
+pub fn damage(edit herd: Herd, volume: Volume, stripe: Size, moorings: [Size]) {
+  for mooring in moorings {
+    expect herd.damage(mooring, Slot { volume: volume.id, stripe })
+  }
 }
 
 pub fn repair(
