@@ -8,7 +8,7 @@ import ../model { positions }
 import ./helpers/links { Fault, Spoiler, Tap }
 import ./helpers/setup { readings }
 import ./helpers/truth { Truth }
-import ./helpers/weather { any_herd, batter }
+import ./helpers/weather { any_effort, any_herd, batter }
 
 // A herd that has come to some harm, and the station that loads from it.
 type Scene { truth: Truth, herd: Herd, station: Station }
@@ -17,7 +17,7 @@ fn any_scene(edit rng: random.Rng) -> Scene {
   block_size: Size = [1, 3, 70][rng.below(3)]
   (whole, volume) = any_herd(edit rng, block_size)
   var herd = copy whole, station = Station { mooring: rng.below(whole.drives.size + 1) }
-  station.effort = rng.below(3) * 500
+  station.effort = any_effort(edit rng)
   for _ in 0..rng.below(3) { batter(edit herd, volume, edit rng) }
   trouble = [0.0, 0.05, 0.2][rng.below(3)]
   for at, edit drive in herd.drives {

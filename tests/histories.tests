@@ -4,11 +4,11 @@
 import mooring { Code, Layout, Station }
 import random
 import mooring/devices { Drives }
-import mooring/herd { Cut, Herd }
+import mooring/herd { Herd }
 import ./helpers/setup { herd_with, readings, scrub, scrub_until_cut }
 import ./helpers/trial { Call, attempt }
 import ./helpers/truth { Truth }
-import ./helpers/weather { any_station }
+import ./helpers/weather { any_station, cut_soon, rot_journal }
 
 // A block only leaves the journal if a drive in reach lists it.
 fn Truth.expect_copies_kept(self, before: Herd, after: Herd, station: Station) {
@@ -39,15 +39,8 @@ fn Truth.weather(self, edit herd: Herd, edit rng: random.Rng) {
     _ = herd.damage(rng.below(moorings), slot)
   }
 
-  rot = [0.0, 0.0, 0.2][rng.below(3)]
-  for name in herd.journal.keys() {
-    edit entry = herd.journal[name]
-    if not entry.is_empty() and rng.chance(rot) { entry[rng.below(entry.size)] ^= 1 }
-  }
-}
-
-fn cut_soon(edit herd: Herd, edit rng: random.Rng) {
-  herd.cut_power(herd.drives.size + rng.below(60), Cut.all[rng.below(3)])
+  chance = [0.0, 0.0, 0.2][rng.below(3)]
+  rot_journal(edit herd, chance, edit rng)
 }
 
 // Makes a repair, a salvage or a scrub, and restores the power.
@@ -76,7 +69,7 @@ test "no call discards an only copy, and no repair gives up on what can be had" 
   var herd = copy truth.whole, pass = 1
   for _ in 0..30 {
     truth.weather(edit herd, edit rng)
-    if rng.chance(0.6) { cut_soon(edit herd, edit rng) }
+    if rng.chance(0.6) { cut_soon(edit herd, 60, edit rng) }
     if rng.chance(0.1) { pass += 1 }
     truth.expect_fair_call(edit herd, pass, edit rng)
   }
@@ -86,7 +79,7 @@ test "no call discards an only copy, and no repair gives up on what can be had" 
 fn Truth.after_a_cut(self, edit rng: random.Rng) -> Herd {
   var herd = copy @whole
   herd.lose_drive(rng.below(herd.drives.size))
-  cut_soon(edit herd, edit rng)
+  cut_soon(edit herd, 60, edit rng)
   @expect_fair_call(edit herd, 1, edit rng)
   herd
 }
@@ -124,7 +117,7 @@ test "once a scrub has found a block damaged, its copy stays until the drive's i
   reads = Drives.fetch.calls[first..].map(call => (call.args.mooring, call.args.slot))
   for _ in 0..4 {
     before = copy herd
-    if rng.chance(0.5) { cut_soon(edit herd, edit rng) }
+    if rng.chance(0.5) { cut_soon(edit herd, 60, edit rng) }
     truth.expect_fair_call(edit herd, 2 + rng.below(2), edit rng)
     for stripe in 0..truth.volume.stripes() {
       found = truth.homed(stripe, home => reads.count(it => it == (home, truth.slot(stripe))) > 1)

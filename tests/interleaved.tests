@@ -2,17 +2,15 @@
 
 import random
 import mooring/devices { Drives }
-import mooring/herd { Cut, Herd }
+import mooring/herd { Herd }
 import ./helpers/expected { Expected }
 import ./helpers/setup { has_only_records, scrub, scrub_until_cut, ship }
 import ./helpers/trial { Call, attempt }
 import ./helpers/truth { Truth }
-import ./helpers/weather { any_herd, any_station, batter }
+import ./helpers/weather { any_herd, any_station, batter, cut_soon, rot_journal }
 
 fn maybe_cut(edit herd: Herd, edit rng: random.Rng) {
-  if rng.chance(0.6) {
-    herd.cut_power(herd.drives.size + rng.below(90), Cut.all[rng.below(3)])
-  }
+  if rng.chance(0.6) { cut_soon(edit herd, 90, edit rng) }
 }
 
 test "repairs between its calls do their job, and the pass still does its own" (seed: Int) {
@@ -118,10 +116,7 @@ test "a journal that rots between calls costs reads, and not data" (seed: Int) {
   expected = Expected.new(Truth.new(whole, volume), herd, ship())
   for _ in 0..6 {
     _ = scrub(edit herd, volume, allowance: rng.below(20))
-    for name in herd.journal.keys() {
-      edit entry = herd.journal.get(name) else continue
-      if not entry.is_empty() and rng.chance(0.3) { entry[rng.below(entry.size)] ^= 4 }
-    }
+    rot_journal(edit herd, 0.3, edit rng)
   }
 
   expect scrub(edit herd, volume).hopeless == expected.report().hopeless
@@ -151,7 +146,7 @@ test "whatever earlier calls left in the journal, a pass that's cut off ends lik
   var alone = copy herd, cuts: Size = 0
   ending = scrub(edit alone, volume, station)
   loop {
-    herd.cut_power(herd.drives.size + rng.below(40 + cuts), Cut.all[rng.below(3)])
+    cut_soon(edit herd, 40 + cuts, edit rng)
     report = scrub_until_cut(edit herd, volume, station, 1, rng.below(30))
     if report == ending { break }
     if report is some(unfinished) { expect not unfinished.is_finished } else { cuts += 1 }

@@ -6,6 +6,7 @@ import mooring/devices { Slot }
 import mooring/herd { Cut }
 import ./helpers/setup { has_only_tallies, herd_with, readings }
 import ./helpers/trial { Call, Trial, attempt }
+import ./helpers/weather { rot_journal }
 
 // No two links cost the same, so a read that's counted in place of another shows in the battery.
 fn station_at(here: Size, layout: Layout) -> Station {
@@ -98,10 +99,7 @@ test "a long repair can meet new losses, new links and a rotten journal when it'
     _ = attempt(edit herd, volume, station_at(rng.below(20), layout), call)
     herd.restore_power()
 
-    for name in herd.journal.keys() {
-      edit entry = herd.journal.get(name) else continue
-      if not entry.is_empty() and rng.chance(0.2) { entry[rng.below(entry.size)] ^= 4 }
-    }
+    rot_journal(edit herd, 0.2, edit rng)
   }
 
   expect attempt(edit herd, volume, station_at(0, layout), call) is none

@@ -9,7 +9,7 @@ import ./helpers/setup {
   has_only_records, herd_with, journaled_traffic, readings, scrub, scrub_until_cut,
 }
 import ./helpers/truth { Truth }
-import ./helpers/weather { any_herd, any_station, batter }
+import ./helpers/weather { any_herd, any_station, batter, cut_soon }
 
 fn cost(station: Station, from: Size) -> Size {
   if from == station.mooring { 0 } else { station.link_costs.get(from) else 1 }
@@ -73,7 +73,7 @@ test "any pass can be cut off again and again, with or without allowances" (seed
   var (herd, volume, station, expected) = any_pass(edit rng)
   var cuts: Size = 0
   loop {
-    herd.cut_power(herd.drives.size + rng.below(40 + cuts), Cut.all[rng.below(3)])
+    cut_soon(edit herd, 40 + cuts, edit rng)
     allowance = if rng.chance(0.5) { rng.below(9) } else { none }
     report = scrub_until_cut(edit herd, volume, station, 1, allowance) else {
       cuts += 1

@@ -6,6 +6,7 @@ import mooring/devices { Drives, Journal, Slot }
 import mooring/herd { Cut, Herd }
 import ./helpers/setup { has_only_tallies, herd_with, journaled_traffic, readings, small }
 import ./helpers/trial { Call, Trial, attempt }
+import ./helpers/weather { rot_journal }
 
 // Up to four lost drives and five damaged blocks, which is sometimes too many.
 fn after_a_storm(edit rng: random.Rng) -> (Herd, Volume, Station) {
@@ -100,10 +101,7 @@ test "a journal that rots while the power is off costs reads, and not data" (ste
   _ = attempt(edit herd, volume, Station { mooring: 1 })
   herd.restore_power()
 
-  for name in herd.journal.keys() {
-    edit entry = herd.journal.get(name) else continue
-    if not entry.is_empty() and rng.chance(0.5) { entry[rng.below(entry.size)] ^= 4 }
-  }
+  rot_journal(edit herd, 0.5, edit rng)
 
   expect attempt(edit herd, volume, Station { mooring: 1 }) is none
   expect herd.drives == whole.drives

@@ -11,7 +11,7 @@ import ./helpers/setup {
 }
 import ./helpers/trial { Call, attempt }
 import ./helpers/truth { Truth }
-import ./helpers/weather { any_herd, any_station, batter }
+import ./helpers/weather { any_herd, any_station, batter, cut_soon }
 
 // Refuses a save that would take the enclosing journal past `room` bytes.
 type Quota { room: Size, sizes: Map<Text, Size> }
@@ -299,7 +299,7 @@ test "whatever follows a full journal, a salvage keeps what it must, and only th
   reads = Drives.fetch.calls.size
   for _ in 0..rng.below(3) { herd.lose_drive(rng.below(herd.drives.size)) }
   station = Station { ..any_station(herd.drives.size, edit rng), mooring: ship().mooring }
-  herd.cut_power(herd.drives.size + rng.below(100), Cut.all[rng.below(3)])
+  cut_soon(edit herd, 100, edit rng)
   for _ in 0..2 { truth.expect_fair_salvage(room, edit herd, station, reads) }
 }
 

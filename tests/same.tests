@@ -2,10 +2,11 @@
 
 import mooring { Code, Error, Layout, Salvaged, Station, Volume }
 import random
-import mooring/devices { Drives, Journal, Slot }
+import mooring/devices { Drives, Journal }
 import mooring/herd { Cut, Herd }
 import mooring/planner { Source }
 import ./helpers/setup { has_only_tallies, herd_with, journaled_traffic, readings }
+import ./helpers/weather { any_effort, any_station, batter }
 import ./plain/coding
 import ./plain/loading
 import ./plain/logbook { Logbook }
@@ -39,22 +40,6 @@ fn any_layout(edit rng: random.Rng) -> Layout {
   Layout { code, moorings, block_size: [1, 3, 8, 65][rng.below(4)] }
 }
 
-fn any_station(moorings: Size, edit rng: random.Rng) -> Station {
-  var station = Station { mooring: rng.below(moorings + 1), effort: rng.below(3) * 500 }
-  for _ in 0..moorings { station.link_costs[rng.below(moorings)] = u32(rng.below(4)) }
-  if rng.chance(0.3) { station.offline.add(rng.below(moorings)) }
-  station
-}
-
-fn batter(edit herd: Herd, volume: Volume, edit rng: random.Rng) {
-  moorings = herd.drives.size
-  for _ in 0..rng.below(5) { herd.lose_drive(rng.below(moorings)) }
-  for _ in 0..rng.below(2 * volume.stripes() + 1) {
-    slot = Slot { volume: volume.id, stripe: rng.below(volume.stripes()) }
-    _ = herd.damage(rng.below(moorings), slot)
-  }
-}
-
 fn expect_same_store(layout: Layout, data: [u8]) -> (Herd, Volume) {
   var fast = Herd.new(layout.moorings), plain = Herd.new(layout.moorings)
   volume = with Drives = edit fast { mooring.store(layout, data) }
@@ -83,7 +68,7 @@ test "a run of storms and calls goes as it does in the plain version" (seed: Int
     if rng.chance(0.6) { batter(edit fast, volume, edit rng) }
     for edit drive in fast.drives { drive.is_reachable = rng.chance(0.98) }
     plain.drives = fast.drives
-    station = any_station(layout.moorings, edit rng)
+    station = Station { ..any_station(layout.moorings, edit rng), effort: any_effort(edit rng) }
     expect_same_call(Call.all[rng.below(3)], edit fast, edit plain, volume, station)
   }
 }
@@ -125,7 +110,7 @@ test "a repair that the plain version began is carried on" (seed: Int, steps: u8
   layout = any_layout(edit rng)
   var (fast, volume) = herd_with(readings(1 + rng.below(4 * layout.stripe_size())), layout)
   batter(edit fast, volume, edit rng)
-  station = any_station(layout.moorings, edit rng)
+  station = Station { ..any_station(layout.moorings, edit rng), effort: any_effort(edit rng) }
   var first = copy station
   fast.cut_power(steps, cut)
   _ = run(:plain, Call.all[rng.below(2)], edit fast, volume, edit first)

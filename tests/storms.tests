@@ -2,10 +2,9 @@
 
 import mooring { Station }
 import random
-import mooring/herd { Cut }
 import ./helpers/trial { Call, attempt }
 import ./helpers/truth { Truth }
-import ./helpers/weather { any_herd, batter }
+import ./helpers/weather { any_herd, batter, cut_soon }
 
 test "whatever earlier runs left in the journal, a repair only refuses data that's gone" (
   seed: Int,
@@ -19,9 +18,7 @@ test "whatever earlier runs left in the journal, a repair only refuses data that
     // Another station mends all the drives, or else the new losses add to the old.
     if rng.chance(0.8) { herd.drives = whole.drives }
     batter(edit herd, volume, edit rng)
-    if rng.chance(0.6) {
-      herd.cut_power(herd.drives.size + rng.below(60), Cut.all[rng.below(3)])
-    }
+    if rng.chance(0.6) { cut_soon(edit herd, 60, edit rng) }
 
     outcome = attempt(edit herd, volume, Station { mooring: rng.below(herd.drives.size) }, call)
     if not herd.restore_power() { truth.expect_fair_ending(herd, outcome) }
@@ -47,7 +44,7 @@ test "whatever earlier runs left in the journal, a restarted repair ends like on
     var next = copy start
     for _ in 0..8 {
       var herd = copy start
-      herd.cut_power(herd.drives.size + rng.below(120), Cut.all[rng.below(3)])
+      cut_soon(edit herd, 120, edit rng)
       _ = attempt(edit herd, volume, station, call)
       herd.restore_power()
       next = copy herd

@@ -5,6 +5,7 @@ import random
 import mooring/devices { Drives, Journal }
 import mooring/herd { Cut, Herd }
 import ./setup { has_only_tallies, journaled_traffic }
+import ./weather { cut_soon }
 
 pub type Call = repair | salvage
 
@@ -78,7 +79,7 @@ pub fn Trial.cut_at_every_step(self, cut: Cut) {
 pub fn Trial.cut_again_and_again(self, span: Size, edit rng: random.Rng) {
   var herd = copy @start, cuts: Size = 0
   loop {
-    herd.cut_power(herd.drives.size + rng.below(span + cuts), Cut.all[rng.below(3)])
+    cut_soon(edit herd, span + cuts, edit rng)
     outcome = attempt(edit herd, @volume, @station, @call)
     if not herd.restore_power() {
       expect outcome == @ending
