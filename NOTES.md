@@ -1,6 +1,9 @@
 # Notes
 README.md explains the words that are used here.
 
+## Open questions about the spec
+- **May a cut repeat more than one of a pass's reads, if the drives change before the restart?** We assume so, and take rule 3 to be about drives that don't. If the cut comes as a scrub frees a hopeless stripe's room, and one of its missing blocks then comes back, the scrub has to judge it again, and may repeat all of that stripe's reads.
+
 ## Rules that must always hold
 1. What I read back, whole or as a range, and every block that's rebuilt, is byte for byte what was written.
 2. If the survivors can't determine my data, I'm told so. A repair then writes to no drive, and a salvage or a scrub writes nothing of that stripe. If they can, I get it back. For a repair or a salvage, the survivors are the sound blocks on the drives in reach and in the journal, taken together.
@@ -54,4 +57,4 @@ README.md explains the words that are used here.
 - A repair only mends the damage that it finds itself, but keeps the journal's copy of a block that a scrub has found damaged.
 - A scrub fetches a block even if a repair holds it in the journal, since it's the drive that's being checked. A repair doesn't fetch one that a scrub holds.
 - If a repair writes a block that the scrub has already found missing or damaged, the report counts it as found and as mended, and the scrub doesn't write it again.
-- A block that goes missing while its stripe is being checked is counted and mended too. One whose mooring goes offline after it was found missing or damaged isn't counted as mended, and waits in the journal for a repair or the next pass.
+- A block that goes missing while its stripe is being checked is counted and mended too. One whose mooring goes offline after it was found missing or damaged isn't counted as mended, and waits in the journal for a repair or the next pass. If it can't be rebuilt, its stripe is hopeless, though a new pass would just pass over it.

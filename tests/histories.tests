@@ -1,7 +1,7 @@
 // Judges each call in a random history by the blocks that really exist, wherever they are. It knows
 // nothing of the journal's names, so it doesn't matter which entry has a block.
 
-import mooring { Code, Layout, Station }
+import mooring { Code, Layout, ScrubReport, Station }
 import random
 import mooring/devices { Drives }
 import mooring/herd { Herd }
@@ -130,14 +130,27 @@ test "however drives come and go, a scrub only gives up on a stripe that can't b
   seed: Int,
 ) {
   set_time_limit(120s)
+  expect_fair_verdicts(seed)
+}
+
+test "a scrub may give up on a stripe for a missing block whose mooring has gone offline" {
+  expect_fair_verdicts(268501248)
+}
+
+fn faults_on(report: ScrubReport, home: Size) -> Int {
+  (report.missing.get(home) else 0) + (report.damaged.get(home) else 0)
+}
+
+fn expect_fair_verdicts(seed: Int) {
   var rng = random.new(seed)
   truth = any_truth(edit rng)
 
   // Damage is never mended behind the scrub's back, since it needn't notice that.
   var worn = copy truth.whole
   truth.weather(edit worn, edit rng)
-  var herd = copy worn, finished: Size = 0
-  while finished < truth.volume.stripes() {
+  var herd = copy worn, last = ScrubReport {}
+  var bad_earlier = 0  // The unfinished stripe's blocks that an earlier call could have found bad.
+  loop {
     for at, edit drive in herd.drives {
       if rng.chance(0.25) {
         drive.blocks.clear()
@@ -150,10 +163,18 @@ test "however drives come and go, a scrub only gives up on a stripe that can't b
     station = any_station(herd.drives.size, edit rng)
     report = scrub(edit herd, truth.volume, station, 1, rng.below(8))
     for stripe in report.hopeless {
-      if stripe >= finished { truth.expect_hopeless(before, stripe, station) }
+      if stripe < last.stripes { continue }
+
+      // A block that was found bad still has to be rebuilt if its mooring then goes offline.
+      reported = truth.homed(stripe, home => faults_on(report, home) > faults_on(last, home))
+      found_earlier = if stripe == last.stripes { bad_earlier & reported } else { 0 }
+      truth.expect_hopeless(before, stripe, station, also_wanted: found_earlier)
     }
 
     truth.expect_copies_kept(before, herd, station)
-    finished = report.stripes
+    if report.is_finished { break }
+    if report.stripes > last.stripes { bad_earlier = 0 }
+    bad_earlier |= truth.in_reach(report.stripes, station) & ~truth.sound(herd, report.stripes)
+    last = report
   }
 }

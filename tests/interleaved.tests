@@ -3,6 +3,7 @@
 import random
 import mooring/devices { Drives }
 import mooring/herd { Herd }
+import ../model { positions }
 import ./helpers/expected { Expected }
 import ./helpers/setup { has_only_records, scrub, scrub_until_cut, ship }
 import ./helpers/trial { Call, attempt }
@@ -15,6 +16,24 @@ fn maybe_cut(edit herd: Herd, edit rng: random.Rng) {
 
 test "repairs between its calls do their job, and the pass still does its own" (seed: Int) {
   set_time_limit(120s)
+  expect_each_job_is_done(seed)
+}
+
+test "a salvage can write to a hopeless stripe whose room a scrub has begun to free" {
+  expect_each_job_is_done(-252590521850616)
+}
+
+// A scrub that was cut off as it freed a hopeless stripe's room has to read those blocks again, if
+// a repair then writes one that was missing. This counts them, given the scrub's `reads` so far.
+fn Truth.reads_undone(self, reads: [(Size, Size)], before: Herd, after: Herd) -> Size {
+  (stripe, _) = reads.last() else return 0
+  has_written = @listed(after, stripe) != @listed(before, stripe)
+  if not has_written or @drives_determine(after, stripe) { return 0 }
+  asked = @homed(stripe, home => reads.has((stripe, home)))
+  positions(asked & @sound(before, stripe) & ~@journaled(before, stripe)).size
+}
+
+fn expect_each_job_is_done(seed: Int) {
   var rng = random.new(seed)
   (whole, volume) = any_herd(edit rng)
   truth = Truth.new(whole, volume)
@@ -23,10 +42,13 @@ test "repairs between its calls do their job, and the pass still does its own" (
   expected = Expected.new(truth, start, ship())
 
   var herd = copy start, cuts: Size = 0, reads = List<(Size, Size)>()
+  var scrub_was_cut = false, undone: Size = 0
   loop {
     maybe_cut(edit herd, edit rng)
     if rng.chance(0.3) {
+      before = copy herd
       outcome = attempt(edit herd, volume, ship(), Call.all[rng.below(2)])
+      if scrub_was_cut { undone += truth.reads_undone(reads, before, herd) }
       if herd.restore_power() { continue }
       truth.expect_fair_ending(herd, outcome)
       if outcome is none {
@@ -43,6 +65,7 @@ test "repairs between its calls do their job, and the pass still does its own" (
     outcome = scrub_until_cut(edit herd, volume, ship(), 1, rng.below(30))
     calls = Drives.fetch.calls[first..][..herd.fetches.size - made]
     reads.extend(calls.map(call => (call.args.slot.stripe, call.args.mooring)))
+    scrub_was_cut = outcome is none
     report = outcome else {
       cuts += 1
       continue
@@ -57,7 +80,7 @@ test "repairs between its calls do their job, and the pass still does its own" (
   // The pass never went back to a stripe, and read no block that was sound twice, but for the cuts.
   expect reads.map(read => read.0).is_sorted()
   sound = reads.filter(((stripe, home)) => truth.is_sound(start, stripe, home))
-  expect sound.size <= Set.of(sound).size + cuts
+  expect sound.size <= Set.of(sound).size + cuts + undone
   for stripe in 0..volume.stripes() {
     expect (truth.sound(expected.herd, stripe) & ~truth.sound(herd, stripe)) == 0
   }

@@ -503,3 +503,31 @@ test "a scrub doesn't go back for blocks that it found damaged" {
   expect scrub(edit herd, volume) == ScrubReport { ..all_sound(), hopeless: [0], damaged }
   expect scrub(edit herd, volume, pass: 2) == all_sound() and herd.puts.is_empty()
 }
+
+test "a missing block that can't be rebuilt makes its stripe hopeless, even once it's offline" {
+  var (herd, volume) = counting_herd(192)
+  herd.lose_drive(0)
+  _ = scrub(edit herd, volume, allowance: 1)
+
+  // Every block that's still in reach is sound.
+  away = ship_without([0, 2, 3, 4])
+  finished = ScrubReport { is_finished: true, stripes: 1 }
+  expect scrub(edit herd, volume, away)
+    == ScrubReport { ..finished, missing: counts([(0, 1)]), passed_over: 3, hopeless: [0] }
+  expect scrub(edit herd, volume, away, pass: 2) == ScrubReport { ..finished, passed_over: 4 }
+  expect herd.puts.is_empty()
+}
+
+test "a hopeless stripe is read again if a block comes back after a cut as its room was freed" {
+  var (start, volume) = counting_herd(192)
+  damage(edit start, volume, 0, [0, 1, 2, 3])
+  start.lose_drive(5)
+  var herd = cut_off(start, volume, 123, :before) else panic("the pass has more steps")
+  expect herd.fetches.size == 21 and not herd.journal.any((name, _) => name.contains("sound"))
+
+  is_repaired = each(true, false)
+  if is_repaired { expect repair(edit herd, volume, ship()) == 1 }
+  herd.fetches.clear()
+  expect scrub(edit herd, volume).hopeless == [0]
+  expect herd.fetches.size == if is_repaired { 22 } else { 0 }
+}

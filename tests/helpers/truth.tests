@@ -103,8 +103,16 @@ pub fn Truth.drives_determine(self, herd: Herd, stripe: Size) -> Bool {
   @determines(stripe, @sound(herd, stripe), @all_blocks())
 }
 
-pub fn Truth.expect_hopeless(self, herd: Herd, stripe: Size, station: Station) {
-  expect not @determines(stripe, @survivors(herd, stripe, station), @in_reach(stripe, station))
+// The blocks that have to be had are those in reach, and any that are `also_wanted`.
+pub fn Truth.expect_hopeless(
+  self,
+  herd: Herd,
+  stripe: Size,
+  station: Station,
+  also_wanted: Int = 0,
+) {
+  wanted = @in_reach(stripe, station) | also_wanted
+  expect not @determines(stripe, @survivors(herd, stripe, station), wanted)
 }
 
 // Expects that a repair or a salvage left no block missing, or only refused stripes that are gone.
